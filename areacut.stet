@@ -1,0 +1,3 @@
+// Finds straight cuts that divide a polygon into required shares of area.
+
+pub module
