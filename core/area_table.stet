@@ -1,0 +1,177 @@
+// Finds the levels at which given areas have built up.
+//
+// The table has a row for the level of each corner, with the area before it. Between two rows the
+// cut crosses the same spans, so the area grows smoothly and is quick to solve for. A row costs as
+// much as the spans that cross it, which for a spiky polygon is most of them. So only the rows that
+// a binary search looks at are filled in.
+
+import math { ExactSum }
+import sorted/numbers { sort_floats }
+import ./sweep { Boundary }
+
+data Row { level: F64, area: F64 }
+
+// A range of levels with none of the polygon in it.
+pub data Gap { low: F64, high: F64, area_before: F64 }
+
+// A cut that's within `snap` of a corner's area goes through the corner, to leave no sliver.
+type Table { boundary: read Boundary, levels: List<F64>, snap: F64 }
+
+// The rows from `first` to `last`, with the spans that reach in between them. `settled` is the area
+// of the spans that end earlier.
+type Section { first: Int, last: Int, low: Row, high: Row, spans: List<Int>, settled: F64 }
+
+// Returns a level for each of the areas, which are in order and between 0 and `total`. A cut may
+// miss its area by up to `leeway` to lie in a gap.
+pub fn find_levels(boundary: Boundary, areas: [F64], total: F64, leeway: F64) -> List<F64> {
+  claim result.size == areas.size
+
+  table = Table.new(boundary, leeway)
+  whole = table.whole(total)
+  var levels = List.filled(areas.size, whole.low.level)
+  table.search(whole, areas, edit levels)
+
+  middles = find_gaps(boundary).map(gap => Row { level: gap.middle(), area: gap.area_before })
+  rests = [whole.low] + middles + [whole.high]
+  for i, area in areas {
+    // Moving into a gap mustn't swallow a small share beside it.
+    reach = max(table.snap, min(leeway, distance_to_others(areas, area) / 3.0))
+    rest = nearest(rests, area)
+    if (rest.area - area).abs() <= reach { levels[i] = rest.level }
+
+    // Rounding mustn't put cuts out of order, or give ground to a share of nothing.
+    if i > 0 and (levels[i] < levels[i - 1] or area == areas[i - 1]) { levels[i] = levels[i - 1] }
+  }
+
+  levels
+}
+
+// Returns how far an area is from the nearest different one.
+fn distance_to_others(areas: [F64], area: F64) -> F64 {
+  smaller = areas.get(areas.partition_point(other => other < area) - 1) else -F64.infinity()
+  larger = areas.get(areas.partition_point(other => other <= area)) else F64.infinity()
+  min(area - smaller, larger - area)
+}
+
+pub fn Gap.middle(self) -> F64 { (@low + @high) / 2.0 }
+
+// Returns the gaps between the first corner and the last, in order.
+pub fn find_gaps(boundary: Boundary) -> List<Gap> {
+  var order = List.filled_by(boundary.spans.size, i => (boundary.spans[i].low(), i))
+  order.sort_with((a, b) => a.0 < b.0)
+
+  var gaps = List<Gap>(), area = ExactSum.new(), covered = order[0].0
+  for (low, i) in order {
+    span = boundary.spans[i]
+    if low > covered {
+      gaps.push(Gap { low: covered, high: low, area_before: area.value() })
+    }
+
+    covered = max(covered, span.high())
+    area.add(boundary.sweep.area_before(span, span.high()))
+  }
+
+  gaps
+}
+
+// Returns the row whose area is nearest. The rows are in order.
+fn nearest(rows: [Row], area: F64) -> Row {
+  next = rows.partition_point(row => row.area < area)
+  if next == 0 { return rows[0] }
+  if next == rows.size or area - rows[next - 1].area <= rows[next].area - area {
+    rows[next - 1]
+  } else {
+    rows[next]
+  }
+}
+
+fn Table.new(boundary: Boundary, leeway: F64) -> Table {
+  var levels = boundary.spans.flat_map(span => [span.from.level, span.to.level])
+  sort_floats(edit levels)
+  levels.dedup()
+
+  sweep = boundary.sweep
+  doubt = math.sum_of(boundary.spans, span => sweep.doubt_along(span.to.point - span.from.point))
+  Table { boundary, levels, snap: min(doubt, leeway) }
+}
+
+fn Table.whole(self, total: F64) -> Section {
+  last = @levels.size - 1
+  low = Row { level: @levels[0], area: 0.0 }
+  high = Row { level: @levels[last], area: total }
+  spans = List.filled_by(@boundary.spans.size, i => i)
+  Section { first: 0, last, low, high, spans, settled: 0.0 }
+}
+
+// Halves the section until each area is between two successive rows, and solves for it there.
+fn Table.search(self, section: Section, areas: [F64], edit levels: [F64]) {
+  if section.last - section.first <= 1 {
+    for i, area in areas { levels[i] = @level_within(section, area) }
+    return
+  }
+
+  middle = (section.first + section.last) / 2
+  row = Row { level: @levels[middle], area: @area_before(section, @levels[middle]) }
+  before = areas.partition_point(area => area <= row.area)
+  if before > 0 {
+    spans = section.spans.filter(i => @boundary.spans[i].low() < row.level)
+    lower = Section { ..section, last: middle, high: row, spans }
+    @search(lower, areas[..before], edit levels[..before])
+  }
+
+  if before < areas.size {
+    var spans = List<Int>(), settled = section.settled
+    for i in section.spans {
+      span = @boundary.spans[i]
+      if span.high() > row.level {
+        spans.push(i)
+      } else {
+        settled += @boundary.sweep.area_before(span, row.level)
+      }
+    }
+
+    upper = Section { ..section, first: middle, low: row, spans, settled }
+    @search(upper, areas[before..], edit levels[before..])
+  }
+}
+
+fn Table.area_before(self, section: Section, level: F64) -> F64 {
+  section.settled
+    + math.sum_of(section.spans, i => @boundary.sweep.area_before(@boundary.spans[i], level))
+}
+
+fn Table.level_within(self, section: Section, area: F64) -> F64 {
+  corner = nearest([section.low, section.high], area)
+  if (corner.area - area).abs() <= @snap { return corner.level }
+  solve(section.low, section.high, area, level => @area_before(section, level))
+}
+
+// Returns the level between two rows whose area is nearest to `area`, by false position. An end
+// that stays put has its miss halved (the Illinois rule), so both ends close in within about ten
+// steps. The limit on steps only ends a search that's lost in rounding.
+fn solve(low: Row, high: Row, area: F64, area_before: fn(F64) -> F64) -> F64 {
+  var best = nearest([low, high], area), last_miss = 0.0
+  var from = low.level, to = high.level, short = area - low.area, over = high.area - area
+  for _ in 0..100 {
+    if short <= 0.0 or over <= 0.0 or from.nextafter(to) == to { break }
+
+    guess = from + (to - from) * (short / (short + over))
+    level = min(max(guess, from.nextafter(to)), to.nextafter(from))
+    found = area_before(level)
+    miss = found - area
+    if miss.abs() < (best.area - area).abs() { best = Row { level, area: found } }
+    if miss.abs() <= area * F64.epsilon() { break }
+
+    if miss < 0.0 {
+      (from, short) = (level, -miss)
+      if last_miss < 0.0 { over /= 2.0 }
+    } else {
+      (to, over) = (level, miss)
+      if last_miss > 0.0 { short /= 2.0 }
+    }
+
+    last_miss = miss
+  }
+
+  best.level
+}

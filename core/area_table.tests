@@ -1,0 +1,48 @@
+import ./faces { find_faces }
+import ./figures { at, box, ring, solid }
+import ./shape { Polygon, total_area }
+import ./sweep { parallel_boundary }
+
+// Returns how high above the polygon's lowest corner each area is reached.
+fn heights(parts: [Polygon], areas: [F64], leeway: F64 = 1e-9) -> List<F64> {
+  find_levels(parallel_boundary(find_faces(parts), at(1.0, 0.0)), areas, total_area(parts), leeway)
+}
+
+fn two_squares() -> List<Polygon> {
+  [solid(box(0.0, 0.0, 1.0, 1.0)), solid(box(0.0, 4.0, 1.0, 5.0))]
+}
+
+test "a rectangle fills evenly" {
+  expect heights([solid(box(0.0, 0.0, 2.0, 10.0))], [0.0, 8.0, 8.0, 15.0, 20.0])
+    == [0.0, 4.0, 4.0, 7.5, 10.0]
+}
+
+test "a funnel fills as the square root" {
+  area = each(1e-8, 1e-3, 0.25, 0.7, 0.999999)
+  funnel = solid(ring([0.0, 0.0, 1.0, 1.0, -1.0, 1.0]))
+  expect heights([funnel], [area])[0].is_near(area.sqrt(), 1e-15)
+}
+
+test "each area is solved for between the right corners" {
+  stairs =
+    solid(ring([0.0, 0.0, 4.0, 0.0, 4.0, 1.0, 2.0, 1.0, 2.0, 2.0, 1.0, 2.0, 1.0, 3.0, 0.0, 3.0]))
+  expect heights([stairs], [1.0, 4.0, 5.0, 6.0, 6.5]) == [0.25, 1.0, 1.5, 2.0, 2.5]
+}
+
+test "a cut that could lie anywhere in a gap goes in the middle" {
+  expect heights(two_squares(), [0.5, 1.0, 1.0, 1.5]) == [0.5, 2.5, 2.5, 4.5]
+}
+
+test "a cut moves into a gap only if that's within its leeway" {
+  expect [0.75, 0.875, 1.125, 1.25].map(area => heights(two_squares(), [area], leeway: 0.2)[0])
+    == [0.75, 2.5, 2.5, 4.25]
+}
+
+test "a small share beside a gap isn't swallowed" {
+  expect heights(two_squares(), [0.875, 1.0, 1.125], leeway: 0.2) == [0.875, 2.5, 4.125]
+}
+
+test "a cut that's within rounding of a corner goes through it" {
+  step = solid(ring([0.0, 0.0, 3.0, 0.0, 3.0, 0.1, 1.0, 0.1, 1.0, 1.0, 0.0, 1.0]))
+  expect heights([step], [0.3 + each(-2e-16, 0.0, 2e-16)]) == [0.1]
+}
