@@ -1,0 +1,33 @@
+import ./figures { box, ring, solid }
+
+test "each hole goes to the outline around it" {
+  // The small square lies in the bay of the U, so their boxes overlap.
+  u = ring([0.0, 0.0, 9.0, 0.0, 9.0, 9.0, 7.0, 9.0, 7.0, 2.0, 2.0, 2.0, 2.0, 9.0, 0.0, 9.0])
+  square = box(3.0, 3.0, 6.0, 6.0)
+  in_square = box(4.0, 4.0, 5.0, 5.0).reversed()
+  in_arm = box(0.5, 4.0, 1.5, 5.0).reversed()
+  expect assemble([in_square, u, in_arm, square])
+    == [Polygon { outline: u, holes: [in_arm] }, Polygon { outline: square, holes: [in_square] }]
+}
+
+test "a walk that touches itself from inside gives an outline and a hole" {
+  walk = ring([0.0, 0.0, 2.0, 0.0, 1.0, 1.0, 3.0, 1.0, 2.0, -0.0, 4.0, 0.0, 2.0, 4.0])
+  expect assemble([walk]) == [
+    Polygon {
+      outline: ring([0.0, 0.0, 2.0, 0.0, 4.0, 0.0, 2.0, 4.0]),
+      holes: [ring([2.0, 0.0, 1.0, 1.0, 3.0, 1.0])],
+    },
+  ]
+}
+
+test "repeated points and rings with no area are dropped" {
+  walk = ring([0.0, 0.0, 1.0, 0.0, 1.0, 0.0, 5.0, 0.0, 1.0, 0.0, 0.0, 1.0, 0.0, 0.0])
+  flat = ring([3.0, 3.0, 4.0, 4.0, 5.0, 5.0])
+  expect assemble([walk, flat]) == [solid(ring([0.0, 0.0, 1.0, 0.0, 0.0, 1.0]))]
+}
+
+test "a hole that's one unit in the last place high finds its outline" {
+  bottom = each(1.0, 1.0 + F64.epsilon())
+  hole = box(1.0, bottom, 2.0, bottom + F64.epsilon()).reversed()
+  expect assemble([box(0.0, 0.0, 3.0, 3.0), hole])[0].holes == [hole]
+}
