@@ -89,3 +89,19 @@ pub fn Sweep.area_before(self, span: Span, level: F64) -> F64 {
   rise = reached - low.level
   sign * rise * (low.along + (high.along - low.along) * (rise / (high.level - low.level)) / 2.0)
 }
+
+// Returns where the cut at a level meets a span whose ends are on either side of it.
+pub fn Sweep.crossing(self, span: Span, level: F64) -> Point {
+  fraction = (level - span.from.level) / (span.to.level - span.from.level)
+  var point = span.from.point.mix(span.to.point, fraction)
+
+  // A horizontal or vertical cut comes out exactly so.
+  if @direction.y == 0.0 { point.y = @line_at(level).0.y }
+  if @direction.x == 0.0 { point.x = @line_at(level).0.x }
+  point
+}
+
+// Returns a point of the cut at a level, and the cut's direction.
+pub fn Sweep.line_at(self, level: F64) -> (Point, Point) {
+  (@origin + @direction.perpendicular() * level, @direction)
+}
