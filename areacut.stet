@@ -1,3 +1,147 @@
 // Finds straight cuts that divide a polygon into required shares of area.
+//
+//     field = Polygon { outline: [point(0.0, 0.0), point(90.0, 0.0), point(30.0, 60.0)] }
+//     strips = divide([field], [2.0, 1.0, 1.0], :parallel(point(0.0, 1.0)))
 
 pub module
+
+import math { ExactSum }
+import ./core/area_table { find_levels }
+import ./core/carve { Carving, carve }
+import ./core/faces { Face, find_faces }
+import ./core/problem
+import ./core/shape { total_area }
+import ./core/sweep { Boundary, Sweep, parallel_boundary }
+
+pub type Point = shape.Point
+pub type Polygon = shape.Polygon
+pub type Segment = shape.Segment
+pub type Problem = problem.Problem
+pub type RingName = problem.RingName
+
+pub fn point(x: F64, y: F64) -> Point { Point { x, y } }
+
+// How the cuts run. Each share lies to the left of the one before, as you look along a cut with y
+// pointing up, so `:parallel(point(1.0, 0.0))` fills from the bottom.
+pub type Layout = parallel(Point)
+
+// A line through `origin`, whose `direction` has length 1. `segments` are the parts of it that run
+// through the polygon's inside, in order.
+pub data Cut { origin: Point, direction: Point, segments: List<Segment> }
+
+// `target` is the area that was asked for. The largest piece comes first. Outlines wind
+// counterclockwise and holes clockwise, and neither repeats a corner.
+pub data Share { target: F64, pieces: List<Polygon> }
+
+pub fn Share.area(self) -> F64 { total_area(@pieces) }
+
+// Pieces that meet only at a point aren't connected.
+pub fn Share.is_disconnected(self) -> Bool { @pieces.size > 1 }
+
+// Cut i lies between shares i and i + 1.
+pub data Division { shares: List<Share>, cuts: List<Cut> }
+
+// Below this, areas lose digits to underflow.
+const least_area = 1e-200
+
+// Divides a polygon of one or more parts in proportion to `shares`. Each share's area is within
+// `tolerance` of its target, as a fraction of the whole area.
+pub fn divide(parts: [Polygon], shares: [F64], layout: Layout, tolerance: F64 = 1e-9) -> Division
+    fails Problem {
+  claim if succeeds {
+    result.shares.size == shares.size and result.cuts.size == shares.size - 1
+  }
+
+  claim if succeeds {
+    every i in 0..shares.size {
+      identical(result.shares[i].target, total_area(parts) * (shares[i] / math.exact_sum(shares)))
+    }
+  }
+
+  claim if succeeds {
+    every share in result.shares {
+      total_area(share.pieces).is_near(share.target, tolerance * total_area(parts))
+    }
+  }
+
+  if not (tolerance > 0.0 and tolerance.is_finite()) { fail Problem.bad_tolerance }
+  weight = total_weight(shares)
+  faces = find_faces(parts)
+  total = total_area(parts)
+  if total < least_area { fail Problem.no_area }
+
+  // Each of a share's two cuts may use a third of the tolerance, which leaves a third for rounding.
+  boundary = lay_out(faces, layout)
+  levels =
+    find_levels(boundary, areas_before(shares, weight, total), total, tolerance * total / 3.0)
+  var (pieces, cuts) = cut_at(boundary, levels)
+
+  results = List.filled_by(shares.size, i => {
+    Share { target: total * (shares[i] / weight), pieces: pieces[i].take() }
+  })
+
+  allowed = tolerance * total
+  if not results.all(share => share.is_within(allowed)) { fail Problem.out_of_precision }
+  Division { shares: results, cuts: cuts[1..shares.size] }
+}
+
+fn Share.is_within(self, allowed: F64) -> Bool { @area().is_near(@target, allowed) }
+
+fn total_weight(shares: [F64]) -> F64 {
+  claim if succeeds { identical(result, math.exact_sum(shares)) }
+
+  for i, share in shares {
+    if not (share >= 0.0 and share.is_finite()) { fail Problem.bad_share(i) }
+  }
+
+  weight = math.exact_sum(shares)
+  if shares.is_empty() or not (weight > 0.0 and weight.is_finite()) { fail Problem.bad_share_total }
+  weight
+}
+
+// Returns the area before each share, and then the total.
+fn areas_before(shares: [F64], weight: F64, total: F64) -> List<F64> {
+  var areas: List<F64> = [0.0], sum = ExactSum.new()
+  for share in shares {
+    sum.add(share)
+    areas.push(total * (sum.value() / weight))
+  }
+
+  areas
+}
+
+fn lay_out(faces: [Face], layout: Layout) -> Boundary {
+  match layout {
+    :parallel(direction) => parallel_boundary(faces, unit(direction))
+  }
+}
+
+fn unit(direction: Point) -> Point {
+  // Scaling first keeps the length of a huge or tiny vector from overflowing or vanishing.
+  (direction / direction.max_abs_component()).normalize() else fail Problem.bad_direction
+}
+
+// Returns the pieces between each level and the next, and the cut at each level. Levels may repeat.
+fn cut_at(boundary: Boundary, levels: [F64]) -> (List<List<Polygon>>, List<Cut>) {
+  var distinct = copy levels
+  distinct.dedup()
+  if distinct.size < 2 { fail Problem.out_of_precision }
+  var carving = carve(boundary, distinct)
+
+  var pieces = List<List<Polygon>>(), cuts = List<Cut>()
+  for i, level in levels {
+    at = distinct.partition_point(other => other < level)
+    (origin, direction) = boundary.sweep.line_at(level)
+    cuts.push(Cut { origin, direction, segments: carving.segments[at] })
+    if i + 1 < levels.size {
+      pieces.push(if levels[i + 1] > level { largest_first(carving.bands[at].take()) } else { [] })
+    }
+  }
+
+  (pieces, cuts)
+}
+
+fn largest_first(take pieces: List<Polygon>) -> List<Polygon> {
+  if pieces.size > 1 { pieces.sort_by(piece => -piece.area()) }
+  pieces
+}

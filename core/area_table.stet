@@ -39,7 +39,10 @@ pub fn find_levels(boundary: Boundary, areas: [F64], total: F64, leeway: F64) ->
     rest = nearest(rests, area)
     if (rest.area - area).abs() <= reach { levels[i] = rest.level }
 
-    // Rounding mustn't put cuts out of order, or give ground to a share of nothing.
+    // Rounding mustn't leave out a speck at either end, put cuts out of order, or give ground to a
+    // share of nothing.
+    if area == 0.0 { levels[i] = whole.low.level }
+    if area == total { levels[i] = whole.high.level }
     if i > 0 and (levels[i] < levels[i - 1] or area == areas[i - 1]) { levels[i] = levels[i - 1] }
   }
 
@@ -105,6 +108,9 @@ fn Table.whole(self, total: F64) -> Section {
 
 // Halves the section until each area is between two successive rows, and solves for it there.
 fn Table.search(self, section: Section, areas: [F64], edit levels: [F64]) {
+  claim terminates
+  decreases section.last - section.first
+
   if section.last - section.first <= 1 {
     for i, area in areas { levels[i] = @level_within(section, area) }
     return

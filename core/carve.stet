@@ -5,10 +5,8 @@
 // among the cuts is decided once, so arrivals and departures match whatever rounding does.
 
 import ./assemble { assemble }
-import ./shape { Point, Polygon, Ring, turn }
+import ./shape { Point, Polygon, Ring, Segment, turn }
 import ./sweep { Boundary, Span, Station, Sweep }
-
-pub data Segment { from: Point, to: Point }
 
 // Band i lies between cuts i and i + 1. A cut's segments are the parts of it inside the polygon.
 pub data Carving { bands: List<List<Polygon>>, segments: List<List<Segment>> }

@@ -1,5 +1,5 @@
 import ./faces { find_faces }
-import ./figures { at, box, ring, solid }
+import ./figures { at, box, letter_u, ring, square_with }
 import ./sweep { parallel_boundary }
 
 // Cuts a polygon that stands on the x axis at some heights.
@@ -12,14 +12,6 @@ fn Carving.areas(self) -> List<List<F64>> { @bands.map(band => band.map(piece =>
 // Returns where each segment of a cut starts and stops.
 fn Carving.extents(self, cut: Int) -> List<(F64, F64)> {
   @segments[cut].map(segment => (segment.from.x, segment.to.x))
-}
-
-fn letter_u(notch: F64 = 1.0) -> Polygon {
-  solid(ring([0.0, 0.0, 3.0, 0.0, 3.0, 3.0, 2.0, 3.0, 2.0, notch, 1.0, 1.0, 1.0, 3.0, 0.0, 3.0]))
-}
-
-fn square_with(take holes: List<Ring>) -> Polygon {
-  Polygon { outline: box(0.0, 0.0, 4.0, 4.0), holes }
 }
 
 test "a cut across both arms of a U leaves two pieces above it" {

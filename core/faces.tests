@@ -1,12 +1,8 @@
-import ./figures { at, box, ring, solid }
+import ./figures { at, box, ring, solid, square_with }
 
 // Returns the signed area of each walk of each face.
 fn areas(parts: [Polygon]) -> List<List<F64>> {
   find_faces(parts).map(face => face.walks.map(walk => signed_area(walk)))
-}
-
-fn square_with(take holes: List<Ring>) -> Polygon {
-  Polygon { outline: box(0.0, 0.0, 4.0, 4.0), holes }
 }
 
 test "rings may wind either way, and repeat a corner" {

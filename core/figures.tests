@@ -14,3 +14,12 @@ pub fn box(left: F64, bottom: F64, right: F64, top: F64) -> Ring {
 }
 
 pub fn solid(take outline: Ring) -> Polygon { Polygon { outline } }
+
+pub fn square_with(take holes: List<Ring>) -> Polygon {
+  Polygon { outline: box(0.0, 0.0, 4.0, 4.0), holes }
+}
+
+// A square of side 3 with a slot in its top. `notch` is the height of the slot's right corner.
+pub fn letter_u(notch: F64 = 1.0) -> Polygon {
+  solid(ring([0.0, 0.0, 3.0, 0.0, 3.0, 3.0, 2.0, 3.0, 2.0, notch, 1.0, 1.0, 1.0, 3.0, 0.0, 3.0]))
+}

@@ -18,6 +18,11 @@ pub type Problem =
   | too_few_corners(RingName)
   | edges_overlap(Point)
   | tangled(Point)
+  | bad_share(Int)
+  | bad_share_total
+  | bad_direction
+  | bad_tolerance
+  | out_of_precision
 
 Problem is Shown {
   fn text(self) -> Text {
@@ -28,6 +33,11 @@ Problem is Shown {
       :edges_overlap(corner) => "two edges run along each other from ({corner.x}, {corner.y})"
       :tangled(corner) =>
         "at the corner ({corner.x}, {corner.y}), an edge crosses another or a ring is misplaced"
+      :bad_share(index) => "share {index} is negative or isn't finite"
+      :bad_share_total => "the shares don't add up to a finite number above 0"
+      :bad_direction => "the direction is zero or isn't finite"
+      :bad_tolerance => "the tolerance isn't a finite number above 0"
+      :out_of_precision => "rounding in these coordinates is too coarse to meet the tolerance"
     }
   }
 }

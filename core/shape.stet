@@ -11,6 +11,8 @@ pub type Point = Vec2<F64>
 // The corners of a closed path. The last one joins the first.
 pub type Ring = List<Point>
 
+pub data Segment { from: Point, to: Point }
+
 pub data Polygon { outline: Ring, holes: List<Ring> = [] }
 
 // Returns the area inside the outline and outside the holes, whichever way each of them winds.

@@ -1,0 +1,110 @@
+import ./core/figures { box, letter_u, ring, solid, square_with }
+
+const upward: Layout = :parallel(Point { x: 1.0, y: 0.0 })
+const rightward: Layout = :parallel(Point { x: 0.0, y: -1.0 })
+
+fn Division.areas(self) -> List<F64> { @shares.map(share => share.area()) }
+fn Division.piece_counts(self) -> List<Int> { @shares.map(share => share.pieces.size) }
+
+// Starts the outline at its lowest leftmost corner.
+fn normalized(piece: Polygon) -> Polygon {
+  first = piece.outline.find_min_by(corner => (corner.x, corner.y)) else panic("it has corners")
+  Polygon { ..piece, outline: piece.outline[first..] + piece.outline[..first] }
+}
+
+test "a gauge fills to forty percent" {
+  division = divide([solid(box(0.0, 0.0, 2.0, 10.0))], [40.0, 60.0], upward)
+  expect division.shares.map(share => share.target) == [8.0, 12.0]
+  expect division.shares.map(share => share.pieces.map(piece => normalized(piece)))
+    == [[solid(box(0.0, 0.0, 2.0, 4.0))], [solid(box(0.0, 4.0, 2.0, 10.0))]]
+
+  surface = Segment { from: point(0.0, 4.0), to: point(2.0, 4.0) }
+  expect division.cuts
+    == [Cut { origin: surface.from, direction: point(1.0, 0.0), segments: [surface] }]
+}
+
+test "shares come in the order given, each to the left of the last" {
+  plot = [solid(box(0.0, 0.0, 8.0, 1.0))]
+  expect divide(plot, [1.0, 5.0, 2.0], rightward).cuts.map(cut => cut.origin.x) == [1.0, 6.0]
+
+  leftward = Layout.parallel(point(0.0, each(1.0, 1e300, 1e-320)))
+  expect divide(plot, [1.0, 5.0, 2.0], leftward).cuts.map(cut => cut.origin.x) == [7.0, 2.0]
+}
+
+test "a share of nothing has a result with no pieces" {
+  division = divide([square_with([])], [0.0, 1.0, 0.0, 0.0, 3.0, 0.0], upward)
+  expect division.areas() == [0.0, 4.0, 0.0, 0.0, 12.0, 0.0]
+  expect division.piece_counts() == [0, 1, 0, 0, 1, 0]
+  expect division.cuts.map(cut => cut.origin.y) == [0.0, 1.0, 1.0, 1.0, 4.0]
+  expect division.shares.all(share => not share.is_disconnected())
+}
+
+test "one share is the whole polygon" {
+  division = divide([square_with([box(1.0, 1.0, 2.0, 2.0)])], [0.3], upward)
+  expect division.areas() == [15.0] and division.cuts == []
+}
+
+test "a disconnected share is noted, and has its largest piece first" {
+  division = divide([letter_u()], [5.0, 2.0], upward)
+  expect division.shares.map(share => share.is_disconnected()) == [false, true]
+
+  plots = [solid(box(0.0, 0.0, 1.0, 1.0)), solid(box(2.0, 0.0, 5.0, 1.0))]
+  expect divide(plots, [1.0], upward).shares[0].pieces.map(piece => piece.area()) == [3.0, 1.0]
+}
+
+test "a cut goes down the middle of a road, though the shares are rounded" {
+  plots = [solid(box(0.0, 0.0, 0.3, 1.0)), solid(box(1.7, 0.0, 2.4, 1.0))]
+  division = divide(plots, [0.1 + 0.2, 0.7], rightward)
+  expect division.cuts[0].origin.x == 1.0 and division.cuts[0].segments == []
+  expect division.piece_counts() == [1, 1]
+}
+
+test "a looser tolerance lets a cut move into a gap" {
+  plots = [solid(box(0.0, 0.0, 1.0, 1.0)), solid(box(3.0, 0.0, 4.0, 1.0))]
+  expect divide(plots, [0.501, 0.499], rightward).piece_counts() == [2, 1]
+  expect divide(plots, [0.501, 0.499], rightward, tolerance: 0.01).cuts[0].origin.x == 2.0
+}
+
+test "a speck at either end isn't lost" {
+  plots = [box(0.0, 0.0, 1.0, 1e-30), box(2.0, 0.0, 3.0, 1.0), box(4.0, 0.0, 5.0, 1e-30)]
+  expect divide(plots.map(plot => solid(plot)), [1.0, 1.0], rightward).piece_counts() == [2, 2]
+}
+
+test "a chart's axes may have very different units" {
+  day = solid(ring([1.7e12, 0.0, 1.7e12 + 8.64e7, 0.0, 1.7e12 + 8.64e7, 1e-3, 1.7e12, 2e-3]))
+  expect divide([day], [1.0, 2.0, 3.0], each(upward, rightward)).piece_counts() == [1, 1, 1]
+}
+
+test "a tolerance that the coordinates can't meet is refused" {
+  coarse = [solid(box(0.0, 1e15, 1.0, 1e15 + 10.0))]
+  expect divide(coarse, [1.0, 2.0], upward) fails :out_of_precision
+  expect divide(coarse, [1.0, 2.0], upward, tolerance: 0.01).areas() == [3.375, 6.625]
+}
+
+test "bad arguments are refused" {
+  plot = [square_with([])]
+  (nan, infinity) = (F64.nan(), F64.infinity())
+  for bad in [-1.0, nan, infinity] {
+    expect divide(plot, [1.0, bad], upward) fails :bad_share(1)
+    expect divide(plot, [1.0], upward, tolerance: bad) fails :bad_tolerance
+  }
+
+  for bad in [0.0, nan, infinity] {
+    expect divide(plot, [1.0], :parallel(point(0.0, bad))) fails :bad_direction
+  }
+
+  expect divide(plot, [1.0], upward, tolerance: 0.0) fails :bad_tolerance
+  expect divide(plot, [], upward) fails :bad_share_total
+  expect divide(plot, [0.0, 0.0], upward) fails :bad_share_total
+  expect divide(plot, [1e308, 1e308], upward) fails :bad_share_total
+  expect divide([solid(box(0.0, 0.0, 1e-160, 1e-160))], [1.0], upward) fails :no_area
+}
+
+test "a problem says where it is" {
+  _ = divide([square_with([[]])], [1.0], upward) catch e {
+    expect "{e}" == "hole 0 of part 0 has fewer than three corners"
+    return
+  }
+
+  expect false
+}
