@@ -32,7 +32,8 @@ pub fn find_levels(boundary: Boundary, areas: [F64], total: F64, leeway: F64) ->
   table.search(whole, areas, edit levels)
 
   middles = find_gaps(boundary).map(gap => Row { level: gap.middle(), area: gap.area_before })
-  rests = [whole.low] + middles + [whole.high]
+  (start, finish) = boundary.sweep.end_levels(whole.low.level, whole.high.level)
+  rests = [Row { level: start, area: 0.0 }] + middles + [Row { level: finish, area: total }]
   for i, area in areas {
     // Moving into a gap mustn't swallow a small share beside it.
     reach = max(table.snap, min(leeway, distance_to_others(areas, area) / 3.0))
@@ -41,8 +42,8 @@ pub fn find_levels(boundary: Boundary, areas: [F64], total: F64, leeway: F64) ->
 
     // Rounding mustn't leave out a speck at either end, put cuts out of order, or give ground to a
     // share of nothing.
-    if area == 0.0 { levels[i] = whole.low.level }
-    if area == total { levels[i] = whole.high.level }
+    if area == 0.0 { levels[i] = start }
+    if area == total { levels[i] = finish }
     if i > 0 and (levels[i] < levels[i - 1] or area == areas[i - 1]) { levels[i] = levels[i - 1] }
   }
 

@@ -3,12 +3,17 @@
 // Each position of the cut has a *level*, and each point on it is some way *along* it. Once the
 // boundary is given in those terms, the area table and the carving needn't know how the cut moves.
 
+import math { tau }
 import ./faces { Face }
 import ./shape { Point }
 
-// At level 0 the cut runs from `origin` in `direction`, whose length is 1. Its level is how far it
-// has moved to its left since. `grain` is how far rounding may have moved a corner in x and in y.
-pub data Sweep { origin: Point, direction: Point, grain: Point }
+// A cut that slides moves to its left, and its level is a distance. One that swings is a ray that
+// turns counterclockwise about the origin, and its level is an angle from 0 to tau.
+pub type Motion = slide | swing
+
+// At level 0 the cut runs from `origin` in `direction`, whose length is 1. `grain` is how far
+// rounding may have moved a corner in x and in y.
+pub data Sweep { motion: Motion, origin: Point, direction: Point, grain: Point }
 
 // A point of the boundary. A cut within `slack` of its level can't be told from one through it.
 pub data Station { point: Point, level: F64, along: F64, slack: F64 }
@@ -24,7 +29,7 @@ pub data Boundary { sweep: Sweep, spans: List<Span> = [], tracks: List<Track> = 
 // Lays the faces out for cuts that are parallel to a direction of length 1.
 pub fn parallel_boundary(faces: [Face], direction: Point) -> Boundary {
   (low, high) = bounds(faces)
-  sweep = Sweep { origin: low, direction, grain: grain_within(low, high) }
+  sweep = Sweep { motion: :slide, origin: low, direction, grain: grain_within(low, high) }
   var boundary = Boundary { sweep }
   for index, face in faces {
     for walk in face.walks {
@@ -64,18 +69,39 @@ pub fn Sweep.doubt_along(self, offset: Point) -> F64 {
   offset.x.abs() * @grain.y + offset.y.abs() * @grain.x
 }
 
-pub fn Sweep.along(self, point: Point) -> F64 { @direction.dot(point - @origin) }
+pub fn Sweep.along(self, point: Point) -> F64 {
+  offset = point - @origin
+  match @motion {
+    :slide => @direction.dot(offset)
+    :swing => offset.x.hypot(offset.y)
+  }
+}
 
+// A fan's pivot has no level of its own, so `point` has to be some other point.
 pub fn Sweep.station(self, point: Point) -> Station {
-  level = @direction.cross(point - @origin)
-  Station { point, level, along: @along(point), slack: @doubt_along(@direction) }
+  offset = point - @origin
+  along = @along(point)
+  if @motion is :slide {
+    return Station {
+      point,
+      level: @direction.cross(offset),
+      along,
+      slack: @doubt_along(@direction),
+    }
+  }
+
+  // A corner that's all but on the pivot has no clear angle, but mustn't swing far from its edges.
+  slack = min(@doubt_along(offset / along) / along + 16.0 * F64.epsilon(), 0.01)
+  angle = @direction.cross(offset).atan2(@direction.dot(offset))
+  level = if angle.abs() <= slack { 0.0 } else if angle < 0.0 { angle + tau } else { angle }
+  Station { point, level, along, slack }
 }
 
 pub fn Span.low(self) -> F64 { min(@from.level, @to.level) }
 pub fn Span.high(self) -> F64 { max(@from.level, @to.level) }
 
-// Returns the signed area that a span adds up to a level. Summed over the boundary, that's the
-// polygon's area up to that level, by Green's theorem.
+// Returns the signed area that a span adds up to a level: a trapezoid, or a triangle on the pivot.
+// Summed over the boundary, that's the polygon's area up to that level, by Green's theorem.
 pub fn Sweep.area_before(self, span: Span, level: F64) -> F64 {
   (low, high, sign) = if span.from.level < span.to.level {
     (span.from, span.to, 1.0)
@@ -83,25 +109,58 @@ pub fn Sweep.area_before(self, span: Span, level: F64) -> F64 {
     (span.to, span.from, -1.0)
   }
 
-  reached = min(level, high.level)
-  if reached <= low.level { return 0.0 }
+  if level <= low.level or high.level == low.level { return 0.0 }
 
-  rise = reached - low.level
-  sign * rise * (low.along + (high.along - low.along) * (rise / (high.level - low.level)) / 2.0)
+  rise = min(level, high.level) - low.level
+  fraction = if level < high.level { @fraction(low, high, rise, high.level - level) } else { 1.0 }
+  sign * match @motion {
+    :slide => rise * (low.along + (high.along - low.along) * fraction / 2.0)
+    :swing => fraction * low.along * high.along * (high.level - low.level).sin() / 2.0
+  }
+}
+
+// Returns how far from one station to another a cut crosses, given its levels from each of them.
+fn Sweep.fraction(self, from: Station, to: Station, before: F64, after: F64) -> F64 {
+  (near, far) = match @motion {
+    :slide => (before, after)
+    :swing => (from.along * before.sin().abs(), to.along * after.sin().abs())
+  }
+
+  if near == 0.0 { 0.0 } else { near / (near + far) }
 }
 
 // Returns where the cut at a level meets a span whose ends are on either side of it.
 pub fn Sweep.crossing(self, span: Span, level: F64) -> Point {
-  fraction = (level - span.from.level) / (span.to.level - span.from.level)
-  var point = span.from.point.mix(span.to.point, fraction)
+  @crossing_by(span, level, (level - span.from.level).abs(), (span.to.level - level).abs())
+}
+
+// The same, given how far the cut is in level from each end.
+pub fn Sweep.crossing_by(self, span: Span, level: F64, before: F64, after: F64) -> Point {
+  if before == 0.0 { return span.from.point }
+  if after == 0.0 { return span.to.point }
+  var point = span.from.point.mix(span.to.point, @fraction(span.from, span.to, before, after))
 
   // A horizontal or vertical cut comes out exactly so.
-  if @direction.y == 0.0 { point.y = @line_at(level).0.y }
-  if @direction.x == 0.0 { point.x = @line_at(level).0.x }
+  (origin, direction) = @line_at(level)
+  if direction.y == 0.0 { point.y = origin.y }
+  if direction.x == 0.0 { point.x = origin.x }
   point
 }
 
 // Returns a point of the cut at a level, and the cut's direction.
 pub fn Sweep.line_at(self, level: F64) -> (Point, Point) {
-  (@origin + @direction.perpendicular() * level, @direction)
+  match @motion {
+    :slide => (@origin + @direction.perpendicular() * level, @direction)
+    :swing if level == tau => (@origin, @direction)
+    :swing => (@origin, @direction.rotate(Point { x: level.cos(), y: level.sin() }))
+  }
+}
+
+// Returns where a cut goes if it has nothing before it, and if it has nothing after it, given the
+// levels of the first corner and the last. A fan's ends meet, so the gap between them has a middle,
+// and those cuts get as near to it as they can without passing the start.
+pub fn Sweep.end_levels(self, first: F64, last: F64) -> (F64, F64) {
+  if @motion is :slide { return (first, last) }
+  middle = (first + (last - tau)) / 2.0
+  (max(middle, 0.0), max(min(middle + tau, tau), last))
 }
