@@ -8,7 +8,8 @@ pub module
 import math { ExactSum }
 import ./core/area_table { find_levels }
 import ./core/carve { Carving, carve }
-import ./core/faces { Face, find_faces }
+import ./core/faces { Face, find_faces, is_in_range }
+import ./core/fan { fan_boundary }
 import ./core/problem
 import ./core/shape { total_area }
 import ./core/sweep { Boundary, Sweep, parallel_boundary }
@@ -22,11 +23,19 @@ pub type RingName = problem.RingName
 pub fn point(x: F64, y: F64) -> Point { Point { x, y } }
 
 // How the cuts run. Each share lies to the left of the one before, as you look along a cut with y
-// pointing up, so `:parallel(point(1.0, 0.0))` fills from the bottom.
-pub type Layout = parallel(Point)
+// pointing up, so `:parallel(point(1.0, 0.0))` fills from the bottom and a fan turns
+// counterclockwise.
+pub type Layout =
+  // Lines that run in this direction.
+  | parallel(Point)
+  // Rays from this pivot, which may be anywhere. The fan starts in the middle of the widest angle
+  // that has none of the polygon in it, or else along the x axis.
+  | fan(Point)
+  // Rays from a pivot, starting in a direction.
+  | fan_from(Point, Point)
 
-// A line through `origin`, whose `direction` has length 1. `segments` are the parts of it that run
-// through the polygon's inside, in order.
+// A line through `origin`, or in a fan a ray from it, whose `direction` has length 1. `segments`
+// are the parts of it that run through the polygon's inside, in order.
 pub data Cut { origin: Point, direction: Point, segments: List<Segment> }
 
 // `target` is the area that was asked for. The largest piece comes first. Outlines wind
@@ -38,8 +47,9 @@ pub fn Share.area(self) -> F64 { total_area(@pieces) }
 // Pieces that meet only at a point aren't connected.
 pub fn Share.is_disconnected(self) -> Bool { @pieces.size > 1 }
 
-// Cut i lies between shares i and i + 1.
-pub data Division { shares: List<Share>, cuts: List<Cut> }
+// Cut i lies between shares i and i + 1. A fan also has a `start`, between its last share and its
+// first.
+pub data Division { shares: List<Share>, cuts: List<Cut>, start: Cut? }
 
 // Below this, areas lose digits to underflow.
 const least_area = 1e-200
@@ -82,7 +92,7 @@ pub fn divide(parts: [Polygon], shares: [F64], layout: Layout, tolerance: F64 = 
 
   allowed = tolerance * total
   if not results.all(share => share.is_within(allowed)) { fail Problem.out_of_precision }
-  Division { shares: results, cuts: cuts[1..shares.size] }
+  Division { shares: results, cuts: cuts[1..shares.size], start: start_of(boundary.sweep, cuts[0]) }
 }
 
 fn Share.is_within(self, allowed: F64) -> Bool { @area().is_near(@target, allowed) }
@@ -110,10 +120,17 @@ fn areas_before(shares: [F64], weight: F64, total: F64) -> List<F64> {
   areas
 }
 
-fn lay_out(faces: [Face], layout: Layout) -> Boundary {
+fn lay_out(take faces: List<Face>, layout: Layout) -> Boundary {
   match layout {
     :parallel(direction) => parallel_boundary(faces, unit(direction))
+    :fan(pivot) => fan_boundary(faces, checked_pivot(pivot), none)
+    :fan_from(pivot, start) => fan_boundary(faces, checked_pivot(pivot), unit(start))
   }
+}
+
+fn checked_pivot(pivot: Point) -> Point {
+  if not is_in_range(pivot) { fail Problem.bad_pivot }
+  pivot
 }
 
 fn unit(direction: Point) -> Point {
@@ -139,6 +156,14 @@ fn cut_at(boundary: Boundary, levels: [F64]) -> (List<List<Polygon>>, List<Cut>)
   }
 
   (pieces, cuts)
+}
+
+// The cut before the first share is on the starting ray, unless both are in one gap.
+fn start_of(sweep: Sweep, first: Cut) -> Cut? {
+  match sweep.motion {
+    :slide => none
+    :swing => Cut { ..first, direction: sweep.direction }
+  }
 }
 
 fn largest_first(take pieces: List<Polygon>) -> List<Polygon> {

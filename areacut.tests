@@ -100,6 +100,76 @@ test "bad arguments are refused" {
   expect divide([solid(box(0.0, 0.0, 1e-160, 1e-160))], [1.0], upward) fails :no_area
 }
 
+// Returns a cut's direction in degrees from the x axis, to nine places.
+fn Cut.degrees(self) -> F64 {
+  @direction.y.atan2(@direction.x).to_degrees().round_to(9).floor_mod(360.0)
+}
+
+fn Division.angles(self) -> List<F64> { @cuts.map(cut => cut.degrees()) }
+
+test "a fan from the middle of a square cuts it like a pie" {
+  center = point(2.0, 2.0)
+  division = divide([square_with([])], [1.0, 2.0, 5.0], :fan(center))
+  expect division.angles() == [45.0, 135.0] and division.piece_counts() == [1, 1, 1]
+  expect normalized(division.shares[0].pieces[0]) == solid(ring([2.0, 2.0, 4.0, 2.0, 4.0, 4.0]))
+  expect division.start?.segments == [Segment { from: center, to: point(4.0, 2.0) }]
+
+  from_top = divide([square_with([])], [1.0, 3.0], :fan_from(center, point(0.0, 5.0)))
+  expect from_top.angles() == [180.0] and from_top.start?.direction == point(0.0, 1.0)
+}
+
+test "a fan from outside sweeps from one side of the polygon to the other" {
+  division = divide([square_with([])], [1.0, 1.0], :fan(point(each(-3.0, -1e4, 0.0), 2.0)))
+  expect division.angles() == [0.0] and division.piece_counts() == [1, 1]
+  expect division.shares[0].pieces[0].outline.all(corner => corner.y < 2.000001)
+  expect division.start?.segments == []
+}
+
+test "every share of a fan from a well on the boundary reaches the well" {
+  plot = solid(ring([0.1, 0.1, 0.7, 0.3, 0.2, 0.9]))
+  well = plot.outline[0].mix(plot.outline[1], F64(each(0..=10)) / 10.0)
+  division = divide([plot], [1.0, 1.0, 1.0], :fan(well))
+  expect division.piece_counts() == [1, 1, 1]
+  expect division.shares.all(share => share.pieces[0].outline.has(division.cuts[0].origin))
+}
+
+test "a ray that could lie anywhere in an empty angle goes in the middle" {
+  plots = [solid(box(1.0, 0.0, 2.0, 1.0)), solid(box(-1.0, 1.0, 0.0, 2.0))]
+  division = divide(plots, [1.0, 1.0], :fan(point(0.0, 0.0)))
+  expect division.angles() == [67.5] and division.start?.degrees() == 247.5
+}
+
+test "a half dial's needle rests in the empty half when the dial is full" {
+  dial = Layout.fan_from(point(2.0, 0.0), point(1.0, 0.0))
+  expect divide([square_with([])], [0.0, 1.0, 0.0], dial).angles() == [0.0, 270.0]
+}
+
+test "a start that's in a gap stays where it was put" {
+  layout = Layout.fan_from(point(2.0, 0.0), point(-1.0, -1.0))
+  division = divide([square_with([])], [0.0, 1.0, 0.0], layout)
+  expect division.start?.degrees() == 225.0 and division.angles() == [270.0, 225.0]
+}
+
+test "a share that goes all the way around isn't slit at the start" {
+  frame = square_with([box(1.0, 1.0, 3.0, 3.0)])
+  pivot = each(point(2.0, 2.0), point(0.5, 2.0))
+  division = divide([frame], [0.0, 1.0, 0.0], :fan_from(pivot, point(1.0, 0.0)))
+  expect division.piece_counts() == [0, 1, 0] and division.areas() == [0.0, 12.0, 0.0]
+  expect division.shares[1].pieces[0].holes.size == 1
+}
+
+test "pieces that meet only at the pivot are disconnected" {
+  layout = Layout.fan_from(point(2.0, 0.0), point(0.0, 1.0))
+  expect divide([square_with([])], [3.0, 1.0], layout).piece_counts() == [2, 1]
+}
+
+test "a bad pivot or start is refused" {
+  (plot, nowhere) = ([square_with([])], point(0.0, each(F64.nan(), F64.infinity(), 1e101)))
+  expect divide(plot, [1.0], :fan(nowhere)) fails :bad_pivot
+  expect divide(plot, [1.0], :fan_from(nowhere, point(1.0, 0.0))) fails :bad_pivot
+  expect divide(plot, [1.0], :fan_from(point(1.0, 1.0), point(0.0, 0.0))) fails :bad_direction
+}
+
 test "a problem says where it is" {
   _ = divide([square_with([[]])], [1.0], upward) catch e {
     expect "{e}" == "hole 0 of part 0 has fewer than three corners"

@@ -41,10 +41,16 @@ pub fn carve(boundary: Boundary, levels: [F64]) -> Carving {
     var carver = Carver { sweep: boundary.sweep, levels }
     for track in tracks { carver.follow(boundary.spans[track.first..track.end]) }
     carver.join_chains(edit segments)
-    for band, walks in carver.walks_by_band() { bands[band].append(assemble(walks)) }
+    if bands.size == 1 {
+      // A band that has everything is left whole, where a fan would slit it along its start.
+      bands[0].append(assemble(tracks.map(track => boundary.corners(track))))
+    } else {
+      for band, walks in carver.walks_by_band() { bands[band].append(assemble(walks)) }
+    }
   }
 
   for edit parts in segments { parts.sort_by(segment => boundary.sweep.along(segment.from)) }
+  if boundary.sweep.motion is :swing { segments[levels.size - 1] = segments[0] }
   Carving { bands, segments }
 }
 
@@ -92,7 +98,9 @@ fn Carver.follow(edit self, spans: [Span]) {
 fn Carver.add_point(edit self, point: Point) { @chains[@chains.size - 1].points.push(point) }
 
 fn Carver.add_node(edit self, slot: Slot, point: Point) -> Node {
-  node = Node { cut: slot / 2, along: @sweep.along(point), point }
+  // A fan's last cut is its first again, or else one of the two is in a gap and has no nodes.
+  cut = if @sweep.motion is :swing { slot / 2 % (@levels.size - 1) } else { slot / 2 }
+  node = Node { cut, along: @sweep.along(point), point }
   @nodes.push(node)
   node
 }

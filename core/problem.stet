@@ -21,6 +21,7 @@ pub type Problem =
   | bad_share(Int)
   | bad_share_total
   | bad_direction
+  | bad_pivot
   | bad_tolerance
   | out_of_precision
 
@@ -36,6 +37,7 @@ Problem is Shown {
       :bad_share(index) => "share {index} is negative or isn't finite"
       :bad_share_total => "the shares don't add up to a finite number above 0"
       :bad_direction => "the direction is zero or isn't finite"
+      :bad_pivot => "the pivot has a coordinate that isn't between -1e100 and 1e100"
       :bad_tolerance => "the tolerance isn't a finite number above 0"
       :out_of_precision => "rounding in these coordinates is too coarse to meet the tolerance"
     }

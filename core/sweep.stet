@@ -26,6 +26,10 @@ pub data Track { face: Int, first: Int, end: Int }
 
 pub data Boundary { sweep: Sweep, spans: List<Span> = [], tracks: List<Track> = [] }
 
+pub fn Boundary.corners(self, track: Track) -> List<Point> {
+  @spans[track.first..track.end].map(span => span.from.point)
+}
+
 // Lays the faces out for cuts that are parallel to a direction of length 1.
 pub fn parallel_boundary(faces: [Face], direction: Point) -> Boundary {
   (low, high) = bounds(faces)
