@@ -1,0 +1,185 @@
+// Divides random mosaics, and checks each rule against the plain version.
+
+import math { pi, tau }
+import random { Rng }
+import ../areacut { Cut, Division, Layout, Point, Polygon, Segment, divide, point }
+import ../core/faces { find_faces }
+import ../core/shape { Ring }
+import ./model { area, count_pieces, distance_to_edge, strips, wedges, winding }
+import ./mosaic { edges, map_rings, outline_tiles, random_tiles, side, straightened }
+
+// Moves the grid to where its coordinates are rounded, so that corners only nearly line up.
+data Placement { spin: Point, shift: Point }
+
+const on_grid = Placement { spin: Point { x: 1.0, y: 0.0 }, shift: Point { x: 0.0, y: 0.0 } }
+
+fn Placement.there(self, p: Point) -> Point { p.rotate(@spin) + @shift }
+fn Placement.back(self, p: Point) -> Point { @turned_back(p - @shift) / @spin.length() }
+
+fn Placement.turned_back(self, v: Point) -> Point {
+  v.rotate(point(@spin.x, -@spin.y)) / @spin.length()
+}
+
+fn Placement.cut_back(self, cut: Cut) -> Cut {
+  segments = cut.segments.map(part => Segment { from: @back(part.from), to: @back(part.to) })
+  Cut { origin: @back(cut.origin), direction: @turned_back(cut.direction), segments }
+}
+
+// Returns weights that are often whole tiles, so that cuts fall on corners and in gaps.
+fn random_shares(edit rng: Rng, tile_count: Int) -> List<F64> {
+  total = tile_count * [1, 1, 2, 7][rng.below(4)]
+  marks = [0] + List.filled_by(rng.below(5), _ => rng.below(total + 1)).sorted() + [total]
+  List.filled_by(marks.size - 1, i => F64(marks[i + 1] - marks[i]))
+}
+
+fn random_direction(edit rng: Rng) -> Point {
+  direction = point(F64(rng.below(5) - 2), F64(rng.below(5) - 2))
+  if direction == point(0.0, 0.0) { point(rng.normal(), rng.normal()) } else { direction }
+}
+
+fn random_pivot(edit rng: Rng) -> Point {
+  point(F64(rng.below(2 * side + 5) - 2), F64(rng.below(2 * side + 5) - 2)) / 2.0
+}
+
+fn check_random_division(edit rng: Rng, is_fan: Bool) {
+  tiles = random_tiles(edit rng)
+  shares = random_shares(edit rng, tiles.size)
+  (direction, pivot) = (random_direction(edit rng), random_pivot(edit rng))
+  var parts = outline_tiles(tiles), place = on_grid
+  if rng.chance(0.5) {
+    spin = point(rng.normal(), rng.normal()).normalize_or_zero() * (0.5 + rng.float())
+    place = Placement { spin, shift: point(rng.normal(), rng.normal()) * 10.0 }
+    parts = map_rings(parts, ring => ring.map(corner => place.there(corner)))
+  } else {
+    parts = map_rings(parts, ring => straightened(ring))
+  }
+
+  layout: Layout = if not is_fan {
+    :parallel(direction.rotate(place.spin))
+  } else if rng.chance(0.5) {
+    :fan(place.there(pivot))
+  } else {
+    :fan_from(place.there(pivot), direction.rotate(place.spin))
+  }
+
+  division = divide(parts, shares, layout)
+  expect division.shares.size == shares.size and division.cuts.size == shares.size - 1
+  check_seams(division, parts)
+
+  cuts = division.cuts.map(cut => place.cut_back(cut))
+  cells = if division.start is some(ray) {
+    start = place.cut_back(ray)
+    angles = List.filled_by(cuts.size, i => {
+      angle = angle_from(start, cuts[i].direction)
+      if angle < 1e-9 and shares[..i + 1].any(share => share > 0.0) { tau } else { angle }
+    })
+
+    expect (start.origin - pivot).length() < 1e-12
+    for angle in angles { check_fan_gap(tiles, start, angle) }
+    wedges(tiles, start, angles)
+  } else {
+    for cut in cuts { check_parallel_gap(tiles, cut) }
+    strips(tiles, direction.normalize_or_zero(), cuts)
+  }
+
+  for i, share in division.shares {
+    pieces = map_rings(share.pieces, ring => ring.map(corner => place.back(corner)))
+    target = F64(tiles.size) / 2.0 * shares[i] / math.sum(shares)
+    expect math.sum_of(cells[i], cell => area(cell)).is_near(target, 1e-10)
+    check_pieces(pieces, cells[i])
+    expect share.is_disconnected() == (count_pieces(cells[i]) > 1)
+    expect share.pieces.all(piece => find_faces([piece]).size == 1)
+  }
+
+  for cut in cuts { check_segments(tiles, cut, is_fan) }
+}
+
+fn rings(piece: Polygon) -> List<Ring> { [piece.outline] + piece.holes }
+
+// The pieces cover the same ground as the cells, once.
+fn check_pieces(pieces: [Polygon], cells: [Ring]) {
+  expect pieces.size == count_pieces(cells)
+  expect pieces.all(
+    piece => area(piece.outline) > 0.0 and piece.holes.all(hole => area(hole) < 0.0)
+  )
+
+  all_rings = pieces.flat_map(piece => rings(piece))
+  expect math
+    .sum_of(all_rings, ring => area(ring))
+    .is_near(math.sum_of(cells, cell => area(cell)), 1e-10)
+  for cell in cells {
+    var middle = point(0.0, 0.0)
+    for corner in cell { middle += corner / F64(cell.size) }
+    depths = pieces.map(piece => rings(piece).sum(ring => winding(ring, middle)))
+    expect depths.filter(depth => depth != 0) == [1]
+  }
+}
+
+// Every corner is kept, and every edge of a piece is either exactly an edge of its neighbor or on
+// the polygon's boundary.
+fn check_seams(division: Division, parts: [Polygon]) {
+  given = parts.flat_map(part => rings(part)).flat_map(ring => edges(ring))
+  pieces = division.shares.flat_map(share => share.pieces)
+  made = pieces.flat_map(piece => rings(piece)).flat_map(ring => edges(ring))
+  expect given.all(((corner, _)) => made.any(edge => edge.0 == corner))
+  for (from, to) in made {
+    expect made.has((to, from)) or given.any(((a, b)) => {
+      distance_to_edge(from, a, b) < 1e-12 and distance_to_edge(to, a, b) < 1e-12
+    })
+  }
+}
+
+// A point of a cut is on one of its segments just when there's a tile on both sides of it.
+fn check_segments(tiles: [Ring], cut: Cut, is_ray: Bool) {
+  nearest = if is_ray { 0.0 } else { cut.direction.dot(point(2.0, 2.0) - cut.origin) - 3.0 }
+  for step in 0..20 {
+    p = cut.origin + cut.direction * (nearest + (F64(step) + 0.5) / pi)
+    aside = cut.direction.perpendicular() * 1e-10
+    is_inside = [p + aside, p - aside].all(q => tiles.any(tile => winding(tile, q) == 1))
+    expect cut.segments.any(part => distance_to_edge(p, part.from, part.to) < 1e-11) == is_inside
+  }
+}
+
+// Given the range of positions that each tile covers, a cut that's clear of them all and has tiles
+// on both sides is halfway between the nearest two.
+fn check_gap(ranges: [(F64, F64)], cut: F64) {
+  before = ranges.filter(range => range.0 < cut - 1e-9).map(range => range.1).max() else return
+  after = ranges.filter(range => range.1 > cut + 1e-9).map(range => range.0).min() else return
+  if before < after { expect cut.is_near((before + after) / 2.0, 1e-9) }
+}
+
+fn check_parallel_gap(tiles: [Ring], cut: Cut) {
+  sides = tiles.map(tile => tile.map(corner => cut.direction.cross(corner - cut.origin)).sorted())
+  check_gap(sides.map(sorted => (sorted[0], sorted[2])), 0.0)
+}
+
+fn angle_from(ray: Cut, direction: Point) -> F64 {
+  angle = ray.direction.cross(direction).atan2(ray.direction.dot(direction))
+  if angle < -1e-9 { angle + tau } else { max(angle, 0.0) }
+}
+
+// Each edge covers a range of angles. One that crosses the start is counted at both ends.
+fn check_fan_gap(tiles: [Ring], start: Cut, angle: F64) {
+  var ranges = List<(F64, F64)>()
+  for (from, to) in tiles.flat_map(tile => edges(tile)) {
+    (a, b) = (from - start.origin, to - start.origin)
+    if a.cross(b) < 1e-9 { continue }
+
+    low = angle_from(start, a)
+    high = low + a.cross(b).atan2(a.dot(b))
+    ranges.push((low, high))
+    if high > tau + 1e-9 { ranges.push((low - tau, high - tau)) }
+  }
+
+  check_gap(ranges, angle)
+}
+
+test "parallel cuts agree with the plain version" (seed: u32) {
+  var rng = random.new(seed)
+  check_random_division(edit rng, false)
+}
+
+test "fans agree with the plain version" (seed: u32) {
+  var rng = random.new(seed)
+  check_random_division(edit rng, true)
+}
