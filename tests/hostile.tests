@@ -1,0 +1,148 @@
+// Input that's invalid, or valid by no more than a rounding error.
+
+import math { tau }
+import random { Rng }
+import ../areacut { Division, Layout, Point, Polygon, divide, point }
+import ../core/faces { find_faces }
+import ../core/shape { Ring }
+import ./model { area, winding }
+import ./mosaic { edges, map_rings, outline_tiles, random_tiles, straightened }
+
+fn side_of(a: Point, b: Point, p: Point) -> F64 { (b - a).cross(p - a) }
+
+// On a small grid, a polygon is valid if no edges cross, and all along each edge the ground is
+// covered once on its inner side and not at all on its outer one.
+fn is_valid(polygon: Polygon) -> Bool {
+  rings = [wound(polygon.outline, 1.0)] + polygon.holes.map(hole => wound(hole, -1.0))
+  if rings.any(ring => area(ring) == 0.0) { return false }
+
+  all = rings.flat_map(ring => edges(ring)).filter(((a, b)) => a != b)
+  for (a, b) in all {
+    for (c, d) in all {
+      if side_of(a, b, c) * side_of(a, b, d) < 0.0 and side_of(c, d, a) * side_of(c, d, b) < 0.0 {
+        return false
+      }
+    }
+
+    for step in 0..12 {
+      (p, aside) = (a.mix(b, (F64(step) + 0.5) / 12.0), (b - a).perpendicular() * 1e-6)
+      if [p + aside, p - aside].map(q => rings.sum(ring => winding(ring, q))) != [1, 0] {
+        return false
+      }
+    }
+  }
+
+  true
+}
+
+fn wound(ring: Ring, sign: F64) -> Ring {
+  if area(ring) * sign < 0.0 { ring.reversed() } else { ring }
+}
+
+fn scribble(edit rng: Rng, corners: Int) -> Ring {
+  List.filled_by(corners, _ => point(F64(rng.below(5)), F64(rng.below(5))))
+}
+
+test "a scribble is divided if it's valid, and refused if it isn't" (seed: u32) {
+  var rng = random.new(seed)
+  square: Ring = [point(0.0, 0.0), point(4.0, 0.0), point(4.0, 4.0), point(0.0, 4.0)]
+  outline = if rng.chance(0.5) { square } else { scribble(edit rng, 3 + rng.below(5)) }
+  holes = List.filled_by(rng.below(3), _ => scribble(edit rng, 3 + rng.below(2)))
+  polygon = Polygon { outline, holes }
+  layout = Layout.fan(scribble(edit rng, 1)[0])
+  if is_valid(polygon) {
+    expect divide([polygon], [1.0, 2.0], layout) succeeds
+  } else {
+    expect divide([polygon], [1.0, 2.0], layout) fails :tangled(_)
+      | :edges_overlap(_)
+      | :too_few_corners(_)
+  }
+}
+
+fn jittered(edit rng: Rng, p: Point, amount: F64) -> Point {
+  p + point(F64(rng.below(7) - 3), F64(rng.below(7) - 3)) * amount
+}
+
+// Some weights are so small that their two cuts are within rounding of each other.
+fn uneven_shares(edit rng: Rng) -> List<F64> {
+  tiny = [0.0, 1e-300, 1e-17, 1e-15, 1e-14, 1e-13, 1e-11]
+  var shares = List.filled_by(rng.below(6), _ => {
+    if rng.chance(0.4) { tiny[rng.below(tiny.size)] } else { F64(1 + rng.below(3)) }
+  })
+
+  shares.insert(rng.below(shares.size + 1), 1.0)
+  shares
+}
+
+fn any_layout(edit rng: Rng, pivot: Point, direction: Point) -> Layout {
+  match rng.below(3) {
+    0 => :parallel(direction)
+    1 => :fan(pivot)
+    else => :fan_from(pivot, direction)
+  }
+}
+
+fn Division.pieces(self) -> List<Polygon> { @shares.flat_map(share => share.pieces) }
+
+test "cracks and needles as thin as rounding don't spoil the areas" (seed: u32) {
+  var rng = random.new(seed)
+  amount = [2e-16, 1e-15, 5e-15, 1e-13][rng.below(4)]
+  tiles = random_tiles(edit rng)
+  var parts = outline_tiles(tiles)
+  if rng.chance(0.5) { parts = map_rings(parts, ring => straightened(ring)) }
+
+  // Moving corners apart may tangle rings that touched, so only the moves that don't are kept.
+  for _ in 0..20 {
+    var moved = copy parts
+    edit part = moved[rng.below(moved.size)]
+    which = rng.below(part.holes.size + 1)
+    edit ring = if which == 0 { part.outline } else { part.holes[which - 1] }
+    at = rng.below(ring.size)
+    ring[at] = jittered(edit rng, ring[at], amount)
+    _ = find_faces(moved) catch :tangled(_) | :edges_overlap(_) { continue }
+    parts = moved
+  }
+
+  pivot = jittered(edit rng, point(F64(rng.below(9)), F64(rng.below(9))) / 2.0, amount)
+  direction = jittered(edit rng, point(1.0, F64(rng.below(3) - 1)), amount)
+  layout =
+    any_layout(edit rng, pivot, if rng.chance(0.5) { direction } else { direction.perpendicular() })
+  pieces = divide(parts, uneven_shares(edit rng), layout, tolerance: 1e-12).pieces()
+
+  all_rings = pieces.flat_map(piece => [piece.outline] + piece.holes)
+  for x in 0..8 {
+    for y in 0..8 {
+      p = point(F64(x) + 0.3183, F64(y) + 0.5772) / 2.0
+      expect all_rings.sum(ring => winding(ring, p)) == tiles.sum(tile => winding(tile, p))
+    }
+  }
+}
+
+// Returns a spiky ring whose corners are between one and two times `radius` from the origin.
+fn star(edit rng: Rng, radius: F64) -> Ring {
+  count = 8 + rng.below(40)
+  List.filled_by(count, i => {
+    angle = (F64(i) + 0.9 * rng.float()) / F64(count) * tau
+    point(angle.cos(), angle.sin()) * radius * (1.0 + rng.float())
+  })
+}
+
+test "a star of any size, on any map, divides into pieces that can be divided again" (seed: u32) {
+  var rng = random.new(seed)
+  (radius, center) = [
+    (1e-90, point(0.0, 0.0)),
+    (1e90, point(1e91, 0.0)),
+    (100.0, point(500_000.0, 5_400_000.0)),  // Meters on a national grid.
+    (0.001, point(174.7, -41.3)),            // Longitude and latitude.
+  ][rng.below(4)]
+
+  frame = Polygon { outline: star(edit rng, radius), holes: [star(edit rng, radius / 4.0)] }
+  parts = map_rings([frame], ring => ring.map(corner => corner + center))
+  corners = parts[0].outline
+  (a, b) = edges(corners)[rng.below(corners.size)]
+  anywhere = center + point(rng.normal(), rng.normal()) * radius * [1.0, 1000.0][rng.below(2)]
+  pivot = [a, a.mix(b, rng.float()), center, anywhere][rng.below(4)]
+  shares = List.filled_by(1 + rng.below(12), _ => rng.float() + 0.01)
+  division = divide(parts, shares, any_layout(edit rng, pivot, b - a))
+  for share in division.shares { expect find_faces(share.pieces).size == share.pieces.size }
+}
