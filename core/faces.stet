@@ -5,6 +5,7 @@
 // that cross are next to each other at some time before they do.
 
 import graph { UnionFind }
+import ./lineup { Lineup }
 import ./problem { Problem, RingName }
 import ./shape { Point, Polygon, Ring, signed_area, turn }
 
@@ -17,7 +18,7 @@ pub data Face { walks: List<Ring> }
 type Edge { left: Point, right: Point, is_floor: Bool, part: Int, next: Int = 0 }
 
 // `crossed` lists the edges that the line crosses, from the bottom up.
-type Scan { edges: List<Edge>, crossed: List<Int> = [], faces: UnionFind = UnionFind.new() }
+type Scan { edges: List<Edge>, crossed: Lineup = Lineup.new(), faces: UnionFind = UnionFind.new() }
 
 // Areas are sums of products of coordinates, and this keeps them far from overflow.
 pub fn is_in_range(point: Point) -> Bool { point.x.abs() <= 1e100 and point.y.abs() <= 1e100 }
@@ -83,10 +84,12 @@ fn Edge.crosses(self, other: Edge) -> Bool {
 
 // Moves the line past a corner, given the edges whose left end it is.
 fn Scan.pass(edit self, corner: Point, take starting: List<Int>) {
-  first = @crossed.partition_point(edge => @edges[edge].side(corner) > 0)
-  var end = first
-  while end < @crossed.size and @edges[@crossed[end]].side(corner) == 0 { end += 1 }
-  ending = copy @crossed[first..end]
+  @crossed.seek(edge => @edges[edge].side(corner) > 0)
+  var ending = List<Int>()
+  while @crossed.next() is some(edge) and @edges[edge].side(corner) == 0 {
+    ending.push(edge)
+    @crossed.remove_next()
+  }
 
   // A corner may touch the middle of an edge, which then becomes two.
   for edge in ending {
@@ -103,19 +106,24 @@ fn Scan.pass(edit self, corner: Point, take starting: List<Int>) {
     }
   }
 
-  @crossed.replace_range(first, end, starting)
-  for above in first..=first + starting.size { @check_space_below(above, corner) }
+  for edge in starting {
+    @check_between(@crossed.previous(), edge, corner)
+    @crossed.insert(edge)
+  }
+
+  @check_between(@crossed.previous(), @crossed.next(), corner)
   @link(starting, ending)
 }
 
-// Checks the space below a position in `crossed`. If it's inside, its two edges bound one face.
-fn Scan.check_space_below(edit self, position: Int, corner: Point) {
-  has_floor = position > 0 and @edges[@crossed[position - 1]].is_floor
-  has_ceiling = position < @crossed.size and not @edges[@crossed[position]].is_floor
+// Checks the space between two edges that have become neighbors, or beyond the lowest or highest
+// one. If it's inside, its two edges bound one face.
+fn Scan.check_between(edit self, below: Int?, above: Int?, corner: Point) {
+  has_floor = below is some(edge) and @edges[edge].is_floor
+  has_ceiling = above is some(edge) and not @edges[edge].is_floor
   if has_floor != has_ceiling { fail Problem.tangled(corner) }
-  if position == 0 or position == @crossed.size { return }
 
-  (lower, upper) = (@crossed[position - 1], @crossed[position])
+  lower = below else return
+  upper = above else return
   if @edges[lower].crosses(@edges[upper]) { fail Problem.tangled(corner) }
   if has_floor {
     if @edges[lower].part != @edges[upper].part { fail Problem.tangled(corner) }
