@@ -56,37 +56,61 @@ fn point_inside(ring: [Point]) -> Point {
   var crossings = List<F64>()
   for i, from in ring {
     to = ring[(i + 1) % ring.size]
-    if (from.y <= y) != (to.y <= y) {
-      crossings.push(from.mix(to, (y - from.y) / (to.y - from.y)).x)
-    }
+    if (from.y <= y) != (to.y <= y) { crossings.push(x_at(from, to, y)) }
   }
 
   crossings.sort()
   Point { x: (crossings[0] + crossings[1]) / 2.0, y }
 }
 
-// Returns the piece whose outline is around each point. An edge to a point's right adds its piece's
-// number if it runs up and subtracts it if it runs down, so all other outlines cancel out.
+// An edge of an outline. Its number is its piece's, counting from 1, and negative if it runs down.
+type Wall { low: Point, high: Point, number: Int }
+
+// Returns the piece whose outline is around each point. That's the sum of the numbers of the walls
+// to the point's right, in which all other outlines cancel out.
 fn find_owners(pieces: [Polygon], points: [Point]) -> List<Int?> {
-  by_height = List.filled_by(points.size, i => i).sorted_by(i => points[i].y)
-  sorted = by_height.map(i => points[i])
-  var sums = List.filled(points.size, 0)
+  if points.is_empty() { return [] }
+
+  var walls = List<Wall>()
   for index, piece in pieces {
     for i, from in piece.outline {
       to = piece.outline[(i + 1) % piece.outline.size]
-      (low, high, number) = if from.y < to.y {
-        (from, to, index + 1)
-      } else {
-        (to, from, -index - 1)
-      }
-
-      first = sorted.partition_point(point => point.y < low.y)
-      end = sorted.partition_point(point => point.y < high.y)
-      for at in first..end {
-        if turn(low, high, sorted[at]) > 0 { sums[by_height[at]] += number }
-      }
+      if from.y < to.y { walls.push(Wall { low: from, high: to, number: index + 1 }) }
+      if from.y > to.y { walls.push(Wall { low: to, high: from, number: -index - 1 }) }
     }
   }
 
+  by_height = List.filled_by(points.size, i => i).sorted_by(i => points[i].y)
+  var sums = List.filled(points.size, 0)
+  add_walls_on_right(walls, points, by_height, edit sums)
   sums.map(sum => if 1 <= sum <= pieces.size { some(sum - 1) } else { none })
 }
+
+// The walls that pass all of the chosen points are in one order from left to right, so each point
+// finds its place among them by a search. The others are left for the lower and the upper half.
+fn add_walls_on_right(walls: [Wall], points: [Point], by_height: [Int], edit sums: [Int]) {
+  claim terminates
+  decreases by_height.size
+
+  (bottom, top) = (points[by_height[0]].y, points[by_height[by_height.size - 1]].y)
+  var passing = List<Wall>(), others = List<Wall>()
+  for wall in walls {
+    if wall.high.y <= bottom or top < wall.low.y { continue }
+    if wall.low.y <= bottom and top < wall.high.y { passing.push(wall) } else { others.push(wall) }
+  }
+
+  passing.sort_by(wall => x_at(wall.low, wall.high, (bottom + top) / 2.0))
+  var sum_from = List.filled(passing.size + 1, 0)
+  for i, wall in reverse passing { sum_from[i] = sum_from[i + 1] + wall.number }
+  for i in by_height {
+    sums[i] += sum_from[passing.partition_point(wall => turn(wall.low, wall.high, points[i]) <= 0)]
+  }
+
+  half = by_height.size / 2
+  if half == 0 or others.is_empty() { return }
+  add_walls_on_right(others, points, by_height[..half], edit sums)
+  add_walls_on_right(others, points, by_height[half..], edit sums)
+}
+
+// Returns where the line through two points is at a height.
+fn x_at(a: Point, b: Point, y: F64) -> F64 { a.mix(b, (y - a.y) / (b.y - a.y)).x }

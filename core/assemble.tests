@@ -1,3 +1,4 @@
+import random
 import ./figures { box, ring, solid }
 
 test "each hole goes to the outline around it" {
@@ -31,3 +32,21 @@ test "a hole that's one unit in the last place high finds its outline" {
   hole = box(1.0, bottom, 2.0, bottom + F64.epsilon()).reversed()
   expect assemble([box(0.0, 0.0, 3.0, 3.0), hole])[0].holes == [hole]
 }
+
+test "many slanted outlines each get their own holes" (seed: u32) {
+  var rng = random.new(seed)
+  slant = rng.normal()
+  pieces = List.filled_by(1 + rng.below(10), i => {
+    (x, bottom, height) = (F64(i), F64(rng.below(4)), 1 + rng.below(5))
+    holes = List.filled_by(rng.below(height + 1), j => {
+      box(x + 0.2, bottom + F64(j) + 0.2, x + 0.6, bottom + F64(j) + 0.6).reversed()
+    })
+
+    outline = box(x, bottom, x + 0.9, bottom + F64(height))
+    Polygon { outline: sheared(outline, slant), holes: holes.map(hole => sheared(hole, slant)) }
+  })
+
+  expect assemble(pieces.flat_map(piece => piece.holes + [piece.outline])) == pieces
+}
+
+fn sheared(ring: Ring, slant: F64) -> Ring { ring.map(p => Point { x: p.x + slant * p.y, y: p.y }) }
