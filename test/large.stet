@@ -1,0 +1,76 @@
+// Divides large polygons, checks how many pieces come back, and prints how long each took.
+
+import math { tau }
+import random
+import ../areacut { Layout, Point, Polygon, divide, point }
+
+fn around(count: Int, radius: fn(Int, F64) -> F64) -> List<Point> {
+  List.filled_by(count, i => {
+    angle = F64(i) / F64(count) * tau
+    point(angle.cos(), angle.sin()) * radius(i, angle)
+  })
+}
+
+fn square(x: F64, y: F64, side: F64) -> List<Point> {
+  [point(x, y), point(x + side, y), point(x + side, y + side), point(x, y + side)]
+}
+
+fn coast(corners: Int) -> Polygon {
+  var rng = random.new(1)
+  outline = around(corners, (_, angle) => {
+    1000.0 + 200.0 * (7.0 * angle).sin() + 20.0 * (301.0 * angle).sin() + 0.1 * rng.float()
+  })
+
+  Polygon { outline }
+}
+
+// Any line through the middle crosses a good part of its edges.
+fn urchin(corners: Int) -> Polygon {
+  Polygon { outline: around(corners, (i, _) => if i % 2 == 0 { 1000.0 } else { 100.0 }) }
+}
+
+fn grid(side: Int) -> List<List<Point>> {
+  List.filled_by(side * side, i => square(F64(i % side) + 0.25, F64(i / side) + 0.25, 0.5))
+}
+
+fn sieve(side: Int) -> Polygon {
+  Polygon { outline: square(0.0, 0.0, F64(side)), holes: grid(side) }
+}
+
+// Each tooth has a hole near its tip.
+fn comb(teeth: Int) -> Polygon {
+  var outline: List<Point> = [point(0.0, 0.0), point(F64(teeth), 0.0)]
+  for i in reverse 0..teeth {
+    x = F64(i)
+    outline.extend([point(x + 1.0, 1.0), point(x + 0.5, 1.0), point(x + 0.5, 9.0), point(x, 9.0)])
+  }
+
+  Polygon { outline, holes: List.filled_by(teeth, i => square(F64(i) + 0.1, 8.0, 0.3)) }
+}
+
+data WrongPieces { found: Int, expected: Int }
+
+fn run(name: Str, parts: [Polygon], count: Int, layout: Layout, expected: Int? = none) {
+  start = Clock.monotonic()
+  division = divide(parts, List.filled(count, 1.0), layout)
+  took = Clock.monotonic() - start
+  found = division.shares.sum(share => share.pieces.size)
+  Console.print("{name}: {count} shares in {found} pieces, {took.ms()} ms")
+  if expected is some(pieces) and found != pieces { fail WrongPieces { found, expected: pieces } }
+}
+
+fn main() {
+  (level, slanted) = (Layout.parallel(point(1.0, 0.0)), Layout.parallel(point(3.0, 1.0)))
+  pie = Layout.fan(point(0.0, 0.0))
+
+  run("coast of 1,000,000 corners, strips", [coast(1_000_000)], 1000, slanted)
+  run("coast of 1,000,000 corners, fan", [coast(1_000_000)], 1000, pie, 1000)
+  run("urchin of 1,000,000 corners, strips", [urchin(1_000_000)], 10, slanted)
+  run("urchin of 1,000,000 corners, fan", [urchin(1_000_000)], 10, pie, 10)
+  run("250,000 holes, strips", [sieve(500)], 100, level, 100)
+  run("250,000 holes, fan", [sieve(500)], 100, pie)
+  run("250,000 islands", grid(500).map(outline => Polygon { outline }), 100, level, 250_000)
+  run("comb of 100,000 teeth with holes", [comb(100_000)], 2, level, 100_001)
+  run("square, strips", [sieve(1)], 200_000, slanted)
+  run("square, fan", [Polygon { outline: square(-1.0, -1.0, 3.0) }], 200_000, pie, 200_000)
+}
