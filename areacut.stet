@@ -74,6 +74,8 @@ pub fn divide(parts: [Polygon], shares: [F64], layout: Layout, tolerance: F64 = 
     }
   }
 
+  claim if shares.any(share => share < 0.0 or not share.is_finite()) { fails }
+
   if not (tolerance > 0.0 and tolerance.is_finite()) { fail Problem.bad_tolerance }
   weight = total_weight(shares)
   faces = find_faces(parts)
@@ -99,6 +101,7 @@ fn Share.is_within(self, allowed: F64) -> Bool { @area().is_near(@target, allowe
 
 fn total_weight(shares: [F64]) -> F64 {
   claim if succeeds { identical(result, math.exact_sum(shares)) }
+  claim if succeeds { every share in shares { share >= 0.0 and share.is_finite() } }
 
   for i, share in shares {
     if not (share >= 0.0 and share.is_finite()) { fail Problem.bad_share(i) }

@@ -25,6 +25,10 @@ type Section { first: Int, last: Int, low: Row, high: Row, spans: List<Int>, set
 // miss its area by up to `leeway` to lie in a gap.
 pub fn find_levels(boundary: Boundary, areas: [F64], total: F64, leeway: F64) -> List<F64> {
   claim result.size == areas.size
+  claim every i in 1..result.size { not (result[i] < result[i - 1]) }
+  claim every i in 1..result.size {
+    if areas[i] == areas[i - 1] { identical(result[i], result[i - 1]) }
+  }
 
   table = Table.new(boundary, leeway)
   whole = table.whole(total)
@@ -35,6 +39,12 @@ pub fn find_levels(boundary: Boundary, areas: [F64], total: F64, leeway: F64) ->
   (start, finish) = boundary.sweep.end_levels(whole.low.level, whole.high.level)
   rests = [Row { level: start, area: 0.0 }] + middles + [Row { level: finish, area: total }]
   for i, area in areas {
+    invariant levels.size == areas.size
+    invariant every j in 1..i { not (levels[j] < levels[j - 1]) }
+    invariant every j in 1..i {
+      if areas[j] == areas[j - 1] { identical(levels[j], levels[j - 1]) }
+    }
+
     // Moving into a gap mustn't swallow a small share beside it.
     reach = max(table.snap, min(leeway, distance_to_others(areas, area) / 3.0))
     rest = nearest(rests, area)
