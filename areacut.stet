@@ -101,7 +101,9 @@ fn Share.is_within(self, allowed: F64) -> Bool { @area().is_near(@target, allowe
 
 fn total_weight(shares: [F64]) -> F64 {
   claim if succeeds { identical(result, math.exact_sum(shares)) }
-  claim if succeeds { every share in shares { share >= 0.0 and share.is_finite() } }
+  claim if succeeds {
+    every share in shares { share >= 0.0 and share.is_finite() }
+  }
 
   for i, share in shares {
     if not (share >= 0.0 and share.is_finite()) { fail Problem.bad_share(i) }

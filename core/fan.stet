@@ -158,11 +158,11 @@ fn add_stretch(edit boundary: Boundary, from: Station, to: Station, quarters: In
 // A span along the starting ray is put at the end of the fan that its inside is on, so that it
 // doesn't hide a gap at the other end.
 fn add_span(edit boundary: Boundary, from: Station, to: Station) {
-  if from.level == to.level and from.point == to.point { return }
-
   var span = Span { from, to }
-  if from.level == 0.0 and to.level == 0.0 and to.along < from.along {
-    (span.from.level, span.to.level) = (tau, tau)
+  if from.level == to.level and (to.level == 0.0 or to.level == tau) {
+    // Anywhere else even a span of no length is needed, since a cut may claim just one of its ends.
+    if from.point == to.point { return }
+    if to.along < from.along { (span.from.level, span.to.level) = (tau, tau) }
   }
 
   boundary.spans.push(span)

@@ -146,3 +146,40 @@ test "a star of any size, on any map, divides into pieces that can be divided ag
   division = divide(parts, shares, any_layout(edit rng, pivot, b - a))
   for share in division.shares { expect find_faces(share.pieces).size == share.pieces.size }
 }
+
+fn wild_number(edit rng: Rng) -> F64 {
+  F64(rng.below(7) - 3).ldexp([-1074, -600, -300, -53, 0, 0, 0, 30, 53, 330][rng.below(10)])
+}
+
+fn wild_point(edit rng: Rng) -> Point { point(wild_number(edit rng), wild_number(edit rng)) }
+
+test "numbers of wildly different sizes give an answer or a problem, and no panic" (seed: u32) {
+  var rng = random.new(seed)
+  parts = List.filled_by(1 + rng.below(2), _ => {
+    Polygon { outline: List.filled_by(3 + rng.below(3), _ => wild_point(edit rng)) }
+  })
+
+  layout = any_layout(edit rng, wild_point(edit rng), wild_point(edit rng))
+  shares = uneven_shares(edit rng)
+  division = divide(parts, shares, layout, tolerance: [1e-9, 1.0][rng.below(2)]) catch _ { return }
+  expect division.cuts.all(
+    cut => cut.origin.is_finite() and cut.direction.length().is_near(1.0, 1e-14)
+  )
+  expect division.pieces().all(piece => piece.outline.all(corner => corner.is_finite()))
+}
+
+// Both edges at the pivot have the same angle, but only the short one is within rounding of a cut.
+test "a needle whose tip is the pivot may have just one side on a cut" {
+  speck: Ring = [point(0.0, 3.0), point(1.1102230246251565e-16, 3.0), point(5e-324, F64.epsilon())]
+  needle: Ring = [
+    point(-2147483648.0, -2.0),
+    point(-1.5e-323, -2.0),
+    point(-F64.epsilon(), 0.0),
+    point(9.818186930595453e-91, -1.5e-323),
+    point(-3.0, 4.909093465297727e-91),
+  ]
+
+  parts = [Polygon { outline: speck }, Polygon { outline: needle }]
+  layout = Layout.fan_from(point(-5e-324, 0.0), point(-3221225472.0, -9007199254740992.0))
+  expect divide(parts, [1.0, 1e-15, 1.0, 1e-17], layout, tolerance: 1.0) succeeds
+}
