@@ -15,3 +15,17 @@
 4. A cut that could lie anywhere in an empty gap goes in the middle.
 5. A share is called disconnected exactly when it's in more than one piece.
 6. A polygon with no well-defined inside is refused, and never cut into nonsense.
+
+## Other rules
+- A cut counts as able to lie in a gap if that's within a third of the tolerance, and would take no
+  more than a third of a share beside it. Other cuts are as exact as rounding allows.
+- A parallel cut with no area before it, or none after it, touches the polygon's first or last
+  corner, since the space beyond has no middle.
+- Such a cut in a fan goes in the middle of the gap that the start is in, or stays on the start if it
+  would have to pass it.
+- A cut that's within rounding of a corner goes through it, and a pivot that's within rounding of
+  the boundary is taken to be on it. So a share as small as rounding may get no pieces.
+- A piece's outline winds counterclockwise and its holes clockwise. It may have corners that don't
+  turn.
+- Coordinates are between -1e100 and 1e100, and the area is at least 1e-200, so that areas neither
+  overflow nor underflow.
