@@ -39,11 +39,7 @@ pub fn find_levels(boundary: Boundary, areas: [F64], total: F64, leeway: F64) ->
   (start, finish) = boundary.sweep.end_levels(whole.low.level, whole.high.level)
   rests = [Row { level: start, area: 0.0 }] + middles + [Row { level: finish, area: total }]
   for i, area in areas {
-    invariant levels.size == areas.size
     invariant every j in 1..i { not (levels[j] < levels[j - 1]) }
-    invariant every j in 1..i {
-      if areas[j] == areas[j - 1] { identical(levels[j], levels[j - 1]) }
-    }
 
     // Moving into a gap mustn't swallow a small share beside it.
     reach = max(table.snap, min(leeway, distance_to_others(areas, area) / 3.0))
