@@ -17,8 +17,8 @@
 6. A polygon with no well-defined inside is refused, and never cut into nonsense.
 
 ## Other rules
-- A cut counts as able to lie in a gap if that's within a third of the tolerance, and would take no
-  more than a third of a share beside it. Other cuts are as exact as rounding allows.
+- A cut counts as able to lie in a gap if that's within a third of the tolerance, and would change
+  neither share beside it by more than a third. Other cuts are as exact as rounding allows.
 - A parallel cut with no area before it, or none after it, touches the polygon's first or last
   corner, since the space beyond has no middle.
 - Such a cut in a fan goes in the middle of the gap that the start is in, or stays on the start if it

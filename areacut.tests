@@ -65,6 +65,45 @@ test "a looser tolerance lets a cut move into a gap" {
   expect divide(plots, [0.501, 0.499], rightward, tolerance: 0.01).cuts[0].origin.x == 2.0
 }
 
+// Two plots of area 50 each, with a road between them whose middle is at x = 20.
+fn plots_by_a_road() -> List<Polygon> {
+  [solid(box(0.0, 0.0, 10.0, 5.0)), solid(box(30.0, 0.0, 40.0, 5.0))]
+}
+
+fn Cut.is_mid_road(self) -> Bool { @origin.x == 20.0 }
+
+// Returns two shares whose cut misses the road by a fraction of the whole area.
+fn halves_off_by(miss: F64) -> List<F64> { [0.5 + miss, 0.5 - miss] }
+
+test "a cut moves into a gap only within a third of the tolerance" {
+  (tolerance, side) = (each(1e-12, 1e-6, 0.03), each(-1.0, 1.0))
+  near = divide(plots_by_a_road(), halves_off_by(side * 0.33 * tolerance), rightward, tolerance)
+  expect near.cuts[0].is_mid_road()
+
+  far = divide(plots_by_a_road(), halves_off_by(side * 0.34 * tolerance), rightward, tolerance)
+  expect not far.cuts[0].is_mid_road()
+  expect far.shares.all(share => share.area().is_near(share.target, 1e-13))
+}
+
+test "the default tolerance is a billionth of the whole area" {
+  expect divide(plots_by_a_road(), halves_off_by(0.33e-9), rightward).cuts[0].is_mid_road()
+  expect not divide(plots_by_a_road(), halves_off_by(0.34e-9), rightward).cuts[0].is_mid_road()
+}
+
+test "a cut that moves into a gap changes a share beside it by no more than a third" {
+  // The cut that's `miss` short of the road has a share of 3 after it, or before it.
+  (miss, small_share) = (each(-1.01, -0.99, 0.99, 1.01), each(1, 2))
+  shares: List<F64> = if small_share == 1 {
+    [47.0 - miss, 3.0, 30.0, 20.0 + miss]
+  } else {
+    [20.0, 30.0 - miss, 3.0, 47.0 + miss]
+  }
+
+  division = divide(plots_by_a_road(), shares, rightward, tolerance: 0.5)
+  expect division.cuts[1].is_mid_road() == (miss.abs() < 1.0)
+  expect division.shares[small_share].area().is_near(3.0, 1.0)
+}
+
 test "a speck at either end isn't lost" {
   plots = [box(0.0, 0.0, 1.0, 1e-30), box(2.0, 0.0, 3.0, 1.0), box(4.0, 0.0, 5.0, 1e-30)]
   expect divide(plots.map(plot => solid(plot)), [1.0, 1.0], rightward).piece_counts() == [2, 2]
