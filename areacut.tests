@@ -178,6 +178,23 @@ test "a ray that could lie anywhere in an empty angle goes in the middle" {
   expect division.angles() == [67.5] and division.start?.degrees() == 247.5
 }
 
+test "a fan starts in the widest of several empty angles, wherever the x axis is" {
+  // From the pivot, these lie from 0 to 30 degrees, from 70 to 100 and from 220 to 300.
+  turn = F64(15 * each(0..24))
+  plots = [(0.0, 30.0), (70.0, 100.0), (220.0, 300.0)].map(((from, to)) => {
+    solid([heading(turn + from), heading(turn + from) * 2.0, heading(turn + to)])
+  })
+
+  shares = [plots[2].area(), plots[0].area(), plots[1].area()]
+  division = divide(plots, shares, :fan(point(0.0, 0.0)))
+  expect division.start?.degrees() == (turn + 160.0).floor_mod(360.0)
+  expect division.angles() == [330.0, 50.0].map(angle => (turn + angle).floor_mod(360.0))
+}
+
+fn heading(degrees: F64) -> Point {
+  point(degrees.to_radians().cos(), degrees.to_radians().sin())
+}
+
 test "a half dial's needle rests in the empty half when the dial is full" {
   dial = Layout.fan_from(point(2.0, 0.0), point(1.0, 0.0))
   expect divide([square_with([])], [0.0, 1.0, 0.0], dial).angles() == [0.0, 270.0]

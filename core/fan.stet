@@ -72,6 +72,17 @@ fn nearby_edge(faces: [Face], sweep: Sweep) -> (Int, Int, Int)? {
 }
 
 fn widest_gap(boundary: Boundary) -> Gap? {
+  claim if result is some(widest) {
+    every gap in gaps_around(boundary) { not (gap.high - gap.low > widest.high - widest.low) }
+  }
+
+  claim (result is none) == gaps_around(boundary).is_empty()
+
+  gaps_around(boundary).max_by(gap => gap.high - gap.low)
+}
+
+// Returns all of a fan's gaps, including the one between its last corner and its first.
+fn gaps_around(boundary: Boundary) -> List<Gap> {
   var first = tau, last = 0.0
   for span in boundary.spans {
     (first, last) = (min(first, span.low()), max(last, span.high()))
@@ -82,7 +93,7 @@ fn widest_gap(boundary: Boundary) -> Gap? {
     gaps.insert(0, Gap { low: last - tau, high: first, area_before: 0.0 })
   }
 
-  gaps.max_by(gap => gap.high - gap.low)
+  gaps
 }
 
 fn unroll(faces: [Face], sweep: Sweep) -> Boundary {

@@ -75,7 +75,9 @@ fn check_random_division(edit rng: Rng, is_fan: Bool) {
     })
 
     expect (start.origin - pivot).length() < 1e-12
-    for angle in angles { check_fan_gap(tiles, start, angle) }
+    ranges = angle_ranges(tiles, start)
+    for angle in angles { check_gap(ranges, angle) }
+    if layout is :fan(_) { check_default_start(ranges, start, place == on_grid) }
     wedges(tiles, start, angles)
   } else {
     for cut in cuts { check_parallel_gap(tiles, cut) }
@@ -159,7 +161,7 @@ fn angle_from(ray: Cut, direction: Point) -> F64 {
 }
 
 // Each edge covers a range of angles. One that crosses the start is counted at both ends.
-fn check_fan_gap(tiles: [Ring], start: Cut, angle: F64) {
+fn angle_ranges(tiles: [Ring], start: Cut) -> List<(F64, F64)> {
   var ranges = List<(F64, F64)>()
   for (from, to) in tiles.flat_map(tile => edges(tile)) {
     (a, b) = (from - start.origin, to - start.origin)
@@ -171,7 +173,24 @@ fn check_fan_gap(tiles: [Ring], start: Cut, angle: F64) {
     if high > tau + 1e-9 { ranges.push((low - tau, high - tau)) }
   }
 
-  check_gap(ranges, angle)
+  ranges
+}
+
+// Going around from the start, the empty angle at the end is as wide as the one at the beginning,
+// and no other is wider than those two together.
+fn check_default_start(ranges: [(F64, F64)], start: Cut, is_exact: Bool) {
+  sorted = ranges.sorted()
+  var covered = sorted[0].1, widest_other = 0.0
+  for (low, high) in sorted {
+    widest_other = max(widest_other, low - covered)
+    covered = max(covered, high)
+  }
+
+  (before, after) = (max(sorted[0].0, 0.0), max(tau - covered, 0.0))
+  expect before.is_near(after, 1e-9) and before + after > widest_other - 1e-9
+
+  // Off the grid, rounding may open a gap where tiles just meet.
+  if is_exact and before < 1e-9 { expect start.direction == point(1.0, 0.0) }
 }
 
 test "parallel cuts agree with the plain version" (seed: u32) {
