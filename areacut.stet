@@ -74,6 +74,10 @@ pub fn divide(parts: [Polygon], shares: [F64], layout: Layout, tolerance: F64 = 
     }
   }
 
+  claim if succeeds {
+    every share in result.shares { is_largest_first(share.pieces) }
+  }
+
   claim if shares.any(share => share < 0.0 or not share.is_finite()) { fails }
 
   if not (tolerance > 0.0 and tolerance.is_finite()) { fail Problem.bad_tolerance }
@@ -145,6 +149,10 @@ fn unit(direction: Point) -> Point {
 
 // Returns the pieces between each level and the next, and the cut at each level. Levels may repeat.
 fn cut_at(boundary: Boundary, levels: [F64]) -> (List<List<Polygon>>, List<Cut>) {
+  claim if succeeds {
+    every pieces in result.0 { is_largest_first(pieces) }
+  }
+
   var distinct = copy levels
   distinct.dedup()
   if distinct.size < 2 { fail Problem.out_of_precision }
@@ -171,7 +179,13 @@ fn start_of(sweep: Sweep, first: Cut) -> Cut? {
   }
 }
 
+spec fn is_largest_first(pieces: [Polygon]) -> Bool {
+  every i in 1..pieces.size { not (pieces[i - 1].area() < pieces[i].area()) }
+}
+
 fn largest_first(take pieces: List<Polygon>) -> List<Polygon> {
+  claim is_largest_first(result) and is_permutation(result, old pieces)
+
   if pieces.size > 1 { pieces.sort_by(piece => -piece.area()) }
   pieces
 }

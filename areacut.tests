@@ -52,6 +52,13 @@ test "a disconnected share is noted, and has its largest piece first" {
   expect divide(plots, [1.0], upward).shares[0].pieces.map(piece => piece.area()) == [3.0, 1.0]
 }
 
+test "pieces are ranked by their area without their holes" {
+  frame = square_with([box(0.5, 0.5, 3.5, 3.5)])
+  plots = [solid(box(5.0, 0.0, 6.0, 1.0)), frame, solid(box(7.0, 0.0, 10.0, 3.0))]
+  pieces = divide(plots, [1.0], each(upward, rightward, :fan(point(2.0, 2.0)))).shares[0].pieces
+  expect pieces.map(piece => piece.area()) == [9.0, 7.0, 1.0]
+}
+
 test "a cut goes down the middle of a road, though the shares are rounded" {
   plots = [solid(box(0.0, 0.0, 0.3, 1.0)), solid(box(1.7, 0.0, 2.4, 1.0))]
   division = divide(plots, [0.1 + 0.2, 0.7], rightward)

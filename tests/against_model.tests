@@ -98,17 +98,17 @@ fn check_random_division(edit rng: Rng, is_fan: Bool) {
 
 fn rings(piece: Polygon) -> List<Ring> { [piece.outline] + piece.holes }
 
-// The pieces cover the same ground as the cells, once.
+// The pieces cover the same ground as the cells, once, and the largest comes first.
 fn check_pieces(pieces: [Polygon], cells: [Ring]) {
   expect pieces.size == count_pieces(cells)
   expect pieces.all(
     piece => area(piece.outline) > 0.0 and piece.holes.all(hole => area(hole) < 0.0)
   )
 
-  all_rings = pieces.flat_map(piece => rings(piece))
-  expect math
-    .sum_of(all_rings, ring => area(ring))
-    .is_near(math.sum_of(cells, cell => area(cell)), 1e-10)
+  areas = pieces.map(piece => math.sum_of(rings(piece), ring => area(ring)))
+  for i in 1..areas.size { expect areas[i] < areas[i - 1] + 1e-10 }
+
+  expect math.sum(areas).is_near(math.sum_of(cells, cell => area(cell)), 1e-10)
   for cell in cells {
     var middle = point(0.0, 0.0)
     for corner in cell { middle += corner / F64(cell.size) }
