@@ -59,6 +59,20 @@ test "pieces are ranked by their area without their holes" {
   expect pieces.map(piece => piece.area()) == [9.0, 7.0, 1.0]
 }
 
+// Three plots side by side, which aren't given in order.
+fn row_of_plots() -> List<Polygon> { [3.0, 5.0, 1.0].map(x => solid(box(x, -1.0, x + 1.0, 1.0))) }
+
+fn Cut.extents(self) -> List<(F64, F64)> { @segments.map(part => (part.from.x, part.to.x)) }
+
+test "a cut's segments are in order along it, whichever way it runs" {
+  expect divide(row_of_plots(), [1.0, 1.0], upward).cuts[0].extents()
+    == [(1.0, 2.0), (3.0, 4.0), (5.0, 6.0)]
+
+  downward = Layout.parallel(point(-1.0, 0.0))
+  expect divide(row_of_plots(), [1.0, 1.0], downward).cuts[0].extents()
+    == [(6.0, 5.0), (4.0, 3.0), (2.0, 1.0)]
+}
+
 test "a cut goes down the middle of a road, though the shares are rounded" {
   plots = [solid(box(0.0, 0.0, 0.3, 1.0)), solid(box(1.7, 0.0, 2.4, 1.0))]
   division = divide(plots, [0.1 + 0.2, 0.7], rightward)
@@ -211,6 +225,14 @@ test "a start that's in a gap stays where it was put" {
   layout = Layout.fan_from(point(2.0, 0.0), point(-1.0, -1.0))
   division = divide([square_with([])], [0.0, 1.0, 0.0], layout)
   expect division.start?.degrees() == 225.0 and division.angles() == [270.0, 225.0]
+}
+
+test "a fan's start has all of its segments, and so has a cut that comes back to it" {
+  layout = Layout.fan_from(point(7.0, 0.0), point(-1.0, 0.0))
+  division = divide(row_of_plots(), [0.0, 1.0, each(0.0, 1.0), 0.0], layout)
+  expected: List<(F64, F64)> = [(6.0, 5.0), (4.0, 3.0), (2.0, 1.0)]
+  expect division.start?.extents() == expected
+  expect division.cuts[0].extents() == expected and division.cuts[2].extents() == expected
 }
 
 test "a share that goes all the way around isn't slit at the start" {

@@ -35,6 +35,9 @@ type Carver {
 
 // The levels rise, and the whole boundary is between the first and the last.
 pub fn carve(boundary: Boundary, levels: [F64]) -> Carving {
+  claim result.bands.size == levels.size - 1 and result.segments.size == levels.size
+  claim every parts in result.segments { is_in_order(boundary.sweep, parts) }
+
   var bands = List.filled(levels.size - 1, List<Polygon>())
   var segments = List.filled(levels.size, List<Segment>())
   for tracks in boundary.tracks.chunks_by(track => track.face) {
@@ -52,6 +55,13 @@ pub fn carve(boundary: Boundary, levels: [F64]) -> Carving {
   for edit parts in segments { parts.sort_by(segment => boundary.sweep.along(segment.from)) }
   if boundary.sweep.motion is :swing { segments[levels.size - 1] = segments[0] }
   Carving { bands, segments }
+}
+
+// Each segment starts no earlier along its cut than the one before.
+pub spec fn is_in_order(sweep: Sweep, segments: [Segment]) -> Bool {
+  every i in 1..segments.size {
+    not (sweep.along(segments[i].from) < sweep.along(segments[i - 1].from))
+  }
 }
 
 fn is_on_cut(slot: Slot) -> Bool { slot % 2 == 0 }

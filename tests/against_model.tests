@@ -75,6 +75,7 @@ fn check_random_division(edit rng: Rng, is_fan: Bool) {
     })
 
     expect (start.origin - pivot).length() < 1e-12
+    check_segments(tiles, start, true)
     ranges = angle_ranges(tiles, start)
     for angle in angles { check_gap(ranges, angle) }
     if layout is :fan(_) { check_default_start(ranges, start, place == on_grid) }
@@ -133,6 +134,7 @@ fn check_seams(division: Division, parts: [Polygon]) {
 
 // A point of a cut is on one of its segments just when there's a tile on both sides of it.
 fn check_segments(tiles: [Ring], cut: Cut, is_ray: Bool) {
+  check_segment_order(cut)
   nearest = if is_ray { 0.0 } else { cut.direction.dot(point(2.0, 2.0) - cut.origin) - 3.0 }
   for step in 0..20 {
     p = cut.origin + cut.direction * (nearest + (F64(step) + 0.5) / pi)
@@ -140,6 +142,13 @@ fn check_segments(tiles: [Ring], cut: Cut, is_ray: Bool) {
     is_inside = [p + aside, p - aside].all(q => tiles.any(tile => winding(tile, q) == 1))
     expect cut.segments.any(part => distance_to_edge(p, part.from, part.to) < 1e-11) == is_inside
   }
+}
+
+// The segments lie on the cut, run its way, and follow one another without overlapping.
+fn check_segment_order(cut: Cut) {
+  ends = cut.segments.flat_map(part => [part.from - cut.origin, part.to - cut.origin])
+  expect ends.all(end => cut.direction.cross(end).abs() < 1e-11)
+  for i in 1..ends.size { expect cut.direction.dot(ends[i] - ends[i - 1]) > -1e-11 }
 }
 
 // Given the range of positions that each tile covers, a cut that's clear of them all and has tiles
