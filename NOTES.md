@@ -17,6 +17,8 @@
 6. A polygon with no well-defined inside is refused, and never cut into nonsense.
 
 ## Other rules
+- Rounding may lose or add a little ground. If that comes to more than the tolerance, over all the
+  shares together, the call fails with `:out_of_precision`.
 - A cut counts as able to lie in a gap if that's within a third of the tolerance, and would change
   neither share beside it by more than a third. Other cuts are as exact as rounding allows.
 - A parallel cut with no area before it, or none after it, touches the polygon's first or last

@@ -55,7 +55,7 @@ pub data Division { shares: List<Share>, cuts: List<Cut>, start: Cut? }
 const least_area = 1e-200
 
 // Divides a polygon of one or more parts in proportion to `shares`. Each share's area is within
-// `tolerance` of its target, as a fraction of the whole area.
+// `tolerance` of its target, as a fraction of the whole area, and so is their sum.
 pub fn divide(parts: [Polygon], shares: [F64], layout: Layout, tolerance: F64 = 1e-9) -> Division
     fails Problem {
   claim if succeeds {
@@ -72,6 +72,12 @@ pub fn divide(parts: [Polygon], shares: [F64], layout: Layout, tolerance: F64 = 
     every share in result.shares {
       total_area(share.pieces).is_near(share.target, tolerance * total_area(parts))
     }
+  }
+
+  // Shares that are each within the tolerance could still lose much of the polygon between them.
+  claim if succeeds {
+    math.exact_sum(result.shares.map(share => total_area(share.pieces)))
+      .is_near(total_area(parts), tolerance * total_area(parts))
   }
 
   claim if succeeds {
@@ -96,12 +102,22 @@ pub fn divide(parts: [Polygon], shares: [F64], layout: Layout, tolerance: F64 = 
     Share { target: total * (shares[i] / weight), pieces: pieces[i].take() }
   })
 
-  allowed = tolerance * total
-  if not results.all(share => share.is_within(allowed)) { fail Problem.out_of_precision }
+  check_areas(results, total, tolerance * total)
   Division { shares: results, cuts: cuts[1..shares.size], start: start_of(boundary.sweep, cuts[0]) }
 }
 
-fn Share.is_within(self, allowed: F64) -> Bool { @area().is_near(@target, allowed) }
+fn check_areas(shares: [Share], total: F64, allowed: F64) {
+  claim succeeds
+    == (shares.all(share => total_area(share.pieces).is_near(share.target, allowed))
+      and math.exact_sum(shares.map(share => total_area(share.pieces))).is_near(total, allowed))
+
+  areas = shares.map(share => share.area())
+  for i, share in shares {
+    if not areas[i].is_near(share.target, allowed) { fail Problem.out_of_precision }
+  }
+
+  if not math.exact_sum(areas).is_near(total, allowed) { fail Problem.out_of_precision }
+}
 
 fn total_weight(shares: [F64]) -> F64 {
   claim if succeeds { identical(result, math.exact_sum(shares)) }

@@ -141,6 +141,27 @@ test "a tolerance that the coordinates can't meet is refused" {
   expect divide(coarse, [1.0, 2.0], upward, tolerance: 0.01).areas() == [3.375, 6.625]
 }
 
+// From so far away, every corner is within rounding of a cut, and no piece is left. Each share is
+// smaller than the tolerance, so none of them misses its target by too much.
+test "a division that loses the polygon is refused, however small its shares are" {
+  plot = solid(ring([0.0, 0.0, 1.0, 0.3, 0.2, 1.0]))
+  layout = Layout.fan(point(-1e16, -3e15))
+  expect divide([plot], List.filled(200, 1.0), layout, tolerance: 0.01) fails :out_of_precision
+}
+
+test "each share's area is checked, and so is their sum, for too much and too little" {
+  miss = each(-0.125, 0.125)
+  expect check_misses([2.0 * miss, 0.0, 0.0]) succeeds
+  expect check_misses([miss, miss, miss]) fails :out_of_precision
+  expect check_misses([-miss, -2.0 * miss, 3.0 * miss]) fails :out_of_precision
+}
+
+// Checks shares that miss a target of 1 by these amounts, where a quarter is allowed.
+fn check_misses(misses: [F64]) {
+  plots = misses.map(miss => solid(box(0.0, 0.0, 1.0, 1.0 + miss)))
+  check_areas(plots.map(plot => Share { target: 1.0, pieces: [plot] }), F64(misses.size), 0.25)
+}
+
 test "bad arguments are refused" {
   plot = [square_with([])]
   (nan, infinity) = (F64.nan(), F64.infinity())
