@@ -7,7 +7,8 @@ pub module
 
 import math { ExactSum }
 import ./core/area_table { find_levels }
-import ./core/carve { Carving, carve }
+import ./core/bands { hand_out, is_largest_first, without_repeats }
+import ./core/carve { carve, is_in_order }
 import ./core/faces { Face, find_faces, is_in_range }
 import ./core/fan { fan_boundary }
 import ./core/problem
@@ -80,8 +81,23 @@ pub fn divide(parts: [Polygon], shares: [F64], layout: Layout, tolerance: F64 = 
       .is_near(total_area(parts), tolerance * total_area(parts))
   }
 
+  // Each piece that's carved is given to exactly one share.
+  claim if succeeds {
+    last carve returned carving
+      and is_permutation(
+        result.shares.flat_map(share => share.pieces),
+        carving.bands.flat_map(band => band),
+      )
+  }
+
   claim if succeeds {
     every share in result.shares { is_largest_first(share.pieces) }
+  }
+
+  claim if succeeds {
+    last lay_out returned boundary
+      and every cut in result.cuts { is_in_order(boundary.sweep, cut.segments) }
+      and if result.start is some(start) { is_in_order(boundary.sweep, start.segments) }
   }
 
   claim if shares.any(share => share < 0.0 or not share.is_finite()) { fails }
@@ -98,10 +114,12 @@ pub fn divide(parts: [Polygon], shares: [F64], layout: Layout, tolerance: F64 = 
     find_levels(boundary, areas_before(shares, weight, total), total, tolerance * total / 3.0)
   var (pieces, cuts) = cut_at(boundary, levels)
 
+  spec handed_out = pieces
   results = List.filled_by(shares.size, i => {
     Share { target: total * (shares[i] / weight), pieces: pieces[i].take() }
   })
 
+  proof flat_map_same(results, share => share.pieces, handed_out, band => band)
   check_areas(results, total, tolerance * total)
   Division { shares: results, cuts: cuts[1..shares.size], start: start_of(boundary.sweep, cuts[0]) }
 }
@@ -169,22 +187,25 @@ fn cut_at(boundary: Boundary, levels: [F64]) -> (List<List<Polygon>>, List<Cut>)
     every pieces in result.0 { is_largest_first(pieces) }
   }
 
-  var distinct = copy levels
-  distinct.dedup()
-  if distinct.size < 2 { fail Problem.out_of_precision }
-  var carving = carve(boundary, distinct)
-
-  var pieces = List<List<Polygon>>(), cuts = List<Cut>()
-  for i, level in levels {
-    at = distinct.partition_point(other => other < level)
-    (origin, direction) = boundary.sweep.line_at(level)
-    cuts.push(Cut { origin, direction, segments: carving.segments[at] })
-    if i + 1 < levels.size {
-      pieces.push(if levels[i + 1] > level { largest_first(carving.bands[at].take()) } else { [] })
-    }
+  claim if succeeds {
+    last carve returned carving
+      and is_permutation(result.0.flat_map(band => band), carving.bands.flat_map(band => band))
   }
 
-  (pieces, cuts)
+  claim if succeeds {
+    every cut in result.1 { is_in_order(boundary.sweep, cut.segments) }
+  }
+
+  (distinct, places) = without_repeats(levels)
+  if distinct.size < 2 { fail Problem.out_of_precision }
+  carving = carve(boundary, distinct)
+
+  cuts = List.filled_by(levels.size, i => {
+    (origin, direction) = boundary.sweep.line_at(levels[i])
+    Cut { origin, direction, segments: carving.segments[places[i]] }
+  })
+
+  (hand_out(take carving.bands, places), cuts)
 }
 
 // The cut before the first share is on the starting ray, unless both are in one gap.
@@ -193,15 +214,4 @@ fn start_of(sweep: Sweep, first: Cut) -> Cut? {
     :slide => none
     :swing => Cut { ..first, direction: sweep.direction }
   }
-}
-
-spec fn is_largest_first(pieces: [Polygon]) -> Bool {
-  every i in 1..pieces.size { not (pieces[i - 1].area() < pieces[i].area()) }
-}
-
-fn largest_first(take pieces: List<Polygon>) -> List<Polygon> {
-  claim is_largest_first(result) and is_permutation(result, old pieces)
-
-  if pieces.size > 1 { pieces.sort_by(piece => -piece.area()) }
-  pieces
 }
