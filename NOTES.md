@@ -20,7 +20,8 @@
 - Rounding may lose or add a little ground. If that comes to more than the tolerance, over all the
   shares together, the call fails with `:out_of_precision`.
 - A cut counts as able to lie in a gap if that's within a third of the tolerance, and would change
-  neither share beside it by more than a third. Other cuts are as exact as rounding allows.
+  neither share beside it by more than a third. So does one that's within rounding of the gap's
+  edge. Other cuts are as exact as rounding allows.
 - A parallel cut with no area before it, or none after it, touches the polygon's first or last
   corner, since the space beyond has no middle.
 - Such a cut in a fan goes in the middle of the gap that the start is in, or stays on the start if it

@@ -125,6 +125,15 @@ test "a cut that moves into a gap changes a share beside it by no more than a th
   expect division.shares[small_share].area().is_near(3.0, 1.0)
 }
 
+// On this map, a corner's rounding is worth more than a third of the tolerance. The cut is too far
+// from the road to move there for its area, but near enough to go through the corners beside it.
+test "a cut that rounding puts on a gap's edge goes in the middle" {
+  plots = [solid(box(5e6, 0.0, 5e6 + 1.0, 1.0)), solid(box(5e6 + 3.0, 0.0, 5e6 + 4.0, 1.0))]
+  shares = halves_off_by(each(-0.6e-9, 0.6e-9))
+  division = divide(plots, shares, rightward)
+  expect division.areas() == [1.0, 1.0] and division.cuts[0].origin.x == 5e6 + 2.0
+}
+
 test "a speck at either end isn't lost" {
   plots = [box(0.0, 0.0, 1.0, 1e-30), box(2.0, 0.0, 3.0, 1.0), box(4.0, 0.0, 5.0, 1e-30)]
   expect divide(plots.map(plot => solid(plot)), [1.0, 1.0], rightward).piece_counts() == [2, 2]
@@ -218,6 +227,14 @@ test "a ray that could lie anywhere in an empty angle goes in the middle" {
   plots = [solid(box(1.0, 0.0, 2.0, 1.0)), solid(box(-1.0, 1.0, 0.0, 2.0))]
   division = divide(plots, [1.0, 1.0], :fan(point(0.0, 0.0)))
   expect division.angles() == [67.5] and division.start?.degrees() == 247.5
+}
+
+test "a ray that rounding puts on an empty angle's edge goes in the middle" {
+  side = each(-1.0, 1.0)
+  plots = [box(5e6 + side, 0.0, 5e6 + 2.0 * side, 1.0), box(5e6 - side, 1.0, 5e6, 2.0)]
+  shares = halves_off_by(side * 4e-10)
+  division = divide(plots.map(plot => solid(plot)), shares, :fan(point(5e6, 0.0)))
+  expect division.areas() == [1.0, 1.0] and division.angles() == [90.0 - side * 22.5]
 }
 
 test "a fan starts in the widest of several empty angles, wherever the x axis is" {

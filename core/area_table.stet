@@ -11,8 +11,9 @@ import ./sweep { Boundary }
 
 data Row { level: F64, area: F64 }
 
-// A range of levels with none of the polygon in it.
-pub data Gap { low: F64, high: F64, area_before: F64 }
+// A range of levels with none of the polygon in it. A cut that's just outside it, but from
+// `clear_from` to `clear_to`, goes through the corners at its edge and so crosses no ground either.
+pub data Gap { low: F64, high: F64, area_before: F64, clear_from: F64, clear_to: F64 }
 
 // A cut that's within `snap` of a corner's area goes through the corner, to leave no sliver.
 type Table { boundary: read Boundary, levels: List<F64>, snap: F64 }
@@ -35,7 +36,8 @@ pub fn find_levels(boundary: Boundary, areas: [F64], total: F64, leeway: F64) ->
   var levels = List.filled(areas.size, whole.low.level)
   table.search(whole, areas, edit levels)
 
-  middles = find_gaps(boundary).map(gap => Row { level: gap.middle(), area: gap.area_before })
+  gaps = find_gaps(boundary)
+  middles = gaps.map(gap => Row { level: gap.middle(), area: gap.area_before })
   (start, finish) = boundary.sweep.end_levels(whole.low.level, whole.high.level)
   rests = [Row { level: start, area: 0.0 }] + middles + [Row { level: finish, area: total }]
   for i, area in areas {
@@ -45,6 +47,9 @@ pub fn find_levels(boundary: Boundary, areas: [F64], total: F64, leeway: F64) ->
     reach = max(table.snap, min(leeway, distance_to_others(areas, area) / 3.0))
     rest = nearest(rests, area)
     if (rest.area - area).abs() <= reach { levels[i] = rest.level }
+
+    // Rounding may leave a cut at a gap that its area was too far from.
+    if gap_at(gaps, levels[i]) is some(gap) { levels[i] = gap.middle() }
 
     // Rounding mustn't leave out a speck at either end, put cuts out of order, or give ground to a
     // share of nothing.
@@ -63,6 +68,10 @@ fn distance_to_others(areas: [F64], area: F64) -> F64 {
   min(area - smaller, larger - area)
 }
 
+pub fn Gap.new(low: F64, high: F64, area_before: F64) -> Gap {
+  Gap { low, high, area_before, clear_from: low, clear_to: high }
+}
+
 pub fn Gap.middle(self) -> F64 { (@low + @high) / 2.0 }
 
 // Returns the gaps between the first corner and the last, in order.
@@ -71,10 +80,22 @@ pub fn find_gaps(boundary: Boundary) -> List<Gap> {
   order.sort_with((a, b) => a.0 < b.0)
 
   var gaps = List<Gap>(), area = ExactSum.new(), covered = order[0].0
+  var clear_from = -F64.infinity()
   for (low, i) in order {
     span = boundary.spans[i]
     if low > covered {
-      gaps.push(Gap { low: covered, high: low, area_before: area.value() })
+      gaps.push(Gap {
+        low: covered,
+        high: low,
+        area_before: area.value(),
+        clear_from,
+        clear_to: F64.infinity(),
+      })
+    }
+
+    for end in [span.from, span.to] {
+      clear_from = max(clear_from, end.level - end.slack)
+      if edit gaps.last() is some(gap) { gap.clear_to = min(gap.clear_to, end.level + end.slack) }
     }
 
     covered = max(covered, span.high())
@@ -82,6 +103,14 @@ pub fn find_gaps(boundary: Boundary) -> List<Gap> {
   }
 
   gaps
+}
+
+// Returns the gap that a cut at this level is in, to within rounding.
+fn gap_at(gaps: [Gap], level: F64) -> Gap? {
+  next = gaps.partition_point(gap => gap.high < level)
+  if gaps.get(next) is some(gap) and level >= min(gap.low, gap.clear_from) { return gap }
+  if gaps.get(next - 1) is some(gap) and level <= gap.clear_to { return gap }
+  none
 }
 
 // Returns the row whose area is nearest. The rows are in order.

@@ -89,9 +89,7 @@ fn gaps_around(boundary: Boundary) -> List<Gap> {
   }
 
   var gaps = find_gaps(boundary)
-  if first > last - tau {
-    gaps.insert(0, Gap { low: last - tau, high: first, area_before: 0.0 })
-  }
+  if first > last - tau { gaps.insert(0, Gap.new(last - tau, first, 0.0)) }
 
   gaps
 }
