@@ -94,6 +94,16 @@ pub fn divide(parts: [Polygon], shares: [F64], layout: Layout, tolerance: F64 = 
     every share in result.shares { is_largest_first(share.pieces) }
   }
 
+  // The cuts are at the levels that `find_levels` chose, so its claims are about them.
+  claim if succeeds {
+    last lay_out returned boundary
+      and last find_levels returned levels
+      and levels.size == shares.size + 1
+      and every i, cut in result.cuts {
+        identical((cut.origin, cut.direction), boundary.sweep.line_at(levels[i + 1]))
+      }
+  }
+
   claim if succeeds {
     last lay_out returned boundary
       and every cut in result.cuts { is_in_order(boundary.sweep, cut.segments) }
@@ -154,6 +164,8 @@ fn total_weight(shares: [F64]) -> F64 {
 
 // Returns the area before each share, and then the total.
 fn areas_before(shares: [F64], weight: F64, total: F64) -> List<F64> {
+  claim result.size == shares.size + 1
+
   var areas: List<F64> = [0.0], sum = ExactSum.new()
   for share in shares {
     sum.add(share)
@@ -183,6 +195,10 @@ fn unit(direction: Point) -> Point {
 
 // Returns the pieces between each level and the next, and the cut at each level. Levels may repeat.
 fn cut_at(boundary: Boundary, levels: [F64]) -> (List<List<Polygon>>, List<Cut>) {
+  claim if succeeds {
+    result.0.size == levels.size - 1 and result.1.size == levels.size
+  }
+
   claim if succeeds {
     every pieces in result.0 { is_largest_first(pieces) }
   }

@@ -7,7 +7,7 @@
 
 import math { ExactSum }
 import sorted/numbers { sort_floats }
-import ./sweep { Boundary }
+import ./sweep { Boundary, Span }
 
 data Row { level: F64, area: F64 }
 
@@ -31,6 +31,13 @@ pub fn find_levels(boundary: Boundary, areas: [F64], total: F64, leeway: F64) ->
     if areas[i] == areas[i - 1] { identical(result[i], result[i - 1]) }
   }
 
+  // A cut that's in a gap is in the middle, unless it's where one with none or all of the area is.
+  claim every level in result {
+    is_centered(boundary.spans, level) or any i, area in areas {
+      (area == 0.0 or area == total) and identical(result[i], level)
+    }
+  }
+
   table = Table.new(boundary, leeway)
   whole = table.whole(total)
   var levels = List.filled(areas.size, whole.low.level)
@@ -42,6 +49,11 @@ pub fn find_levels(boundary: Boundary, areas: [F64], total: F64, leeway: F64) ->
   rests = [Row { level: start, area: 0.0 }] + middles + [Row { level: finish, area: total }]
   for i, area in areas {
     invariant every j in 1..i { not (levels[j] < levels[j - 1]) }
+    invariant every j in 0..i {
+      is_centered(boundary.spans, levels[j]) or any k in 0..=j {
+        (areas[k] == 0.0 or areas[k] == total) and identical(levels[k], levels[j])
+      }
+    }
 
     // Moving into a gap mustn't swallow a small share beside it.
     reach = max(table.snap, min(leeway, distance_to_others(areas, area) / 3.0))
@@ -50,6 +62,7 @@ pub fn find_levels(boundary: Boundary, areas: [F64], total: F64, leeway: F64) ->
 
     // Rounding may leave a cut at a gap that its area was too far from.
     if gap_at(gaps, levels[i]) is some(gap) { levels[i] = gap.middle() }
+    prove is_centered(boundary.spans, levels[i])
 
     // Rounding mustn't leave out a speck at either end, put cuts out of order, or give ground to a
     // share of nothing.
@@ -74,14 +87,85 @@ pub fn Gap.new(low: F64, high: F64, area_before: F64) -> Gap {
 
 pub fn Gap.middle(self) -> F64 { (@low + @high) / 2.0 }
 
+// One span ends at `low` and another begins at `high`, and none reaches in between.
+pub spec fn is_gap(spans: [Span], low: F64, high: F64) -> Bool {
+  low < high
+    and any span in spans { span.high() == low }
+    and any span in spans { span.low() == high }
+    and every span in spans { span.high() <= low or high <= span.low() }
+}
+
+// If the level is in a gap or on its edge, it's the middle of a gap.
+pub spec fn is_centered(spans: [Span], level: F64) -> Bool {
+  is_in_gap = any a in spans {
+    any b in spans {
+      is_gap(spans, a.high(), b.low()) and a.high() <= level <= b.low()
+    }
+  }
+
+  not is_in_gap or any low: F64 {
+    any high: F64 {
+      is_gap(spans, low, high) and identical(level, (low + high) / 2.0)
+    }
+  }
+}
+
 // Returns the gaps between the first corner and the last, in order.
 pub fn find_gaps(boundary: Boundary) -> List<Gap> {
+  spec spans = boundary.spans
+
+  claim every gap in result { is_gap(spans, gap.low, gap.high) }
+  claim every i in 0..result.size {
+    every j in 0..i { result[j].high <= result[i].low }
+  }
+
+  claim every a in spans {
+    every b in spans {
+      if is_gap(spans, a.high(), b.low()) {
+        any gap in result { gap.low == a.high() and gap.high == b.low() }
+      }
+    }
+  }
+
   var order = List.filled_by(boundary.spans.size, i => (boundary.spans[i].low(), i))
   order.sort_with((a, b) => a.0 < b.0)
 
   var gaps = List<Gap>(), area = ExactSum.new(), covered = order[0].0
   var clear_from = -F64.infinity()
-  for (low, i) in order {
+  prove every k in 0..order.size {
+    0 <= order[k].1 < spans.size and order[k].0 == spans[order[k].1].low()
+  }
+
+  prove every k in 0..order.size {
+    every j in 0..k { order[j].0 <= order[k].0 }
+  }
+
+  prove every s in 0..spans.size {
+    any k in 0..order.size { order[k].1 == s }
+  }
+
+  for at, (low, i) in order {
+    invariant if at == 0 {
+      covered == order[0].0
+    } else {
+      any span in spans { span.high() == covered }
+    }
+
+    invariant every k in 0..at { spans[order[k].1].high() <= covered }
+    invariant at == 0 or any k in 0..at { spans[order[k].1].high() == covered }
+    invariant every gap in gaps { gap.high <= covered and is_gap(spans, gap.low, gap.high) }
+    invariant every k in 0..gaps.size {
+      every j in 0..k { gaps[j].high <= gaps[k].low }
+    }
+
+    invariant every a in spans {
+      every b in spans {
+        if is_gap(spans, a.high(), b.low()) and a.high() < covered {
+          any gap in gaps { gap.low == a.high() and gap.high == b.low() }
+        }
+      }
+    }
+
     span = boundary.spans[i]
     if low > covered {
       gaps.push(Gap {
@@ -107,8 +191,21 @@ pub fn find_gaps(boundary: Boundary) -> List<Gap> {
 
 // Returns the gap that a cut at this level is in, to within rounding.
 fn gap_at(gaps: [Gap], level: F64) -> Gap? {
+  proved require every gap in gaps { gap.low < gap.high }
+  proved require every i in 0..gaps.size {
+    every j in 0..i { gaps[j].high <= gaps[i].low }
+  }
+
+  claim if result is some(found) {
+    any gap in gaps { identical(gap, found) }
+  }
+
+  claim if result is none {
+    every gap in gaps { not (gap.low <= level <= gap.high) }
+  }
+
   next = gaps.partition_point(gap => gap.high < level)
-  if gaps.get(next) is some(gap) and level >= min(gap.low, gap.clear_from) { return gap }
+  if gaps.get(next) is some(gap) and (level >= gap.low or level >= gap.clear_from) { return gap }
   if gaps.get(next - 1) is some(gap) and level <= gap.clear_to { return gap }
   none
 }

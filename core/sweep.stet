@@ -16,7 +16,7 @@ pub type Motion = slide | swing
 pub data Sweep { motion: Motion, origin: Point, direction: Point, grain: Point }
 
 // A point of the boundary. A cut within `slack` of its level can't be told from one through it.
-pub data Station { point: Point, level: F64, along: F64, slack: F64 }
+pub data Station { point: Point, level: F64, along: F64, slack: F64 } where not level.is_nan()
 
 // A straight part of the boundary, with the inside on its left.
 pub data Span { from: Station, to: Station }
