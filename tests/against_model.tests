@@ -6,7 +6,7 @@ import ../areacut { Cut, Division, Layout, Point, Polygon, Segment, divide, poin
 import ../core/faces { find_faces }
 import ../core/shape { Ring }
 import ./model { area, count_pieces, distance_to_edge, strips, wedges, winding }
-import ./mosaic { edges, map_rings, outline_tiles, random_tiles, side, straightened }
+import ./mosaic { edges, map_rings, outline_tiles, random_tiles, straightened, tiles_between_roads }
 
 // Moves the grid to where its coordinates are rounded, so that corners only nearly line up.
 data Placement { spin: Point, shift: Point }
@@ -26,9 +26,9 @@ fn Placement.cut_back(self, cut: Cut) -> Cut {
 }
 
 // Returns weights that are often whole tiles, so that cuts fall on corners and in gaps.
-fn random_shares(edit rng: Rng, tile_count: Int) -> List<F64> {
+fn random_shares(edit rng: Rng, tile_count: Int, most: Int) -> List<F64> {
   total = tile_count * [1, 1, 2, 7][rng.below(4)]
-  marks = [0] + List.filled_by(rng.below(5), _ => rng.below(total + 1)).sorted() + [total]
+  marks = [0] + List.filled_by(rng.below(most), _ => rng.below(total + 1)).sorted() + [total]
   List.filled_by(marks.size - 1, i => F64(marks[i + 1] - marks[i]))
 }
 
@@ -37,14 +37,31 @@ fn random_direction(edit rng: Rng) -> Point {
   if direction == point(0.0, 0.0) { point(rng.normal(), rng.normal()) } else { direction }
 }
 
-fn random_pivot(edit rng: Rng) -> Point {
+fn random_pivot(edit rng: Rng, side: Int) -> Point {
   point(F64(rng.below(2 * side + 5) - 2), F64(rng.below(2 * side + 5) - 2)) / 2.0
 }
 
-fn check_random_division(edit rng: Rng, is_fan: Bool) {
+// Tiles on a grid that has `side` squares each way, and how they're to be divided.
+data Trial { side: Int, tiles: List<Ring>, shares: List<F64>, tolerance: F64 }
+
+fn small_trial(edit rng: Rng) -> Trial {
   tiles = random_tiles(edit rng)
-  shares = random_shares(edit rng, tiles.size)
-  (direction, pivot) = (random_direction(edit rng), random_pivot(edit rng))
+  Trial { side: 4, shares: random_shares(edit rng, tiles.size, 5), tiles, tolerance: 1e-9 }
+}
+
+fn large_trial(edit rng: Rng) -> Trial {
+  side = 2 + rng.below(11)
+  tiles = tiles_between_roads(edit rng, side)
+  shares = random_shares(edit rng, tiles.size, [4, 12, 40][rng.below(3)])
+  Trial { side, tiles, shares, tolerance: [1e-11, 1e-6, 0.01, 0.1, 2.0][rng.below(5)] }
+}
+
+fn Trial.total(self) -> F64 { F64(@tiles.size) / 2.0 }
+fn Trial.targets(self) -> List<F64> { @shares.map(share => @total() * share / math.sum(@shares)) }
+
+fn check_random_division(edit rng: Rng, trial: Trial, is_fan: Bool) {
+  Trial { side, tiles, shares, tolerance } = trial
+  (direction, pivot) = (random_direction(edit rng), random_pivot(edit rng, side))
   var parts = outline_tiles(tiles), place = on_grid
   if rng.chance(0.5) {
     spin = point(rng.normal(), rng.normal()).normalize_or_zero() * (0.5 + rng.float())
@@ -62,12 +79,12 @@ fn check_random_division(edit rng: Rng, is_fan: Bool) {
     :fan_from(place.there(pivot), direction.rotate(place.spin))
   }
 
-  division = divide(parts, shares, layout)
+  division = divide(parts, shares, layout, tolerance)
   expect division.shares.size == shares.size and division.cuts.size == shares.size - 1
   check_seams(division, parts)
 
   cuts = division.cuts.map(cut => place.cut_back(cut))
-  cells = if division.start is some(ray) {
+  (cells, stops) = if division.start is some(ray) {
     start = place.cut_back(ray)
     angles = List.filled_by(cuts.size, i => {
       angle = angle_from(start, cuts[i].direction)
@@ -75,27 +92,36 @@ fn check_random_division(edit rng: Rng, is_fan: Bool) {
     })
 
     expect (start.origin - pivot).length() < 1e-12
-    check_segments(tiles, start, true)
+    check_segments(trial, start, true)
     ranges = angle_ranges(tiles, start)
     for angle in angles { check_gap(ranges, angle) }
     if layout is :fan(_) { check_default_start(ranges, start, place == on_grid) }
-    wedges(tiles, start, angles)
+    gaps = plain_gaps(ranges, angle => area_of(wedges(tiles, start, [angle])[0]))
+    (wedges(tiles, start, angles), check_moves(trial, gaps, angles))
   } else {
-    for cut in cuts { check_parallel_gap(tiles, cut) }
-    strips(tiles, direction.normalize_or_zero(), cuts)
+    unit = direction.normalize_or_zero()
+    levels = cuts.map(cut => unit.cross(cut.origin))
+    ranges = level_ranges(tiles, unit)
+    for level in levels { check_gap(ranges, level) }
+    gaps = plain_gaps(ranges, level => F64(ranges.count(range => range.1 < level + 1e-9)) / 2.0)
+    (strips(tiles, unit, cuts), check_moves(trial, gaps, levels))
   }
 
+  // These shares come in such steps that only a loose tolerance lets a cut miss its area.
+  allowed = if tolerance > 1e-9 { tolerance * trial.total() } else { 1e-10 }
   for i, share in division.shares {
     pieces = map_rings(share.pieces, ring => ring.map(corner => place.back(corner)))
-    target = F64(tiles.size) / 2.0 * shares[i] / math.sum(shares)
-    expect math.sum_of(cells[i], cell => area(cell)).is_near(target, 1e-10)
+    expect area_of(cells[i]).is_near(trial.targets()[i], allowed)
+    expect area_of(cells[i]).is_near(stops[i + 1] - stops[i], 1e-10)
     check_pieces(pieces, cells[i])
     expect share.is_disconnected() == (count_pieces(cells[i]) > 1)
     expect share.pieces.all(piece => find_faces([piece]).size == 1)
   }
 
-  for cut in cuts { check_segments(tiles, cut, is_fan) }
+  for cut in cuts { check_segments(trial, cut, is_fan) }
 }
+
+fn area_of(all: [Ring]) -> F64 { math.sum_of(all, ring => area(ring)) }
 
 fn rings(piece: Polygon) -> List<Ring> { [piece.outline] + piece.holes }
 
@@ -106,10 +132,10 @@ fn check_pieces(pieces: [Polygon], cells: [Ring]) {
     piece => area(piece.outline) > 0.0 and piece.holes.all(hole => area(hole) < 0.0)
   )
 
-  areas = pieces.map(piece => math.sum_of(rings(piece), ring => area(ring)))
+  areas = pieces.map(piece => area_of(rings(piece)))
   for i in 1..areas.size { expect areas[i] < areas[i - 1] + 1e-10 }
 
-  expect math.sum(areas).is_near(math.sum_of(cells, cell => area(cell)), 1e-10)
+  expect math.sum(areas).is_near(area_of(cells), 1e-10)
   for cell in cells {
     var middle = point(0.0, 0.0)
     for corner in cell { middle += corner / F64(cell.size) }
@@ -133,13 +159,19 @@ fn check_seams(division: Division, parts: [Polygon]) {
 }
 
 // A point of a cut is on one of its segments just when there's a tile on both sides of it.
-fn check_segments(tiles: [Ring], cut: Cut, is_ray: Bool) {
+fn check_segments(trial: Trial, cut: Cut, is_ray: Bool) {
   check_segment_order(cut)
-  nearest = if is_ray { 0.0 } else { cut.direction.dot(point(2.0, 2.0) - cut.origin) - 3.0 }
-  for step in 0..20 {
+  half = F64(trial.side) / 2.0
+  nearest = if is_ray {
+    0.0
+  } else {
+    cut.direction.dot(point(half, half) - cut.origin) - 1.5 * half
+  }
+
+  for step in 0..5 * trial.side {
     p = cut.origin + cut.direction * (nearest + (F64(step) + 0.5) / pi)
     aside = cut.direction.perpendicular() * 1e-10
-    is_inside = [p + aside, p - aside].all(q => tiles.any(tile => winding(tile, q) == 1))
+    is_inside = [p + aside, p - aside].all(q => trial.tiles.any(tile => winding(tile, q) == 1))
     expect cut.segments.any(part => distance_to_edge(p, part.from, part.to) < 1e-11) == is_inside
   }
 }
@@ -159,9 +191,47 @@ fn check_gap(ranges: [(F64, F64)], cut: F64) {
   if before < after { expect cut.is_near((before + after) / 2.0, 1e-9) }
 }
 
-fn check_parallel_gap(tiles: [Ring], cut: Cut) {
-  sides = tiles.map(tile => tile.map(corner => cut.direction.cross(corner - cut.origin)).sorted())
-  check_gap(sides.map(sorted => (sorted[0], sorted[2])), 0.0)
+// Where tiles just meet there's a gap of no width, which rounding may open or close.
+data PlainGap { middle: F64, width: F64, area_before: F64 }
+
+fn plain_gaps(ranges: [(F64, F64)], area_before: fn(F64) -> F64) -> List<PlainGap> {
+  var ends = ranges.map(range => range.1).sorted()
+  ends.dedup()
+  ends.filter_map(end => {
+    next = try ranges.filter(range => range.1 > end + 1e-9).map(range => range.0).min()
+    if next < end - 1e-9 { return none }
+    middle = (end + next) / 2.0
+    PlainGap { middle, width: next - end, area_before: area_before(middle) }
+  })
+}
+
+// A cut with a gap in reach is in the middle of the nearest one, and no other cut has moved.
+// Returns the area that should then be before each share, and the total.
+fn check_moves(trial: Trial, gaps: [PlainGap], cuts: [F64]) -> List<F64> {
+  targets = trial.targets()
+  stops = List.filled_by(cuts.size, i => {
+    wanted = math.sum(targets[..i + 1])
+    before = targets[..i + 1].last_where(target => target > 0.0) else return wanted
+    after = targets[i + 1..].first_where(target => target > 0.0) else return wanted
+    reach = min(trial.tolerance * trial.total(), min(before, after)) / 3.0
+
+    misses = gaps.filter(gap => gap.width > 1e-9).map(gap => (gap.area_before - wanted).abs())
+    least_miss = misses.min() else F64.infinity()
+    reached = gaps.first_where(gap => {
+      gap.middle.is_near(cuts[i], 1e-9)
+        and gap.area_before.is_near(wanted, min(reach, least_miss) + 1e-11)
+    })
+
+    if least_miss < max(reach - 1e-11, 1e-12) { expect reached is not none }
+    reached?.area_before else wanted
+  })
+
+  [0.0] + stops + [trial.total()]
+}
+
+fn level_ranges(tiles: [Ring], direction: Point) -> List<(F64, F64)> {
+  levels = tiles.map(tile => tile.map(corner => direction.cross(corner)).sorted())
+  levels.map(sorted => (sorted[0], sorted[2]))
 }
 
 fn angle_from(ray: Cut, direction: Point) -> F64 {
@@ -204,10 +274,24 @@ fn check_default_start(ranges: [(F64, F64)], start: Cut, is_exact: Bool) {
 
 test "parallel cuts agree with the plain version" (seed: u32) {
   var rng = random.new(seed)
-  check_random_division(edit rng, false)
+  trial = small_trial(edit rng)
+  check_random_division(edit rng, trial, false)
 }
 
 test "fans agree with the plain version" (seed: u32) {
   var rng = random.new(seed)
-  check_random_division(edit rng, true)
+  trial = small_trial(edit rng)
+  check_random_division(edit rng, trial, true)
+}
+
+test "parallel cuts agree on larger grids, with more shares and other tolerances" (seed: u32) {
+  var rng = random.new(seed)
+  trial = large_trial(edit rng)
+  check_random_division(edit rng, trial, false)
+}
+
+test "fans agree on larger grids, with more shares and other tolerances" (seed: u32) {
+  var rng = random.new(seed)
+  trial = large_trial(edit rng)
+  check_random_division(edit rng, trial, true)
 }

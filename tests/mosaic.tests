@@ -7,10 +7,8 @@ import ../areacut { Point, Polygon, point }
 import ../core/assemble { assemble }
 import ../core/shape { Ring }
 
-pub const side = 4
-
 // Returns some of the counterclockwise triangles that a grid's squares split into.
-pub fn random_tiles(edit rng: Rng) -> List<Ring> {
+pub fn random_tiles(edit rng: Rng, side: Int = 4) -> List<Ring> {
   density = [0.15, 0.5, 0.8, 0.95][rng.below(4)]
   var tiles = List<Ring>()
   while tiles.is_empty() {
@@ -25,6 +23,20 @@ pub fn random_tiles(edit rng: Rng) -> List<Ring> {
   }
 
   tiles
+}
+
+// The same with rows and columns left empty, since a large grid seldom has gaps otherwise.
+pub fn tiles_between_roads(edit rng: Rng, side: Int) -> List<Ring> {
+  tiles = random_tiles(edit rng, side)
+  chance = [0.0, 0.2, 0.5, 0.7][rng.below(4)]
+  is_road = List.filled_by(2 * side, _ => rng.chance(chance))
+  kept = tiles.filter(tile => {
+    middle = (tile[0] + tile[1] + tile[2]) / 3.0
+    (column, row) = (middle.x.to_int_clamped(0, side - 1), middle.y.to_int_clamped(0, side - 1))
+    not is_road[column] and not is_road[side + row]
+  })
+
+  if kept.is_empty() { tiles } else { kept }
 }
 
 pub fn edges(ring: [Point]) -> List<(Point, Point)> {
