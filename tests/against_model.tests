@@ -5,7 +5,8 @@ import random { Rng }
 import ../areacut { Cut, Division, Layout, Point, Polygon, Segment, divide, point }
 import ../core/faces { find_faces }
 import ../core/shape { Ring }
-import ./model { area, count_pieces, distance_to_edge, strips, wedges, winding }
+import ./cover { distance_to_edge }
+import ./model { area, count_pieces, strips, wedges, winding }
 import ./mosaic { edges, map_rings, outline_tiles, random_tiles, straightened, tiles_between_roads }
 
 // Moves the grid to where its coordinates are rounded, so that corners only nearly line up.

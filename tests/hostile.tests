@@ -1,12 +1,12 @@
 // Input that's invalid, or valid by no more than a rounding error.
 
-import math { tau }
 import random { Rng }
 import ../areacut { Division, Layout, Point, Polygon, divide, point }
 import ../core/faces { find_faces }
 import ../core/shape { Ring }
+import ./cover { find_flaw }
 import ./model { area, winding }
-import ./mosaic { edges, map_rings, outline_tiles, random_tiles, straightened }
+import ./mosaic { edges, map_rings, outline_tiles, random_tiles, star, straightened }
 
 fn side_of(a: Point, b: Point, p: Point) -> F64 { (b - a).cross(p - a) }
 
@@ -118,15 +118,6 @@ test "cracks and needles as thin as rounding don't spoil the areas" (seed: u32) 
   }
 }
 
-// Returns a spiky ring whose corners are between one and two times `radius` from the origin.
-fn star(edit rng: Rng, radius: F64) -> Ring {
-  count = 8 + rng.below(40)
-  List.filled_by(count, i => {
-    angle = (F64(i) + 0.9 * rng.float()) / F64(count) * tau
-    point(angle.cos(), angle.sin()) * radius * (1.0 + rng.float())
-  })
-}
-
 test "a star of any size, on any map, divides into pieces that can be divided again" (seed: u32) {
   var rng = random.new(seed)
   (radius, center) = [
@@ -145,6 +136,9 @@ test "a star of any size, on any map, divides into pieces that can be divided ag
   shares = List.filled_by(1 + rng.below(12), _ => rng.float() + 0.01)
   division = divide(parts, shares, any_layout(edit rng, pivot, b - a))
   for share in division.shares { expect find_faces(share.pieces).size == share.pieces.size }
+
+  grain = 1e-14 * (center.max_abs_component() + pivot.max_abs_component() + radius)
+  expect find_flaw(parts, division.pieces(), grain) is none
 }
 
 fn wild_number(edit rng: Rng) -> F64 {

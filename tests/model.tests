@@ -5,6 +5,7 @@ import graph { UnionFind }
 import math { tau }
 import ../areacut { Cut, Point, point }
 import ../core/shape { Ring }
+import ./cover { distance_to_edge }
 import ./mosaic { edges }
 
 // The lengths and areas of a mosaic's features are far above this, and its rounding is far below.
@@ -56,11 +57,6 @@ pub fn wedges(tiles: [Ring], start: Cut, angles: [F64]) -> List<List<Ring>> {
 
 fn turned(ray: Cut, angle: F64) -> Cut {
   Cut { ..ray, direction: ray.direction.rotate(point(angle.cos(), angle.sin())) }
-}
-
-pub fn distance_to_edge(p: Point, a: Point, b: Point) -> F64 {
-  fraction = if a == b { 0.0 } else { (p - a).dot(b - a) / (b - a).length_squared() }
-  (p - a.mix(b, fraction.clamp(0.0, 1.0))).length()
 }
 
 fn is_on_border(p: Point, ring: [Point]) -> Bool {
