@@ -1,8 +1,9 @@
-// Divides large polygons, checks how many pieces come back, and prints how long each took.
+// Divides large polygons, checks the pieces that come back, and prints how long each took.
 
 import math { tau }
 import random
 import ../areacut { Layout, Point, Polygon, divide, point }
+import ../tests/cover { find_flaw }
 
 fn around(count: Int, radius: fn(Int, F64) -> F64) -> List<Point> {
   List.filled_by(count, i => {
@@ -57,6 +58,20 @@ fn run(name: Str, parts: [Polygon], count: Int, layout: Layout, expected: Int? =
   found = division.shares.sum(share => share.pieces.size)
   Console.print("{name}: {count} shares in {found} pieces, {took.ms()} ms")
   if expected is some(pieces) and found != pieces { fail WrongPieces { found, expected: pieces } }
+
+  pieces = division.shares.flat_map(share => share.pieces)
+  if find_flaw(parts, pieces, 1e-10) is some(flaw) { fail flaw }
+}
+
+data OffCenter { cut: Int, y: F64 }
+
+// Each row of islands is a share, and the middle of each channel is at a whole number.
+fn run_channels(side: Int) {
+  islands = grid(side).map(outline => Polygon { outline })
+  division = divide(islands, List.filled(side, 1.0), :parallel(point(1.0, 0.0)))
+  for i, cut in division.cuts {
+    if cut.origin.y != F64(i + 1) { fail OffCenter { cut: i, y: cut.origin.y } }
+  }
 }
 
 fn main() {
@@ -70,6 +85,7 @@ fn main() {
   run("250,000 holes, strips", [sieve(500)], 100, level, 100)
   run("250,000 holes, fan", [sieve(500)], 100, pie)
   run("250,000 islands", grid(500).map(outline => Polygon { outline }), 100, level, 250_000)
+  run_channels(500)
   run("comb of 100,000 teeth with holes", [comb(100_000)], 2, level, 100_001)
   run("square, strips", [sieve(1)], 200_000, slanted)
   run("square, fan", [Polygon { outline: square(-1.0, -1.0, 3.0) }], 200_000, pie, 200_000)
