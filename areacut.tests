@@ -139,6 +139,22 @@ test "a speck at either end isn't lost" {
   expect divide(plots.map(plot => solid(plot)), [1.0, 1.0], rightward).piece_counts() == [2, 2]
 }
 
+test "a cut that's near a corner on a distant map is still exact, whatever the tolerance" {
+  step = ring([0.0, 0.0, 2.0, 0.0, 2.0, 1.0, 1.0, 1.0, 1.0, 3.0, 0.0, 3.0])
+  shift = point(5e6, 5e6) * each(-1.0, 1.0)
+  plot = solid(step.map(corner => corner + shift))
+  division = divide([plot], halves_off_by(1e-6), upward, tolerance: 0.1)
+  expect division.shares.all(share => share.area().is_near(share.target, 1e-8))
+}
+
+test "a horizontal or vertical cut's corners are exactly on it" {
+  plot = [solid(ring([0.1, 0.3, 0.9, 0.1, 0.7, 1.3]))]
+  for cut in divide(plot, List.filled(20, 1.0), each(upward, rightward)).cuts {
+    [Segment { from, to }] = cut.segments else panic("a triangle is convex")
+    expect [from, to].all(end => cut.direction.cross(end - cut.origin) == 0.0)
+  }
+}
+
 test "a chart's axes may have very different units" {
   day = solid(ring([1.7e12, 0.0, 1.7e12 + 8.64e7, 0.0, 1.7e12 + 8.64e7, 1e-3, 1.7e12, 2e-3]))
   expect divide([day], [1.0, 2.0, 3.0], each(upward, rightward)).piece_counts() == [1, 1, 1]
@@ -188,6 +204,22 @@ test "bad arguments are refused" {
   expect divide(plot, [0.0, 0.0], upward) fails :bad_share_total
   expect divide(plot, [1e308, 1e308], upward) fails :bad_share_total
   expect divide([solid(box(0.0, 0.0, 1e-160, 1e-160))], [1.0], upward) fails :no_area
+}
+
+test "the largest polygon is divided, and one that's any larger is refused" {
+  layout = each(upward, :fan(point(-1e100, 1e100)))
+  widest = solid(box(-1e100, -1e100, 1e100, 1e100))
+  expect divide([widest], [1.0, 2.0], layout).piece_counts() == [1, 1]
+
+  beyond = each(-1.0, 1.0) * F64(1e100).nextafter(F64.infinity())
+  for plot in [box(0.0, 0.0, beyond, 1e100), box(0.0, 0.0, 1e100, beyond)] {
+    expect divide([solid(plot)], [1.0, 2.0], layout) fails :bad_coordinate(_)
+  }
+}
+
+test "the smallest polygon is divided, and one that's any smaller is refused" {
+  expect divide([solid(box(0.0, 0.0, 1.0, 1e-200))], [1.0, 2.0], upward).piece_counts() == [1, 1]
+  expect divide([solid(box(0.0, 0.0, 1.0, 0.99e-200))], [1.0, 2.0], upward) fails :no_area
 }
 
 // Returns a cut's direction in degrees from the x axis, to nine places.

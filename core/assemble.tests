@@ -1,5 +1,5 @@
 import random
-import ./figures { box, ring, solid }
+import ./figures { box, letter_u, ring, solid }
 
 test "each hole goes to the outline around it" {
   // The small square lies in the bay of the U, so their boxes overlap.
@@ -19,6 +19,21 @@ test "a walk that touches itself from inside gives an outline and a hole" {
       holes: [ring([2.0, 0.0, 1.0, 1.0, 3.0, 1.0])],
     },
   ]
+}
+
+test "a walk may come back to a corner of a ring that it has closed" {
+  first = ring([0.0, 0.0, 2.0, 0.0, 1.0, 1.0])
+  second = ring([0.0, 0.0, 1.0, -1.0, 2.0, 0.0, 1.0, -0.5])
+  expect simple_rings(first + second) == [first, second]
+}
+
+test "a corner is the same whatever the sign of its zeros" {
+  expect key_of(Point { x: -0.0, y: -0.0 }) == key_of(Point { x: 0.0, y: 0.0 })
+}
+
+test "the point that stands for a hole is inside it, wherever its ring starts" {
+  (u, first) = (letter_u().outline, each(0..8))
+  expect [0.5, 2.5].has(point_inside(u[first..] + u[..first]).x)
 }
 
 test "repeated points and rings with no area are dropped" {

@@ -48,3 +48,9 @@ test "an edge along the start leaves the gap on its other side open" {
   above = laid_out(solid(box(1.0, 0.0, 2.0, 1.0)), at(0.0, 0.0), at(1.0, 0.0))
   expect above.spans.all(span => span.high() < pi)
 }
+
+test "a fan's grain allows for the rounding of a distant pivot" {
+  pivot = at(1e9, 1e9) * each(-1.0, 1.0)
+  grain = laid_out(square_with([]), pivot).sweep.grain
+  expect min(grain.x, grain.y) >= 2e9 * F64.epsilon()
+}

@@ -20,6 +20,18 @@ test "a turn of one unit in the last place is seen, at any scale" {
   expect turn(near, at(12.0, 12.0) * scale, at(24.0, 24.0) * scale) == (j - i).sign()
 }
 
+// Plain arithmetic gives some of these the wrong sign, and not just 0.
+test "a slight turn is seen in each quadrant" {
+  (x, y) = (each(-1, 1), each(-1, 1))
+  far = at(F64(x), F64(y)) * 12.0
+  for i in 0..64 {
+    for j in 0..64 {
+      near = at(F64(x) * (0.5 + F64(i).ldexp(-53)), F64(y) * (0.5 + F64(j).ldexp(-53)))
+      expect turn(near, far, far * 2.0) == (j - i).sign() * x * y
+    }
+  }
+}
+
 test "a turn agrees with whole-number arithmetic" (a: (i32, i32), b: (i32, i32), c: (i32, i32)) {
   cross = (i128(b.0) - a.0) * (i128(c.1) - a.1) - (i128(b.1) - a.1) * (i128(c.0) - a.0)
   expected = if cross > 0 { 1 } else if cross < 0 { -1 } else { 0 }

@@ -21,3 +21,9 @@ test "a hole takes its area away" {
   frame = Polygon { outline: box(0.0, 0.0, 4.0, 4.0), holes: [box(1.0, 1.0, 3.0, 3.0)] }
   expect parallel_boundary(find_faces([frame]), at(1.0, 0.0)).area_before(1.5) == 5.0
 }
+
+test "the grain allows for the rounding of the farthest corner, on either side of the origin" {
+  (low, high) = each((at(1.0, 1e6), at(1e3, 1e6 + 1.0)), (at(-1e3, -1e6 - 1.0), at(-1.0, -1e6)))
+  grain = grain_within(low, high) / F64.epsilon()
+  expect 2e3 <= grain.x < 1e4 and 2e6 <= grain.y < 1e7
+}
