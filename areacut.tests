@@ -333,3 +333,21 @@ test "a problem says where it is" {
 
   expect false
 }
+
+fn complaint(parts: [Polygon], shares: [F64] = [1.0]) -> Text {
+  _ = divide(parts, shares, upward) catch e { return "{e}" }
+  "none"
+}
+
+test "a problem names the ring, the corner or the share that's at fault" {
+  (plot, nan) = (square_with([]), F64.nan())
+  holed = Polygon { outline: box(5.0, 0.0, 9.0, 4.0), holes: [box(6.0, 1.0, 7.0, 2.0), []] }
+  expect complaint([plot, holed]) == "hole 1 of part 1 has fewer than three corners"
+  expect complaint([plot, solid(box(5.0, 0.0, 6.0, nan))])
+    == "the outline of part 1 has a coordinate that isn't between -1e100 and 1e100"
+  expect complaint([plot, solid(box(4.0, 1.0, 5.0, 2.0))])
+    == "two edges run along each other from (4, 1)"
+  expect complaint([square_with([box(5.0, 1.0, 6.0, 2.0)])])
+    == "at the corner (5, 1), an edge crosses another or a ring is misplaced"
+  expect complaint([plot], [1.0, 2.0, -1.0]) == "share 2 is negative or isn't finite"
+}

@@ -12,8 +12,14 @@ fn side_of(a: Point, b: Point, p: Point) -> F64 { (b - a).cross(p - a) }
 
 // On a small grid, a polygon is valid if no edges cross, and all along each edge the ground is
 // covered once on its inner side and not at all on its outer one.
-fn is_valid(polygon: Polygon) -> Bool {
-  rings = [wound(polygon.outline, 1.0)] + polygon.holes.map(hole => wound(hole, -1.0))
+fn is_valid(parts: [Polygon]) -> Bool {
+  // Each part has to be valid by itself, or it could have a hole that lies in another.
+  if parts.size > 1 and not parts.all(part => is_valid([part])) { return false }
+
+  rings = parts.flat_map(part => {
+    [wound(part.outline, 1.0)] + part.holes.map(hole => wound(hole, -1.0))
+  })
+
   if rings.any(ring => area(ring) == 0.0) { return false }
 
   all = rings.flat_map(ring => edges(ring)).filter(((a, b)) => a != b)
@@ -50,10 +56,31 @@ test "a scribble is divided if it's valid, and refused if it isn't" (seed: u32) 
   holes = List.filled_by(rng.below(3), _ => scribble(edit rng, 3 + rng.below(2)))
   polygon = Polygon { outline, holes }
   layout = Layout.fan(scribble(edit rng, 1)[0])
-  if is_valid(polygon) {
+  if is_valid([polygon]) {
     expect divide([polygon], [1.0, 2.0], layout) succeeds
   } else {
     expect divide([polygon], [1.0, 2.0], layout) fails :tangled(_)
+      | :edges_overlap(_)
+      | :too_few_corners(_)
+  }
+}
+
+test "scribbled parts are divided unless they overlap, share an edge or are invalid" (seed: u32) {
+  var rng = random.new(seed)
+  square: Ring = [point(-1.0, -1.0), point(5.0, -1.0), point(5.0, 5.0), point(-1.0, 5.0)]
+  parts = List.filled_by(2 + rng.below(2), _ => {
+    match rng.below(8) {
+      0 => Polygon { outline: square, holes: [scribble(edit rng, 4)] }
+      1 => Polygon { outline: scribble(edit rng, 3), holes: [scribble(edit rng, 3)] }
+      else => Polygon { outline: scribble(edit rng, 3) }
+    }
+  })
+
+  layout = any_layout(edit rng, scribble(edit rng, 1)[0], point(F64(rng.below(5) - 2), 1.0))
+  if is_valid(parts) {
+    expect divide(parts, [1.0, 2.0], layout) succeeds
+  } else {
+    expect divide(parts, [1.0, 2.0], layout) fails :tangled(_)
       | :edges_overlap(_)
       | :too_few_corners(_)
   }
