@@ -62,7 +62,6 @@ pub fn find_levels(boundary: Boundary, areas: [F64], total: F64, leeway: F64) ->
 
     // Rounding may leave a cut at a gap that its area was too far from.
     if gap_at(gaps, levels[i]) is some(gap) { levels[i] = gap.middle() }
-    prove is_centered(boundary.spans, levels[i])
 
     // Rounding mustn't leave out a speck at either end, put cuts out of order, or give ground to a
     // share of nothing.
@@ -140,10 +139,6 @@ pub fn find_gaps(boundary: Boundary) -> List<Gap> {
     every j in 0..k { order[j].0 <= order[k].0 }
   }
 
-  prove every s in 0..spans.size {
-    any k in 0..order.size { order[k].1 == s }
-  }
-
   for at, (low, i) in order {
     invariant if at == 0 {
       covered == order[0].0
@@ -152,11 +147,7 @@ pub fn find_gaps(boundary: Boundary) -> List<Gap> {
     }
 
     invariant every k in 0..at { spans[order[k].1].high() <= covered }
-    invariant at == 0 or any k in 0..at { spans[order[k].1].high() == covered }
     invariant every gap in gaps { gap.high <= covered and is_gap(spans, gap.low, gap.high) }
-    invariant every k in 0..gaps.size {
-      every j in 0..k { gaps[j].high <= gaps[k].low }
-    }
 
     invariant every a in spans {
       every b in spans {

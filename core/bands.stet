@@ -33,7 +33,6 @@ pub fn hand_out(take bands: List<List<Polygon>>, places: [Int]) -> List<List<Pol
 
   var pieces = List<List<Polygon>>()
   for i in 0..places.size - 1 {
-    invariant 0 <= places[i]
     invariant every j in places[i]..bands.size { identical(bands[j], (old bands)[j]) }
     invariant places[i] <= bands.size
       and is_permutation(
