@@ -10,15 +10,14 @@
 
 ## Rules that must always hold
 1. Each share's area is within the tolerance of its target.
-2. Together the pieces make up the polygon: no ground is lost, added or given out twice.
+2. Together the pieces make up the polygon: no ground is lost, added or given out twice. If rounding
+   would lose or add more than the tolerance, the call fails.
 3. There is exactly one result per share, in the order given.
 4. A cut that could lie anywhere in an empty gap goes in the middle.
 5. A share is called disconnected exactly when it's in more than one piece.
 6. A polygon with no well-defined inside is refused, and never cut into nonsense.
 
 ## Other rules
-- Rounding may lose or add a little ground. If that comes to more than the tolerance, over all the
-  shares together, the call fails with `:out_of_precision`.
 - A cut counts as able to lie in a gap if that's within a third of the tolerance, and would change
   neither share beside it by more than a third. So does one that's within rounding of the gap's
   edge. Other cuts are as exact as rounding allows.
