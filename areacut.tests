@@ -44,6 +44,19 @@ test "one share is the whole polygon" {
   expect division.areas() == [15.0] and division.cuts == []
 }
 
+// The lake's corner at (2, 5) is halfway up it, and is also the tip of the inlet.
+test "a lake that hooks around an inlet and touches it is kept" {
+  plot = Polygon {
+    outline: ring([0.0, 0.0, 3.0, 0.0, 3.0, 4.0, 2.0, 5.0, 4.0, 6.0, 5.0, 0.0])
+      + ring([10.0, 0.0, 10.0, 10.0, 0.0, 10.0]),
+    holes: [ring([2.0, 5.0, 4.0, 7.0, 6.0, 6.0, 7.0, 1.0, 8.0, 9.0, 1.0, 9.0])],
+  }
+
+  division = divide([plot], [1.0], upward, tolerance: each(0.5, 1e-9))
+  expect division.areas() == [plot.area()]
+  expect division.shares[0].pieces.map(piece => piece.holes.size) == [1]
+}
+
 test "a disconnected share is noted, and has its largest piece first" {
   division = divide([letter_u()], [5.0, 2.0], upward)
   expect division.shares.map(share => share.is_disconnected()) == [false, true]
