@@ -46,11 +46,11 @@ fn simple_rings(walk: [Point]) -> List<Ring> {
 // Adding 0 turns -0 into 0.
 fn key_of(point: Point) -> (u64, u64) { ((point.x + 0.0).bits(), (point.y + 0.0).bits()) }
 
-// Returns a point halfway up a ring and well inside it, so that rounding in a nearby outline can't
-// change which side of that outline it's on.
+// Returns a point well inside a ring, so that an outline that touches the ring, or nearly does,
+// can't pass through it. It's level with none of the corners, unless no float lies between them.
 fn point_inside(ring: [Point]) -> Point {
-  var low = ring[0].y, high = low
-  for corner in ring { (low, high) = (min(low, corner.y), max(high, corner.y)) }
+  heights = ring.map(corner => corner.y).sorted()
+  (low, high) = widest_interval(heights, stride: 1)
   y = min((low + high) / 2.0, high.nextafter(low))
 
   var crossings = List<F64>()
@@ -59,8 +59,20 @@ fn point_inside(ring: [Point]) -> Point {
     if (from.y <= y) != (to.y <= y) { crossings.push(x_at(from, to, y)) }
   }
 
+  // Every other interval is inside the ring.
   crossings.sort()
-  Point { x: (crossings[0] + crossings[1]) / 2.0, y }
+  (left, right) = widest_interval(crossings, stride: 2)
+  Point { x: (left + right) / 2.0, y }
+}
+
+// Returns the successive values that are farthest apart, of the pairs that start every `stride`.
+fn widest_interval(values: [F64], stride: Int) -> (F64, F64) {
+  var best = 0
+  for i in 0..values.size - 1 by stride {
+    if values[i + 1] - values[i] > values[best + 1] - values[best] { best = i }
+  }
+
+  (values[best], values[best + 1])
 }
 
 // An edge of an outline. Its number is its piece's, counting from 1, and negative if it runs down.

@@ -36,6 +36,14 @@ test "the point that stands for a hole is inside it, wherever its ring starts" {
   expect [0.5, 2.5].has(point_inside(u[first..] + u[..first]).x)
 }
 
+test "the point that stands for a hole keeps clear of its edges and its needles" {
+  step = ring([0.0, 0.0, 1.0, 0.0, 1.0, 1.0, 9.0, 1.0, 9.0, 2.0, 0.0, 2.0])
+  expect point_inside(step).y != 1.0
+
+  needle = ring([0.0, 0.0, 4.0, 0.0, 4.0, 9.0, 2.0, 9.0, 2.0, 1.0, 1e-16, 1.0, 0.0, 9.0])
+  expect point_inside(needle).x == 3.0
+}
+
 test "repeated points and rings with no area are dropped" {
   walk = ring([0.0, 0.0, 1.0, 0.0, 1.0, 0.0, 5.0, 0.0, 1.0, 0.0, 0.0, 1.0, 0.0, 0.0])
   flat = ring([3.0, 3.0, 4.0, 4.0, 5.0, 5.0])
