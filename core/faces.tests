@@ -43,6 +43,13 @@ test "a polygon with no well-defined inside is refused" {
   expect areas([square_with([]), Polygon { outline: outside, holes: [small] }]) fails :tangled(_)
 }
 
+test "edges that cross just where there's a corner are refused, whichever way up they are" {
+  trefoil = ring([3.0, 2.0, 2.0, 0.0, 0.0, 4.0, 2.0, 3.0, 0.0, 1.0, 0.0, 2.0, 1.0, 2.0])
+  turned = trefoil.map(corner => corner.perpendicular())
+  expect areas([solid(turned)]) fails :tangled(_)
+  expect areas([solid(trefoil)]) fails :tangled(_)
+}
+
 test "edges may not run along each other" {
   expect areas([solid(ring([0.0, 0.0, 1.0, 1.0, 2.0, 2.0]))]) fails :edges_overlap(_)
   expect areas([square_with([]), solid(box(4.0, 1.0, 5.0, 2.0))]) fails :edges_overlap(_)
