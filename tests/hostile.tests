@@ -3,6 +3,7 @@
 import random { Rng }
 import ../areacut { Division, Layout, Point, Polygon, divide, point }
 import ../core/faces { find_faces }
+import ../core/figures { box }
 import ../core/shape { Ring }
 import ./cover { find_flaw }
 import ./model { area, winding }
@@ -49,6 +50,16 @@ fn scribble(edit rng: Rng, corners: Int) -> Ring {
   List.filled_by(corners, _ => point(F64(rng.below(5)), F64(rng.below(5))))
 }
 
+fn check_verdict(parts: [Polygon], layout: Layout) {
+  if is_valid(parts) {
+    expect divide(parts, [1.0, 2.0], layout) succeeds
+  } else {
+    expect divide(parts, [1.0, 2.0], layout) fails :tangled(_)
+      | :edges_overlap(_)
+      | :too_few_corners(_)
+  }
+}
+
 test "a scribble is divided if it's valid, and refused if it isn't" (seed: u32) {
   var rng = random.new(seed)
   square: Ring = [point(0.0, 0.0), point(4.0, 0.0), point(4.0, 4.0), point(0.0, 4.0)]
@@ -56,13 +67,7 @@ test "a scribble is divided if it's valid, and refused if it isn't" (seed: u32) 
   holes = List.filled_by(rng.below(3), _ => scribble(edit rng, 3 + rng.below(2)))
   polygon = Polygon { outline, holes }
   layout = Layout.fan(scribble(edit rng, 1)[0])
-  if is_valid([polygon]) {
-    expect divide([polygon], [1.0, 2.0], layout) succeeds
-  } else {
-    expect divide([polygon], [1.0, 2.0], layout) fails :tangled(_)
-      | :edges_overlap(_)
-      | :too_few_corners(_)
-  }
+  check_verdict([polygon], layout)
 }
 
 test "scribbled parts are divided unless they overlap, share an edge or are invalid" (seed: u32) {
@@ -77,12 +82,25 @@ test "scribbled parts are divided unless they overlap, share an edge or are inva
   })
 
   layout = any_layout(edit rng, scribble(edit rng, 1)[0], point(F64(rng.below(5) - 2), 1.0))
-  if is_valid(parts) {
-    expect divide(parts, [1.0, 2.0], layout) succeeds
-  } else {
-    expect divide(parts, [1.0, 2.0], layout) fails :tangled(_)
-      | :edges_overlap(_)
-      | :too_few_corners(_)
+  check_verdict(parts, layout)
+}
+
+test "strokes through one point are divided if they only touch, and else refused" (seed: u32) {
+  var rng = random.new(seed)
+  (center, square) = (point(2.0, 2.0), box(-1.0, -1.0, 5.0, 5.0))
+  ends = scribble(edit rng, 2 + rng.below(3))
+
+  // Few such rings are valid, so each choice of the strokes that have a corner there is tried.
+  for choice in 0..1 << ends.size {
+    var strokes = List<Point>()
+    for i, end in ends {
+      strokes.push(end)
+      if (choice >> i) & 1 == 1 { strokes.push(center) }
+      strokes.push(center * 2.0 - end)
+    }
+
+    check_verdict([Polygon { outline: strokes }], :fan(center))
+    check_verdict([Polygon { outline: square, holes: [strokes] }], :fan(center))
   }
 }
 
