@@ -2,7 +2,7 @@
 //
 // A vertical line moves across the corners from left to right, and keeps the edges that it crosses
 // in order. Going up that line they have to enter and leave the polygon by turns, and any two edges
-// that cross are next to each other at some time before they do.
+// that cross are next to each other at some time before they do, unless they cross at a corner.
 
 import graph { UnionFind }
 import ./lineup { Lineup }
@@ -91,7 +91,9 @@ fn Scan.pass(edit self, corner: Point, take starting: List<Int>) {
     @crossed.remove_next()
   }
 
-  // A corner may touch the middle of an edge, which then becomes two.
+  // A corner may touch the middle of an edge, which then becomes two. If it's in the middle of
+  // several, they cross here.
+  if ending.count(edge => @edges[edge].right != corner) > 1 { fail Problem.tangled(corner) }
   for edge in ending {
     if @edges[edge].right == corner { continue }
     starting.push(@edges.size)
