@@ -7,6 +7,17 @@
   polygon may have several parts.
 - **Where does a fan start, and which way does it turn?** It turns counterclockwise, from a ray
   that the caller may choose.
+- **May the tolerance excuse lost ground?** It's taken to. At a tolerance of 0.01, with a pivot 1e13
+  widths away, a call can succeed with 0.1% of the ground in no share. It could fail instead.
+- **When "could" a cut lie in a gap?** It's taken to be within a third of the tolerance. So shares
+  of 50.5 and 49.5 at a tolerance of 0.01 leave a sliver across the road between two equal plots,
+  though a cut down the road would meet the tolerance. Moving it needs a rule for when both of a
+  share's cuts want to move.
+- **Does a fan's start outrank the middle of a gap?** It's taken to, for a first or last share of 0.
+  So an empty half dial's needle rests on the start, and a full one's in the middle of the empty
+  half.
+- **Must a cut's line meet the tolerance, as its pieces do?** It's taken not to. With a pivot ten
+  million widths away, the line can be off by six times the default. The call could fail instead.
 
 ## Rules that must always hold
 1. Each share's area is within the tolerance of its target.
@@ -27,6 +38,8 @@
   would have to pass it.
 - A cut that's within rounding of a corner goes through it, and a pivot that's within rounding of
   the boundary is taken to be on it. So a share as small as rounding may get no pieces.
+- Rings that pass through each other at a corner count as touching, if the inside is still well
+  defined. Two edges that cross between their ends are always refused.
 - A piece's outline winds counterclockwise and its holes clockwise. It may have corners that don't
   turn.
 - Coordinates are between -1e100 and 1e100, and the area is at least 1e-200, so that areas neither
