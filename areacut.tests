@@ -138,6 +138,62 @@ test "a cut that moves into a gap changes a share beside it by no more than a th
   expect division.shares[small_share].area().is_near(3.0, 1.0)
 }
 
+// Plots of 10,000 from left to right, with roads whose middles are at x = 105, 215 and so on.
+fn hectares(count: Int) -> List<Polygon> {
+  List.filled_by(count, i => solid(box(110.0 * F64(i), 0.0, 110.0 * F64(i) + 100.0, 100.0)))
+}
+
+fn divide_hectares(count: Int, shares: [F64]) -> Division {
+  divide(hectares(count), shares, rightward, tolerance: 0.01)
+}
+
+fn Division.places(self) -> List<F64> { @cuts.map(cut => cut.origin.x.round_to(9)) }
+
+fn Division.piece_areas(self) -> List<List<F64>> {
+  @shares.map(share => share.pieces.map(piece => piece.area().round_to(6)))
+}
+
+test "a cut goes down the road if that meets the tolerance, and leaves no sliver across it" {
+  first = each(50.5, 50.9, 49.1)
+  division = divide_hectares(2, [first, 100.0 - first])
+  expect division.places() == [105.0] and division.cuts[0].segments == []
+  expect division.piece_areas() == [[10_000.0], [10_000.0]]
+}
+
+test "a ray goes down the road if that meets the tolerance" {
+  division = divide(hectares(2), [50.5, 49.5], :fan(point(105.0, -50.0)), tolerance: 0.01)
+  expect division.angles() == [90.0]
+  expect division.shares.map(share => share.pieces.map(piece => normalized(piece)))
+    == [[hectares(2)[1]], [hectares(2)[0]]]
+}
+
+test "cuts with a share of nothing between them move as one" {
+  division = divide_hectares(2, [50.5, 0.0, 49.5])
+  expect division.places() == [105.0, 105.0] and division.piece_counts() == [1, 0, 1]
+}
+
+test "a cut stays exact if the road is beyond the tolerance, and may if it's at the limit" {
+  division = divide_hectares(2, [51.1, 48.9])
+  expect division.places() == [112.2] and division.piece_areas()[0] == [10_000.0, 220.0]
+  expect [105.0, 112.0].has(divide_hectares(2, [51.0, 49.0]).places()[0])
+}
+
+test "cuts stay exact beside a share that's too small for the move, however small it is" {
+  expect divide_hectares(2, [50.5, 1.0, 48.5]).places() == [111.0, 113.0]
+  expect divide_hectares(2, [50.5, each(1e-20, 5e-324), 49.5]).places() == [111.0, 111.0]
+}
+
+test "both of a share's cuts move only if it's then within the tolerance" {
+  both = divide_hectares(3, [102.0, 100.0, 98.0])
+  expect both.places() == [105.0, 215.0]
+  expect both.piece_areas() == [[10_000.0], [10_000.0], [10_000.0]]
+
+  first = divide_hectares(3, [102.0, 96.0, 102.0])
+  expect first.places() == [105.0, 208.0]
+  expect first.piece_areas() == [[10_000.0], [9800.0], [10_000.0, 200.0]]
+  expect first.shares.map(share => share.is_disconnected()) == [false, false, true]
+}
+
 // On this map, a corner's rounding is worth more than a third of the tolerance. The cut is too far
 // from the road to move there for its area, but near enough to go through the corners beside it.
 test "a cut that rounding puts on a gap's edge goes in the middle" {
