@@ -206,28 +206,41 @@ fn plain_gaps(ranges: [(F64, F64)], area_before: fn(F64) -> F64) -> List<PlainGa
   })
 }
 
-// A cut with a gap in reach is in the middle of the nearest one, and no other cut has moved.
+// Each cut is in the middle of the best gap that will do, and has moved only if there is one.
 // Returns the area that should then be before each share, and the total.
 fn check_moves(trial: Trial, gaps: [PlainGap], cuts: [F64]) -> List<F64> {
   targets = trial.targets()
-  stops = List.filled_by(cuts.size, i => {
-    wanted = math.sum(targets[..i + 1])
-    before = targets[..i + 1].last_where(target => target > 0.0) else return wanted
-    after = targets[i + 1..].first_where(target => target > 0.0) else return wanted
-    reach = min(trial.tolerance * trial.total(), min(before, after)) / 3.0
+  var stops: List<F64> = [0.0]
+  for i, cut in cuts {
+    if targets[i] == 0.0 {
+      if i > 0 { expect cut == cuts[i - 1] }
+      stops.push(stops[i])
+      continue
+    }
 
-    misses = gaps.filter(gap => gap.width > 1e-9).map(gap => (gap.area_before - wanted).abs())
-    least_miss = misses.min() else F64.infinity()
-    reached = gaps.first_where(gap => {
-      gap.middle.is_near(cuts[i], 1e-9)
-        and gap.area_before.is_near(wanted, min(reach, least_miss) + 1e-11)
+    // A gap's room is how far inside both limits a move to it would be.
+    wanted = math.sum(targets[..i + 1])
+    after = targets[i + 1..].first_where(target => target > 0.0) else 0.0
+    moves = gaps.map(gap => (gap.area_before - wanted).abs())
+    rooms = List.filled_by(gaps.size, k => {
+      miss = max((gaps[k].area_before - stops[i] - targets[i]).abs(), moves[k])
+      min(trial.tolerance * trial.total() - miss, min(targets[i], after) / 3.0 - moves[k])
     })
 
-    if least_miss < max(reach - 1e-11, 1e-12) { expect reached is not none }
-    reached?.area_before else wanted
-  })
+    reached = gaps.find_where(gap => gap.middle.is_near(cut, 1e-9))
+    if reached is some(chosen) { expect rooms[chosen] > -1e-11 }
+    for k, gap in gaps {
+      will_do = gap.width > 1e-9 and (rooms[k] > 1e-11 or moves[k] < 1e-12)
+      if not will_do { continue }
 
-  [0.0] + stops + [trial.total()]
+      expect reached is some(chosen)
+        and moves[chosen] - moves[k] < if k < chosen { -1e-11 } else { 1e-11 }
+    }
+
+    stops.push(reached.map(chosen => gaps[chosen].area_before) else wanted)
+  }
+
+  stops + [trial.total()]
 }
 
 fn level_ranges(tiles: [Ring], direction: Point) -> List<(F64, F64)> {

@@ -1,0 +1,78 @@
+// Divides rows of plots between roads. Areas, shares and the tolerance are all whole numbers of one
+// unit, so it's known exactly which roads will do, and ties and moves at a limit are common.
+
+import math
+import random { Rng }
+import ../areacut { Layout, Polygon, divide, point }
+
+// `roads` has the area before each road, and `allowed` is the tolerance.
+data Row { roads: List<Int>, shares: List<Int>, allowed: Int }
+
+fn random_row(edit rng: Rng) -> Row {
+  var shares = List.filled_by(rng.below(12), _ => if rng.chance(0.2) { 0 } else { rng.below(30) })
+  shares.insert(rng.below(shares.size + 1), 1 + rng.below(30))
+  chance = [0.1, 0.2, 0.5][rng.below(3)]
+  roads = List.filled_by(shares.sum() - 1, i => i + 1).filter(_ => rng.chance(chance))
+  Row { roads, shares, allowed: [1, 2, 3, 5, 1000][rng.below(5)] }
+}
+
+// Lays the plots out from right to left, on a map that may be turned or distant. In a fan they
+// widen away from the pivot.
+fn Row.lay_out(self, edit rng: Rng) -> (List<Polygon>, Layout) {
+  (depth, spread) = ([0.3, 7.0, 900.0][rng.below(3)], [0.0, 0.0, 1.0, 1e-3][rng.below(4)])
+  spin = [point(1.0, 0.0), point(0.0, 0.1), point(0.7, -0.3)][rng.below(3)]
+  shift = [point(0.0, 0.0), point(174.7, -41.3), point(5e5, 5.4e6)][rng.below(3)]
+
+  ends = [0] + @roads + [@shares.sum()]
+  plots = List.filled_by(ends.size - 1, i => {
+    (right, left) = (-F64(ends[i] + i), -F64(ends[i + 1] + i))
+    far_side = [right, left].map(x => point(x * (1.0 + spread), depth))
+    corners = [point(left, 0.0), point(right, 0.0)] + far_side
+    Polygon { outline: corners.map(corner => corner.rotate(spin) + shift) }
+  })
+
+  if spread == 0.0 { return (plots, :parallel(spin.perpendicular())) }
+  pivot = point(0.0, -depth / spread).rotate(spin) + shift
+  (plots, if rng.chance(0.5) { :fan(pivot) } else { :fan_from(pivot, spin) })
+}
+
+// Returns the areas that may be before the cut after share `i`, given the area before that share.
+// There are several only if a move is exactly at a limit.
+fn Row.choices(self, i: Int, previous: Int) -> List<Int> {
+  (before, exact) = (@shares[i], @shares[..i + 1].sum())
+  if before == 0 { return [previous] }
+  after = @shares[i + 1..].first_where(share => share > 0) else return [exact]
+
+  var choices = List<Int>()
+  for road in @roads.sorted_by(road => ((road - exact).abs(), road)) {
+    miss = max((road - previous - before).abs(), (exact + after - road - after).abs())
+    room = min(@allowed - miss, min(before, after) - 3 * (road - exact).abs())
+    if room >= 0 { choices.push(road) }
+    if room > 0 { return choices }
+  }
+
+  choices + [exact]
+}
+
+test "each cut goes to the nearest road that will do, and no move makes a call fail" (seed: u32) {
+  var rng = random.new(seed)
+  row = random_row(edit rng)
+  (plots, layout) = row.lay_out(edit rng)
+  total = F64(row.shares.sum())
+
+  // A move that's just inside the tolerance may be just outside it once its pieces are rounded.
+  tolerance = F64(row.allowed) / total * (1.0 + [0.0, 1e-14, 1e-12, 1e-10][rng.below(4)])
+  division = divide(plots, row.shares.map(share => F64(share)), layout, tolerance)
+
+  unit = math.sum_of(plots, plot => plot.area()) / total
+  var previous = 0
+  for i, cut in division.cuts {
+    share = division.shares[i]
+    found = F64(previous) + share.area() / unit
+    stop = found.round().to_int() else panic("an area is finite")
+    expect found.is_near(F64(stop), 1e-4) and row.choices(i, previous).has(stop)
+    expect cut.segments.is_empty() == ([0, row.shares.sum()] + row.roads).has(stop)
+    expect share.is_disconnected() == row.roads.any(road => previous < road < stop)
+    previous = stop
+  }
+}
