@@ -9,10 +9,6 @@
   that the caller may choose.
 - **May the tolerance excuse lost ground?** It's taken to. At a tolerance of 0.01, with a pivot 1e13
   widths away, a call can succeed with 0.1% of the ground in no share. It could fail instead.
-- **When "could" a cut lie in a gap?** It's taken to be within a third of the tolerance. So shares
-  of 50.5 and 49.5 at a tolerance of 0.01 leave a sliver across the road between two equal plots,
-  though a cut down the road would meet the tolerance. Moving it needs a rule for when both of a
-  share's cuts want to move.
 - **Does a fan's start outrank the middle of a gap?** It's taken to, for a first or last share of 0.
   So an empty half dial's needle rests on the start, and a full one's in the middle of the empty
   half.
@@ -20,18 +16,18 @@
   million widths away, the line can be off by six times the default. The call could fail instead.
 
 ## Rules that must always hold
-1. Each share's area is within the tolerance of its target.
+1. Each share's area is within the tolerance of its target, also when both of its cuts have moved.
 2. Together the pieces make up the polygon: no ground is lost, added or given out twice. If rounding
    would lose or add more than the tolerance, the call fails.
 3. There is exactly one result per share, in the order given.
-4. A cut that could lie anywhere in an empty gap goes in the middle.
+4. A cut goes to the middle of a gap whenever one will do, by the rule in README.md.
 5. A share is called disconnected exactly when it's in more than one piece.
 6. A polygon with no well-defined inside is refused, and never cut into nonsense.
 
 ## Other rules
-- A cut counts as able to lie in a gap if that's within a third of the tolerance, and would change
-  neither share beside it by more than a third. So does one that's within rounding of the gap's
-  edge. Other cuts are as exact as rounding allows.
+- A cut that's within rounding of a gap's edge goes to the middle, even beside a tiny share.
+- Two moves into gaps are a tie if they differ by no more than the rounding of the polygon's
+  coordinates.
 - A parallel cut with no area before it, or none after it, touches the polygon's first or last
   corner, since the space beyond has no middle.
 - Such a cut in a fan goes in the middle of the gap that the start is in, or stays on the start if it

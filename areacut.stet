@@ -6,14 +6,15 @@
 pub module
 
 import math { ExactSum }
-import ./core/area_table { find_levels }
+import ./core/area_table { find_gaps, find_levels }
 import ./core/bands { hand_out, is_largest_first, without_repeats }
 import ./core/carve { carve, is_in_order }
 import ./core/faces { Face, find_faces, is_in_range }
 import ./core/fan { fan_boundary }
+import ./core/moves { move_into_gaps }
 import ./core/problem
 import ./core/shape { total_area }
-import ./core/sweep { Boundary, Sweep, parallel_boundary }
+import ./core/sweep { Boundary, Sweep, area_rounding, parallel_boundary }
 
 pub type Point = shape.Point
 pub type Polygon = shape.Polygon
@@ -118,20 +119,42 @@ pub fn divide(parts: [Polygon], shares: [F64], layout: Layout, tolerance: F64 = 
   total = total_area(parts)
   if total < least_area { fail Problem.no_area }
 
-  // Each of a share's two cuts may use a third of the tolerance, which leaves a third for rounding.
+  (allowed, rounding) = (tolerance * total, area_rounding(faces))
   boundary = lay_out(faces, layout)
-  levels =
-    find_levels(boundary, areas_before(shares, weight, total), total, tolerance * total / 3.0)
-  var (pieces, cuts) = cut_at(boundary, levels)
+  (areas, gaps) = (areas_before(shares, weight, total), find_gaps(boundary))
 
-  spec handed_out = pieces
-  results = List.filled_by(shares.size, i => {
-    Share { target: total * (shares[i] / weight), pieces: pieces[i].take() }
-  })
+  // Moves into gaps may use all of the tolerance. If rounding then takes a share beyond it, the
+  // next try leaves room for twice that rounding. The call only fails once no cut has moved.
+  var leeway = allowed
+  loop {
+    stops = move_into_gaps(areas, shares, gaps.map(gap => gap.area_before), leeway, rounding)
 
-  proof flat_map_same(results, share => share.pieces, handed_out, band => band)
-  check_areas(results, total, tolerance * total)
-  Division { shares: results, cuts: cuts[1..shares.size], start: start_of(boundary.sweep, cuts[0]) }
+    // Both of a share's cuts may snap to corners, which leaves a third for other rounding.
+    levels = find_levels(boundary, gaps, stops, total, allowed / 3.0)
+    var (pieces, cuts) = cut_at(boundary, levels)
+
+    spec handed_out = pieces
+    results = List.filled_by(shares.size, i => {
+      Share { target: total * (shares[i] / weight), pieces: pieces[i].take() }
+    })
+
+    proof flat_map_same(results, share => share.pieces, handed_out, band => band)
+    check_areas(results, total, allowed) catch failure {
+      if stops == areas { fail failure }
+      leeway = allowed - 2.0 * (worst_miss(results, total) - leeway)
+      continue
+    }
+
+    start = start_of(boundary.sweep, cuts[0])
+    return Division { shares: results, cuts: cuts[1..shares.size], start }
+  }
+}
+
+// Returns the most that a share misses its target by, or that all of them miss the total by.
+fn worst_miss(shares: [Share], total: F64) -> F64 {
+  var worst = (math.exact_sum(shares.map(share => share.area())) - total).abs()
+  for share in shares { worst = max(worst, (share.area() - share.target).abs()) }
+  worst
 }
 
 fn check_areas(shares: [Share], total: F64, allowed: F64) {

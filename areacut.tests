@@ -109,19 +109,19 @@ fn Cut.is_mid_road(self) -> Bool { @origin.x == 20.0 }
 // Returns two shares whose cut misses the road by a fraction of the whole area.
 fn halves_off_by(miss: F64) -> List<F64> { [0.5 + miss, 0.5 - miss] }
 
-test "a cut moves into a gap only within a third of the tolerance" {
+test "a cut moves into a gap only within the tolerance" {
   (tolerance, side) = (each(1e-12, 1e-6, 0.03), each(-1.0, 1.0))
-  near = divide(plots_by_a_road(), halves_off_by(side * 0.33 * tolerance), rightward, tolerance)
+  near = divide(plots_by_a_road(), halves_off_by(side * 0.99 * tolerance), rightward, tolerance)
   expect near.cuts[0].is_mid_road()
 
-  far = divide(plots_by_a_road(), halves_off_by(side * 0.34 * tolerance), rightward, tolerance)
+  far = divide(plots_by_a_road(), halves_off_by(side * 1.01 * tolerance), rightward, tolerance)
   expect not far.cuts[0].is_mid_road()
   expect far.shares.all(share => share.area().is_near(share.target, 1e-13))
 }
 
 test "the default tolerance is a billionth of the whole area" {
-  expect divide(plots_by_a_road(), halves_off_by(0.33e-9), rightward).cuts[0].is_mid_road()
-  expect not divide(plots_by_a_road(), halves_off_by(0.34e-9), rightward).cuts[0].is_mid_road()
+  expect divide(plots_by_a_road(), halves_off_by(0.99e-9), rightward).cuts[0].is_mid_road()
+  expect not divide(plots_by_a_road(), halves_off_by(1.01e-9), rightward).cuts[0].is_mid_road()
 }
 
 test "a cut that moves into a gap changes a share beside it by no more than a third" {
@@ -194,13 +194,29 @@ test "both of a share's cuts move only if it's then within the tolerance" {
   expect first.shares.map(share => share.is_disconnected()) == [false, false, true]
 }
 
-// On this map, a corner's rounding is worth more than a third of the tolerance. The cut is too far
-// from the road to move there for its area, but near enough to go through the corners beside it.
+test "a move at the very limit doesn't keep other cuts out of their roads" {
+  // The second cut would use all of the tolerance, and the last nine tenths of it.
+  first = 20.0 + F64(each(0..40)) / 7.0
+  shares = [first, 104.0 - first, 30.0, 69.6, 196.4]
+  places = divide_hectares(4, shares).places()
+  expect [105.0, 114.0].has(places[1]) and places[3] == 215.0
+}
+
+test "a ray moves into a gap though the fan's start splits a plot" {
+  layout = Layout.fan_from(point(160.0, each(-1e3, -1e9)), point(0.0, 1.0))
+  division = divide(hectares(2), [25.9, 74.1], layout, tolerance: 0.01)
+  expect division.cuts[0].segments == [] and division.piece_counts() == [1, 2]
+}
+
+// On this map, a corner's rounding is worth more than a third of the tolerance. A speck of a share
+// keeps the cut from moving to the road, but it's near enough to go through the corners beside it.
 test "a cut that rounding puts on a gap's edge goes in the middle" {
   plots = [solid(box(5e6, 0.0, 5e6 + 1.0, 1.0)), solid(box(5e6 + 3.0, 0.0, 5e6 + 4.0, 1.0))]
-  shares = halves_off_by(each(-0.6e-9, 0.6e-9))
+  var shares = halves_off_by(each(-0.6e-9, 0.6e-9))
+  if each(false, true) { shares.insert(1, 1e-30) }
   division = divide(plots, shares, rightward)
-  expect division.areas() == [1.0, 1.0] and division.cuts[0].origin.x == 5e6 + 2.0
+  expect division.areas() == shares.map(share => (2.0 * share).round())
+  expect division.cuts.all(cut => cut.origin.x == 5e6 + 2.0)
 }
 
 test "a speck at either end isn't lost" {
@@ -333,9 +349,11 @@ test "a ray that could lie anywhere in an empty angle goes in the middle" {
 test "a ray that rounding puts on an empty angle's edge goes in the middle" {
   side = each(-1.0, 1.0)
   plots = [box(5e6 + side, 0.0, 5e6 + 2.0 * side, 1.0), box(5e6 - side, 1.0, 5e6, 2.0)]
-  shares = halves_off_by(side * 4e-10)
+  var shares = halves_off_by(side * 4e-10)
+  if each(false, true) { shares.insert(1, 1e-30) }
   division = divide(plots.map(plot => solid(plot)), shares, :fan(point(5e6, 0.0)))
-  expect division.areas() == [1.0, 1.0] and division.angles() == [90.0 - side * 22.5]
+  expect division.areas() == shares.map(share => (2.0 * share).round())
+  expect division.angles().all(angle => angle == 90.0 - side * 22.5)
 }
 
 test "a fan starts in the widest of several empty angles, wherever the x axis is" {

@@ -22,9 +22,16 @@ type Table { boundary: read Boundary, levels: List<F64>, snap: F64 }
 // of the spans that end earlier.
 type Section { first: Int, last: Int, low: Row, high: Row, spans: List<Int>, settled: F64 }
 
-// Returns a level for each of the areas, which are in order and between 0 and `total`. A cut may
-// miss its area by up to `leeway` to lie in a gap.
-pub fn find_levels(boundary: Boundary, areas: [F64], total: F64, leeway: F64) -> List<F64> {
+// Returns a level for each of the areas, which are in order and between 0 and `total`. A cut that's
+// within rounding of a corner or a gap goes there, if it then misses its area by at most `leeway`.
+pub fn find_levels(
+  boundary: Boundary,
+  gaps: [Gap],
+  areas: [F64],
+  total: F64,
+  leeway: F64,
+) -> List<F64> {
+  proved require are_all_gaps(boundary.spans, gaps)
   claim result.size == areas.size
   claim every i in 1..result.size { not (result[i] < result[i - 1]) }
   claim every i in 1..result.size {
@@ -43,7 +50,6 @@ pub fn find_levels(boundary: Boundary, areas: [F64], total: F64, leeway: F64) ->
   var levels = List.filled(areas.size, whole.low.level)
   table.search(whole, areas, edit levels)
 
-  gaps = find_gaps(boundary)
   middles = gaps.map(gap => Row { level: gap.middle(), area: gap.area_before })
   (start, finish) = boundary.sweep.end_levels(whole.low.level, whole.high.level)
   rests = [Row { level: start, area: 0.0 }] + middles + [Row { level: finish, area: total }]
@@ -55,10 +61,8 @@ pub fn find_levels(boundary: Boundary, areas: [F64], total: F64, leeway: F64) ->
       }
     }
 
-    // Moving into a gap mustn't swallow a small share beside it.
-    reach = max(table.snap, min(leeway, distance_to_others(areas, area) / 3.0))
     rest = nearest(rests, area)
-    if (rest.area - area).abs() <= reach { levels[i] = rest.level }
+    if (rest.area - area).abs() <= table.snap { levels[i] = rest.level }
 
     // Rounding may leave a cut at a gap that its area was too far from.
     if gap_at(gaps, levels[i]) is some(gap) { levels[i] = gap.middle() }
@@ -71,13 +75,6 @@ pub fn find_levels(boundary: Boundary, areas: [F64], total: F64, leeway: F64) ->
   }
 
   levels
-}
-
-// Returns how far an area is from the nearest different one.
-fn distance_to_others(areas: [F64], area: F64) -> F64 {
-  smaller = areas.get(areas.partition_point(other => other < area) - 1) else -F64.infinity()
-  larger = areas.get(areas.partition_point(other => other <= area)) else F64.infinity()
-  min(area - smaller, larger - area)
 }
 
 pub fn Gap.new(low: F64, high: F64, area_before: F64) -> Gap {
@@ -109,23 +106,27 @@ pub spec fn is_centered(spans: [Span], level: F64) -> Bool {
   }
 }
 
-// Returns the gaps between the first corner and the last, in order.
+// These are just the gaps between the first corner and the last, in order.
+pub spec fn are_all_gaps(spans: [Span], gaps: [Gap]) -> Bool {
+  every gap in gaps { is_gap(spans, gap.low, gap.high) }
+    and every i in 0..gaps.size {
+      every j in 0..i { gaps[j].high <= gaps[i].low }
+    }
+    and every a in spans {
+      every b in spans {
+        if is_gap(spans, a.high(), b.low()) {
+          any gap in gaps { gap.low == a.high() and gap.high == b.low() }
+        }
+      }
+    }
+}
+
 pub fn find_gaps(boundary: Boundary) -> List<Gap> {
   spec spans = boundary.spans
 
-  claim every gap in result { is_gap(spans, gap.low, gap.high) }
-  claim every i in 0..result.size {
-    every j in 0..i { result[j].high <= result[i].low }
-  }
+  claim are_all_gaps(spans, result)
 
-  claim every a in spans {
-    every b in spans {
-      if is_gap(spans, a.high(), b.low()) {
-        any gap in result { gap.low == a.high() and gap.high == b.low() }
-      }
-    }
-  }
-
+  areas = boundary.span_areas()
   var order = List.filled_by(boundary.spans.size, i => (boundary.spans[i].low(), i))
   order.sort_with((a, b) => a.0 < b.0)
 
@@ -174,7 +175,7 @@ pub fn find_gaps(boundary: Boundary) -> List<Gap> {
     }
 
     covered = max(covered, span.high())
-    area.add(boundary.sweep.area_before(span, span.high()))
+    area.add(areas[i])
   }
 
   gaps

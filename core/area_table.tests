@@ -5,7 +5,8 @@ import ./sweep { parallel_boundary }
 
 // Returns how high above the polygon's lowest corner each area is reached.
 fn heights(parts: [Polygon], areas: [F64], leeway: F64 = 1e-9) -> List<F64> {
-  find_levels(parallel_boundary(find_faces(parts), at(1.0, 0.0)), areas, total_area(parts), leeway)
+  boundary = parallel_boundary(find_faces(parts), at(1.0, 0.0))
+  find_levels(boundary, find_gaps(boundary), areas, total_area(parts), leeway)
 }
 
 fn two_squares() -> List<Polygon> {
@@ -33,12 +34,7 @@ test "a cut that could lie anywhere in a gap goes in the middle" {
   expect heights(two_squares(), [0.5, 1.0, 1.0, 1.5]) == [0.5, 2.5, 2.5, 4.5]
 }
 
-test "a cut moves into a gap only if that's within its leeway" {
-  expect [0.75, 0.875, 1.125, 1.25].map(area => heights(two_squares(), [area], leeway: 0.2)[0])
-    == [0.75, 2.5, 2.5, 4.25]
-}
-
-test "a small share beside a gap isn't swallowed" {
+test "a cut that's farther than rounding from a gap stays where it is, whatever the leeway" {
   expect heights(two_squares(), [0.875, 1.0, 1.125], leeway: 0.2) == [0.875, 2.5, 4.125]
 }
 

@@ -30,6 +30,22 @@ pub fn Boundary.corners(self, track: Track) -> List<Point> {
   @spans[track.first..track.end].map(span => span.from.point)
 }
 
+// Returns the signed area of each span's triangle with the first corner of its face. The spans
+// before a gap add up to the area before it, which a far pivot's rounded angles would blur.
+pub fn Boundary.span_areas(self) -> List<F64> {
+  var areas = List<F64>()
+  for tracks in @tracks.chunks_by(track => track.face) {
+    // If a fan's start splits the face, this corner is on it, so the split needs no triangles.
+    spans = @spans[tracks[0].first..tracks[tracks.size - 1].end]
+    first = spans.min_by(span => span.from.level) else panic("a face has edges")
+    for Span { from, to } in spans {
+      areas.push((from.point - first.from.point).cross(to.point - from.point) / 2.0)
+    }
+  }
+
+  areas
+}
+
 // Lays the faces out for cuts that are parallel to a direction of length 1.
 pub fn parallel_boundary(faces: [Face], direction: Point) -> Boundary {
   (low, high) = bounds(faces)
@@ -69,8 +85,24 @@ pub fn grain_within(low: Point, high: Point) -> Point {
 }
 
 // Returns how much the area of a strip along `offset` is left in doubt by rounding.
-pub fn Sweep.doubt_along(self, offset: Point) -> F64 {
-  offset.x.abs() * @grain.y + offset.y.abs() * @grain.x
+fn strip_doubt(offset: Point, grain: Point) -> F64 {
+  offset.x.abs() * grain.y + offset.y.abs() * grain.x
+}
+
+pub fn Sweep.doubt_along(self, offset: Point) -> F64 { strip_doubt(offset, @grain) }
+
+// Returns how much area is left in doubt by the rounding of the polygon's own coordinates. It
+// doesn't use a Sweep's grain, which grows with the distance to a pivot.
+pub fn area_rounding(faces: [Face]) -> F64 {
+  var travel = Point { x: 0.0, y: 0.0 }
+  for face in faces {
+    for walk in face.walks {
+      for i, from in walk { travel += (walk[(i + 1) % walk.size] - from).abs() }
+    }
+  }
+
+  (low, high) = bounds(faces)
+  strip_doubt(travel, grain_within(low, high))
 }
 
 pub fn Sweep.along(self, point: Point) -> F64 {
