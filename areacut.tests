@@ -259,6 +259,24 @@ test "a division that loses the polygon is refused, however small its shares are
   expect divide([plot], List.filled(200, 1.0), layout, tolerance: 0.01) fails :out_of_precision
 }
 
+fn halve_around_pond(distance: F64) -> Division {
+  plot = Polygon { outline: box(0.0, 0.0, 10.0, 10.0), holes: [box(4.0, 4.9, 4.5, 5.1)] }
+  divide([plot], [1.0, 1.0], :fan(point(-distance, 5.0)), tolerance: 0.01)
+}
+
+test "a pond isn't given out as land, however far away the pivot is" {
+  expect math.sum(halve_around_pond(1e8).areas()).is_near(99.9, 1e-9)
+
+  division = halve_around_pond(1e14) catch :out_of_precision { return }
+  expect math.sum(division.areas()).is_near(99.9, 1e-9)
+}
+
+test "a plot a meter wide in longitude and latitude isn't refused for its own rounding" {
+  plot = solid(box(174.7, -41.3, 174.70001, -41.29999))
+  division = divide([plot], [1.0, 2.0], :parallel(point(3.0, 1.0)), tolerance: 1e-6)
+  expect division.piece_counts() == [1, 1]
+}
+
 test "each share's area is checked, and so is their sum, for too much and too little" {
   miss = each(-0.125, 0.125)
   expect check_misses([2.0 * miss, 0.0, 0.0]) succeeds
