@@ -109,7 +109,8 @@ fn check_random_division(edit rng: Rng, trial: Trial, is_fan: Bool) {
   }
 
   // These shares come in such steps that only a loose tolerance lets a cut miss its area.
-  allowed = if tolerance > 1e-9 { tolerance * trial.total() } else { 1e-10 }
+  // A move may use all of it, and the plain version then adds rounding of its own.
+  allowed = if tolerance > 1e-9 { tolerance * trial.total() + 1e-11 } else { 1e-10 }
   for i, share in division.shares {
     pieces = map_rings(share.pieces, ring => ring.map(corner => place.back(corner)))
     expect area_of(cells[i]).is_near(trial.targets()[i], allowed)
