@@ -7,8 +7,6 @@
   polygon may have several parts.
 - **Where does a fan start, and which way does it turn?** It turns counterclockwise, from a ray
   that the caller may choose.
-- **May the tolerance excuse lost ground?** It's taken to. At a tolerance of 0.01, with a pivot 1e13
-  widths away, a call can succeed with 0.1% of the ground in no share. It could fail instead.
 - **Does a fan's start outrank the middle of a gap?** It's taken to, for a first or last share of 0.
   So an empty half dial's needle rests on the start, and a full one's in the middle of the empty
   half.
@@ -18,7 +16,8 @@
 ## Rules that must always hold
 1. Each share's area is within the tolerance of its target, also when both of its cuts have moved.
 2. Together the pieces make up the polygon: no ground is lost, added or given out twice. If rounding
-   would lose or add more than the tolerance, the call fails.
+   would lose or add more than the bound in README.md, the call fails, whatever the tolerance and
+   wherever the pivot is.
 3. There is exactly one result per share, in the order given.
 4. A cut goes to the middle of a gap whenever one will do, by the rule in README.md.
 5. A share is called disconnected exactly when it's in more than one piece.

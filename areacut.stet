@@ -8,7 +8,7 @@ pub module
 import math { ExactSum }
 import ./core/area_table { find_gaps, find_levels }
 import ./core/bands { hand_out, is_largest_first, without_repeats }
-import ./core/carve { carve, is_in_order }
+import ./core/carve { Carving, carve, is_in_order }
 import ./core/faces { Face, find_faces, is_in_range }
 import ./core/fan { fan_boundary }
 import ./core/moves { move_into_gaps }
@@ -57,7 +57,8 @@ pub data Division { shares: List<Share>, cuts: List<Cut>, start: Cut? }
 const least_area = 1e-200
 
 // Divides a polygon of one or more parts in proportion to `shares`. Each share's area is within
-// `tolerance` of its target, as a fraction of the whole area, and so is their sum.
+// `tolerance` of its target, as a fraction of the whole area. Whatever the tolerance, their sum is
+// as near to the whole as the rounding of the polygon's own coordinates allows.
 pub fn divide(parts: [Polygon], shares: [F64], layout: Layout, tolerance: F64 = 1e-9) -> Division
     fails Problem {
   claim if succeeds {
@@ -80,6 +81,19 @@ pub fn divide(parts: [Polygon], shares: [F64], layout: Layout, tolerance: F64 = 
   claim if succeeds {
     math.exact_sum(result.shares.map(share => total_area(share.pieces)))
       .is_near(total_area(parts), tolerance * total_area(parts))
+  }
+
+  // However loose the tolerance is, only the polygon's own rounding may lose or add ground.
+  claim if succeeds {
+    last area_rounding returned rounding
+      and math.exact_sum(result.shares.map(share => total_area(share.pieces)))
+        .is_near(total_area(parts), rounding)
+  }
+
+  claim if succeeds {
+    last area_rounding returned rounding
+      and last carve returned carving
+      and carving.flattened <= rounding
   }
 
   // Each piece that's carved is given to exactly one share.
@@ -124,14 +138,14 @@ pub fn divide(parts: [Polygon], shares: [F64], layout: Layout, tolerance: F64 = 
   (areas, gaps) = (areas_before(shares, weight, total), find_gaps(boundary))
 
   // Moves into gaps may use all of the tolerance. If rounding then takes a share beyond it, the
-  // next try leaves room for twice that rounding. The call only fails once no cut has moved.
+  // next try leaves room for twice that rounding. A miss only fails the call once no cut moves.
   var leeway = allowed
   loop {
     stops = move_into_gaps(areas, shares, gaps.map(gap => gap.area_before), leeway, rounding)
 
     // Both of a share's cuts may snap to corners, which leaves a third for other rounding.
     levels = find_levels(boundary, gaps, stops, total, allowed / 3.0)
-    var (pieces, cuts) = cut_at(boundary, levels)
+    var (pieces, cuts) = cut_at(boundary, levels, rounding)
 
     spec handed_out = pieces
     results = List.filled_by(shares.size, i => {
@@ -145,14 +159,17 @@ pub fn divide(parts: [Polygon], shares: [F64], layout: Layout, tolerance: F64 = 
       continue
     }
 
+    if not area_of(results).is_near(total, rounding) { fail Problem.out_of_precision }
     start = start_of(boundary.sweep, cuts[0])
     return Division { shares: results, cuts: cuts[1..shares.size], start }
   }
 }
 
+fn area_of(shares: [Share]) -> F64 { math.exact_sum(shares.map(share => share.area())) }
+
 // Returns the most that a share misses its target by, or that all of them miss the total by.
 fn worst_miss(shares: [Share], total: F64) -> F64 {
-  var worst = (math.exact_sum(shares.map(share => share.area())) - total).abs()
+  var worst = (area_of(shares) - total).abs()
   for share in shares { worst = max(worst, (share.area() - share.target).abs()) }
   worst
 }
@@ -217,7 +234,7 @@ fn unit(direction: Point) -> Point {
 }
 
 // Returns the pieces between each level and the next, and the cut at each level. Levels may repeat.
-fn cut_at(boundary: Boundary, levels: [F64]) -> (List<List<Polygon>>, List<Cut>) {
+fn cut_at(boundary: Boundary, levels: [F64], rounding: F64) -> (List<List<Polygon>>, List<Cut>) {
   claim if succeeds {
     result.0.size == levels.size - 1 and result.1.size == levels.size
   }
@@ -238,6 +255,7 @@ fn cut_at(boundary: Boundary, levels: [F64]) -> (List<List<Polygon>>, List<Cut>)
   (distinct, places) = without_repeats(levels)
   if distinct.size < 2 { fail Problem.out_of_precision }
   carving = carve(boundary, distinct)
+  check_carving(carving, rounding)
 
   cuts = List.filled_by(levels.size, i => {
     (origin, direction) = boundary.sweep.line_at(levels[i])
@@ -245,6 +263,19 @@ fn cut_at(boundary: Boundary, levels: [F64]) -> (List<List<Polygon>>, List<Cut>)
   })
 
   (hand_out(take carving.bands, places), cuts)
+}
+
+// Looks for lost or added ground that the pieces' total area may not show.
+fn check_carving(carving: Carving, rounding: F64) {
+  if not (carving.flattened <= rounding) { fail Problem.out_of_precision }
+  if carving.strayed <= rounding { return }
+
+  // If a cut strays across an edge, one piece covers what isn't ground, and the next is tangled.
+  for band in carving.bands {
+    for piece in band {
+      _ = find_faces([piece]) catch _ { fail Problem.out_of_precision }
+    }
+  }
 }
 
 // The cut before the first share is on the starting ray, unless both are in one gap.

@@ -259,16 +259,23 @@ test "a division that loses the polygon is refused, however small its shares are
   expect divide([plot], List.filled(200, 1.0), layout, tolerance: 0.01) fails :out_of_precision
 }
 
-fn halve_around_pond(distance: F64) -> Division {
+test "a pond isn't given out as land, however far away the pivot is" {
   plot = Polygon { outline: box(0.0, 0.0, 10.0, 10.0), holes: [box(4.0, 4.9, 4.5, 5.1)] }
-  divide([plot], [1.0, 1.0], :fan(point(-distance, 5.0)), tolerance: 0.01)
+  pivot = point(each(-1e8, -1e14), 5.0)
+  division = divide([plot], [1.0, 1.0], :fan(pivot), tolerance: 0.01) catch :out_of_precision {
+    expect pivot.x == -1e14
+    return
+  }
+
+  expect math.sum(division.areas()).is_near(99.9, 1e-9)
 }
 
-test "a pond isn't given out as land, however far away the pivot is" {
-  expect math.sum(halve_around_pond(1e8).areas()).is_near(99.9, 1e-9)
-
-  division = halve_around_pond(1e14) catch :out_of_precision { return }
-  expect math.sum(division.areas()).is_near(99.9, 1e-9)
+// From so far away, both banks are the same distance along the cut.
+test "a far pivot's division across a narrow ditch is returned, since it loses nothing" {
+  plot = Polygon { outline: box(0.0, 0.0, 10.0, 10.0), holes: [box(4.0, 1.0, 4.001, 9.0)] }
+  layout = Layout.fan(point(each(-1e14, 1e14), 5.0))
+  areas = divide([plot], [1.0, 1.0], layout, tolerance: 0.01).areas()
+  expect math.sum(areas).is_near(plot.area(), 1e-13)
 }
 
 test "a plot a meter wide in longitude and latitude isn't refused for its own rounding" {

@@ -38,6 +38,9 @@ pub fn signed_area(ring: [Point]) -> F64 {
   twice.value() / 2.0
 }
 
+// The same for a triangle. It's much faster, but is rounded several times.
+pub fn triangle_area(a: Point, b: Point, c: Point) -> F64 { (b - a).cross(c - b) / 2.0 }
+
 // Returns 1 if `c` is left of the line from `a` to `b`, -1 if it's right of it, and 0 if it's on
 // it. The answer is exact for all finite points.
 pub fn turn(a: Point, b: Point, c: Point) -> Int {

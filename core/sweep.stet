@@ -5,7 +5,7 @@
 
 import math { tau }
 import ./faces { Face }
-import ./shape { Point }
+import ./shape { Point, triangle_area }
 
 // A cut that slides moves to its left, and its level is a distance. One that swings is a ray that
 // turns counterclockwise about the origin, and its level is an angle from 0 to tau.
@@ -14,6 +14,9 @@ pub type Motion = slide | swing
 // At level 0 the cut runs from `origin` in `direction`, whose length is 1. `grain` is how far
 // rounding may have moved a corner in x and in y.
 pub data Sweep { motion: Motion, origin: Point, direction: Point, grain: Point }
+
+// How far rounding may have moved an angle.
+const angle_grain = 16.0 * F64.epsilon()
 
 // A point of the boundary. A cut within `slack` of its level can't be told from one through it.
 pub data Station { point: Point, level: F64, along: F64, slack: F64 } where not level.is_nan()
@@ -38,8 +41,8 @@ pub fn Boundary.span_areas(self) -> List<F64> {
     // If a fan's start splits the face, this corner is on it, so the split needs no triangles.
     spans = @spans[tracks[0].first..tracks[tracks.size - 1].end]
     first = spans.min_by(span => span.from.level) else panic("a face has edges")
-    for Span { from, to } in spans {
-      areas.push((from.point - first.from.point).cross(to.point - from.point) / 2.0)
+    for span in spans {
+      areas.push(triangle_area(first.from.point, span.from.point, span.to.point))
     }
   }
 
@@ -127,11 +130,14 @@ pub fn Sweep.station(self, point: Point) -> Station {
   }
 
   // A corner that's all but on the pivot has no clear angle, but mustn't swing far from its edges.
-  slack = min(@doubt_along(offset / along) / along + 16.0 * F64.epsilon(), 0.01)
+  slack = min(@doubt_along(offset / along) / along + angle_grain, 0.01)
   angle = @direction.cross(offset).atan2(@direction.dot(offset))
   level = if angle.abs() <= slack { 0.0 } else if angle < 0.0 { angle + tau } else { angle }
   Station { point, level, along, slack }
 }
+
+// Returns the most that a point of a fan's cut may be to one side of it, this far from the pivot.
+pub fn Sweep.blur_at(self, along: F64) -> F64 { @grain.x + @grain.y + angle_grain * along }
 
 pub fn Span.low(self) -> F64 { min(@from.level, @to.level) }
 pub fn Span.high(self) -> F64 { max(@from.level, @to.level) }
@@ -157,11 +163,14 @@ pub fn Sweep.area_before(self, span: Span, level: F64) -> F64 {
 
 // Returns how far from one station to another a cut crosses, given its levels from each of them.
 fn Sweep.fraction(self, from: Station, to: Station, before: F64, after: F64) -> F64 {
-  (near, far) = match @motion {
-    :slide => (before, after)
-    :swing => (from.along * before.sin().abs(), to.along * after.sin().abs())
+  match @motion {
+    :slide => fraction_by(before, after)
+    :swing => fraction_by(from.along * before.sin().abs(), to.along * after.sin().abs())
   }
+}
 
+// The same, given its distance from each of them.
+fn fraction_by(near: F64, far: F64) -> F64 {
   if near == 0.0 { 0.0 } else { near / (near + far) }
 }
 
@@ -174,10 +183,18 @@ pub fn Sweep.crossing(self, span: Span, level: F64) -> Point {
 pub fn Sweep.crossing_by(self, span: Span, level: F64, before: F64, after: F64) -> Point {
   if before == 0.0 { return span.from.point }
   if after == 0.0 { return span.to.point }
-  var point = span.from.point.mix(span.to.point, @fraction(span.from, span.to, before, after))
 
-  // A horizontal or vertical cut comes out exactly so.
+  // A horizontal or vertical cut comes out exactly so. Going by a far pivot's rounded angles, that
+  // would pull the point off the span.
   (origin, direction) = @line_at(level)
+  (from, to) = (span.from.point, span.to.point)
+  fraction = if @motion is :swing and (direction.x == 0.0 or direction.y == 0.0) {
+    fraction_by(direction.cross(from - origin).abs(), direction.cross(to - origin).abs())
+  } else {
+    @fraction(span.from, span.to, before, after)
+  }
+
+  var point = from.mix(to, fraction)
   if direction.y == 0.0 { point.y = origin.y }
   if direction.x == 0.0 { point.x = origin.x }
   point
