@@ -74,6 +74,21 @@ fn run_channels(side: Int) {
   }
 }
 
+data OffRoad { cut: Int, x: F64 }
+
+// Each plot is all but a share. The first cut's move is at the limit, so it may be taken back, and
+// every other cut has to be in its road all the same.
+fn run_roads(count: Int) {
+  plots = List.filled_by(count, i => Polygon { outline: square(F64(i) + 0.25, 0.25, 0.5) })
+  var shares = List.filled_by(count, i => if i % 2 == 0 { 1.09 } else { 0.91 })
+  (shares[0], shares[1]) = (1.1, 0.9)
+  division = divide(plots, shares, :parallel(point(0.0, -1.0)), 0.1 / F64(count))
+  for i in 1..division.cuts.size {
+    x = division.cuts[i].origin.x
+    if x != F64(i + 1) { fail OffRoad { cut: i, x } }
+  }
+}
+
 fn main() {
   (level, slanted) = (Layout.parallel(point(1.0, 0.0)), Layout.parallel(point(3.0, 1.0)))
   pie = Layout.fan(point(0.0, 0.0))
@@ -86,6 +101,7 @@ fn main() {
   run("250,000 holes, fan", [sieve(500)], 100, pie)
   run("250,000 islands", grid(500).map(outline => Polygon { outline }), 100, level, 250_000)
   run_channels(500)
+  run_roads(200_000)
   run("comb of 100,000 teeth with holes", [comb(100_000)], 2, level, 100_001)
   run("square, strips", [sieve(1)], 200_000, slanted)
   run("square, fan", [Polygon { outline: square(-1.0, -1.0, 3.0) }], 200_000, pie, 200_000)
