@@ -245,6 +245,7 @@ fn cut_at(boundary: Boundary, levels: [F64], rounding: F64) -> (List<List<Polygo
 
   claim if succeeds {
     last carve returned carving
+      and carving.flattened <= rounding
       and is_permutation(result.0.flat_map(band => band), carving.bands.flat_map(band => band))
   }
 
@@ -267,6 +268,8 @@ fn cut_at(boundary: Boundary, levels: [F64], rounding: F64) -> (List<List<Polygo
 
 // Looks for lost or added ground that the pieces' total area may not show.
 fn check_carving(carving: Carving, rounding: F64) {
+  claim if succeeds { carving.flattened <= rounding }
+
   if not (carving.flattened <= rounding) { fail Problem.out_of_precision }
   if carving.strayed <= rounding { return }
 
