@@ -1,28 +1,39 @@
 # Notes
 
 ## Rules that must always hold
-1. Each share's area is within the tolerance of its target, also when both of its cuts have moved.
-2. Together the pieces make up the polygon: no ground is lost, added or given out twice. If rounding
-   would lose or add more than the bound in README.md, the call fails, whatever the tolerance and
-   wherever the pivot is.
+1. The value of the ground in each share's pieces is within the tolerance of its target, also when
+   both of its cuts have moved, and is the value that the share reports. No ground is valued twice,
+   however zones overlap. With no zones, value is area.
+2. Together the pieces make up the polygon, worthless ground included: no ground is lost, added or
+   given out twice. If rounding would lose or add more than the bound in README.md, the call fails,
+   whatever the tolerance and the zones, and wherever the pivot is.
 3. There is exactly one result per share, in the order given.
-4. A cut goes to the middle of a gap whenever one will do, by the rule in README.md.
+4. A cut goes to the middle of a gap whenever one will do, by the rule in README.md. A stretch with
+   no value counts as one gap, and its widest empty gap is where the cut goes.
 5. A share is called disconnected exactly when it's in more than one piece.
-6. A polygon with no well-defined inside is refused, and never cut into nonsense.
+6. A polygon or a zone with no well-defined inside is refused, and never cut into nonsense.
 
 ## Other rules
 - A cut that's within rounding of a gap's edge goes to the middle, even beside a tiny share.
-- Two moves into gaps are a tie if they differ by no more than README.md's bound on rounding.
+- Two moves into gaps are a tie if they differ by no more than README.md's bound on rounding. With
+  zones, each edge between two rates counts toward that bound, weighted by the rates.
+- Empty gaps in one stretch are a tie if their widths differ only by rounding. One that's no wider
+  than rounding isn't a road, and doesn't draw a cut from the middle of a wider stretch.
+- A hairline (see README.md) counts toward a share's value. But a polygon that's worthless apart
+  from hairlines is worth nothing, and a worthless hairline isn't a stretch.
 - A parallel cut with no area before it, or none after it, touches the polygon's first or last
   corner, since the space beyond has no middle.
 - For such a cut in a fan, the start outranks the middle of a gap. The cut goes in the middle of the
   gap that the start is in, or stays on the start if it would have to pass it.
 - The tolerance binds the pieces, and not a cut's `origin` and `direction`.
 - A cut that's within rounding of a corner goes through it, and a pivot that's within rounding of
-  the boundary is taken to be on it. So a share as small as rounding may get no pieces.
+  the boundary is taken to be on it. So a share as small as rounding may get no pieces, not even
+  the worthless ground at the start or end.
 - Rings that pass through each other at a corner count as touching, if the inside is still well
   defined. Two edges that cross between their ends are always refused.
 - A piece's outline winds counterclockwise and its holes clockwise. It may have corners that don't
   turn.
 - Coordinates are between -1e100 and 1e100, and the area is at least 1e-200, so that areas neither
   overflow nor underflow.
+- A polygon that's worth less than 1e-200 is worth nothing, for the same reason.
+- A bad zone is refused even if it misses the polygon or is hidden. The first bad one is named.
