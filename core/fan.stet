@@ -94,7 +94,7 @@ fn gaps_around(boundary: Boundary) -> List<Gap> {
   gaps
 }
 
-fn unroll(faces: [Face], sweep: Sweep) -> Boundary {
+pub fn unroll(faces: [Face], sweep: Sweep) -> Boundary {
   var boundary = Boundary { sweep }
   for index, face in faces {
     var laps = 0

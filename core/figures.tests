@@ -1,6 +1,7 @@
 // Shapes that several modules' tests share.
 
 import ./shape { Point, Polygon, Ring }
+import ./zones { Zone }
 
 pub fn at(x: F64, y: F64) -> Point { Point { x, y } }
 
@@ -14,6 +15,7 @@ pub fn box(left: F64, bottom: F64, right: F64, top: F64) -> Ring {
 }
 
 pub fn solid(take outline: Ring) -> Polygon { Polygon { outline } }
+pub fn zone(take outline: Ring, rate: F64) -> Zone { Zone { polygon: solid(outline), rate } }
 
 pub fn square_with(take holes: List<Ring>) -> Polygon {
   Polygon { outline: box(0.0, 0.0, 4.0, 4.0), holes }

@@ -1,7 +1,6 @@
 import math
-import ./figures { at, box, letter_u, ring, solid, square_with }
+import ./figures { at, box, letter_u, ring, solid, square_with, zone }
 
-fn zone(take outline: List<Point>, rate: F64) -> Zone { Zone { polygon: solid(outline), rate } }
 fn value_of(polygon: Polygon, zones: [Zone]) -> F64 { appraise([[polygon]], zones)[0] }
 
 test "only the polygon's own ground counts" {

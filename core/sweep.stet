@@ -27,7 +27,19 @@ pub data Span { from: Station, to: Station }
 // A closed walk around a face, as a range of a Boundary's spans.
 pub data Track { face: Int, first: Int, end: Int }
 
-pub data Boundary { sweep: Sweep, spans: List<Span> = [], tracks: List<Track> = [] }
+// `rates` has the rate of the ground on each span's left, or is empty if there are no zones.
+pub data Boundary {
+  sweep: Sweep,
+  spans: List<Span> = [],
+  tracks: List<Track> = [],
+  rates: List<F64> = [],
+}
+
+// Returns the signed value that a span adds up to a level.
+pub fn Boundary.value_before(self, span: Int, level: F64) -> F64 {
+  area = @sweep.area_before(@spans[span], level)
+  if @rates.is_empty() { area } else { area * @rates[span] }
+}
 
 pub fn Boundary.corners(self, track: Track) -> List<Point> {
   @spans[track.first..track.end].map(span => span.from.point)
@@ -52,7 +64,15 @@ pub fn Boundary.span_areas(self) -> List<F64> {
 // Lays the faces out for cuts that are parallel to a direction of length 1.
 pub fn parallel_boundary(faces: [Face], direction: Point) -> Boundary {
   (low, high) = bounds(faces)
-  sweep = Sweep { motion: :slide, origin: low, direction, grain: grain_within(low, high) }
+  slide_over(faces, Sweep {
+    motion: :slide,
+    origin: low,
+    direction,
+    grain: grain_within(low, high),
+  })
+}
+
+pub fn slide_over(faces: [Face], sweep: Sweep) -> Boundary {
   var boundary = Boundary { sweep }
   for index, face in faces {
     for walk in face.walks {
@@ -88,7 +108,7 @@ pub fn grain_within(low: Point, high: Point) -> Point {
 }
 
 // Returns how much the area of a strip along `offset` is left in doubt by rounding.
-fn strip_doubt(offset: Point, grain: Point) -> F64 {
+pub fn strip_doubt(offset: Point, grain: Point) -> F64 {
   offset.x.abs() * grain.y + offset.y.abs() * grain.x
 }
 
