@@ -15,6 +15,13 @@ data Row { level: F64, area: F64 }
 // `clear_from` to `clear_to`, goes through the corners at its edge and so crosses no ground either.
 pub data Gap { low: F64, high: F64, area_before: F64, clear_from: F64, clear_to: F64 }
 
+// A range of levels with no value in it, to within rounding. A cut that's in it goes to `rest`.
+pub data Stretch { from: F64, to: F64, rest: F64, value_before: F64 }
+
+// The ground that has value, and the stretches that have none. `doubt` is how much value rounding
+// leaves in doubt.
+pub data Zoning { patches: Boundary, stretches: List<Stretch>, doubt: F64 }
+
 // A cut that's within `snap` of a corner's area goes through the corner, to leave no sliver.
 type Table { boundary: read Boundary, levels: List<F64>, snap: F64 }
 
