@@ -1,4 +1,4 @@
-// Finds straight cuts that divide a polygon into required shares of area.
+// Finds straight cuts that divide a polygon into required shares of area, or of value.
 //
 //     field = Polygon { outline: [point(0.0, 0.0), point(90.0, 0.0), point(30.0, 60.0)] }
 //     strips = divide([field], [2.0, 1.0, 1.0], :parallel(point(0.0, 1.0)))
@@ -6,19 +6,24 @@
 pub module
 
 import math { ExactSum }
-import ./core/area_table { find_gaps, find_levels }
+import ./core/area_table { find_gaps, find_levels, stretches_of }
 import ./core/bands { hand_out, is_largest_first, without_repeats }
 import ./core/carve { Carving, carve, is_in_order }
 import ./core/faces { Face, find_faces, is_in_range }
 import ./core/fan { fan_boundary }
 import ./core/moves { move_into_gaps }
+import ./core/overlay { appraise }
 import ./core/problem
 import ./core/shape { total_area }
+import ./core/stretches { find_zoning }
 import ./core/sweep { Boundary, Sweep, area_rounding, parallel_boundary }
+import ./core/worth { Worth, find_worth }
+import ./core/zones as zone_rules { check_zones }
 
 pub type Point = shape.Point
 pub type Polygon = shape.Polygon
 pub type Segment = shape.Segment
+pub type Zone = zone_rules.Zone
 pub type Problem = problem.Problem
 pub type RingName = problem.RingName
 
@@ -40,11 +45,15 @@ pub type Layout =
 // are the parts of it that run through the polygon's inside, in order.
 pub data Cut { origin: Point, direction: Point, segments: List<Segment> }
 
-// `target` is the area that was asked for. The largest piece comes first. Outlines wind
-// counterclockwise and holes clockwise, and neither repeats a corner.
-pub data Share { target: F64, pieces: List<Polygon> }
+// `target` is the value that was asked for. The largest piece by area comes first. Outlines wind
+// counterclockwise and holes clockwise, and neither repeats a corner. `appraisal` is what the zones
+// make the pieces worth, if any were given.
+pub data Share { target: F64, pieces: List<Polygon>, appraisal: F64? = none }
 
 pub fn Share.area(self) -> F64 { total_area(@pieces) }
+
+// With no zones, value is area.
+pub fn Share.value(self) -> F64 { @appraisal else total_area(@pieces) }
 
 // Pieces that meet only at a point aren't connected.
 pub fn Share.is_disconnected(self) -> Bool { @pieces.size > 1 }
@@ -56,25 +65,47 @@ pub data Division { shares: List<Share>, cuts: List<Cut>, start: Cut? }
 // Below this, areas lose digits to underflow.
 const least_area = 1e-200
 
-// Divides a polygon of one or more parts in proportion to `shares`. Each share's area is within
-// `tolerance` of its target, as a fraction of the whole area. Whatever the tolerance, their sum is
-// as near to the whole as the rounding of the polygon's own coordinates allows.
-pub fn divide(parts: [Polygon], shares: [F64], layout: Layout, tolerance: F64 = 1e-9) -> Division
-    fails Problem {
+// Divides a polygon of one or more parts in proportion to `shares`. Each share's value is within
+// `tolerance` of its target, as a fraction of the whole value. Whatever the tolerance, the sum of
+// their areas is as near to the whole as the rounding of the polygon's own coordinates allows.
+//
+// A unit of area is worth the rate of the last of the `zones` that covers it, or 1 if none does.
+pub fn divide(
+  parts: [Polygon],
+  shares: [F64],
+  layout: Layout,
+  tolerance: F64 = 1e-9,
+  zones: [Zone] = [],
+) -> Division fails Problem {
   claim if succeeds {
     result.shares.size == shares.size and result.cuts.size == shares.size - 1
   }
 
-  claim if succeeds {
+  claim if succeeds and zones.is_empty() {
     every i in 0..shares.size {
       identical(result.shares[i].target, total_area(parts) * (shares[i] / math.exact_sum(shares)))
     }
   }
 
-  claim if succeeds {
+  claim if succeeds and zones.is_empty() {
     every share in result.shares {
       total_area(share.pieces).is_near(share.target, tolerance * total_area(parts))
+        and identical(share.value(), total_area(share.pieces))
     }
+  }
+
+  // With zones, the same goes for value.
+  claim if succeeds and not zones.is_empty() {
+    last find_worth returned worth and every i, share in result.shares {
+      identical(share.target, worth.total * (shares[i] / math.exact_sum(shares)))
+        and share.value().is_near(share.target, tolerance * worth.total)
+    }
+  }
+
+  // A share's value is measured on the very pieces that it gets, and not taken from its cuts.
+  claim if succeeds and not zones.is_empty() {
+    last appraise(result.shares.map(share => share.pieces), zones) returned values
+      and every i, share in result.shares { identical(share.value(), values[i]) }
   }
 
   // Shares that are each within the tolerance could still lose much of the polygon between them.
@@ -126,40 +157,52 @@ pub fn divide(parts: [Polygon], shares: [F64], layout: Layout, tolerance: F64 = 
   }
 
   claim if shares.any(share => share < 0.0 or not share.is_finite()) { fails }
+  claim if zones.any(zone => zone.rate < 0.0 or not zone.rate.is_finite()) { fails }
 
   if not (tolerance > 0.0 and tolerance.is_finite()) { fail Problem.bad_tolerance }
   weight = total_weight(shares)
   faces = find_faces(parts)
-  total = total_area(parts)
-  if total < least_area { fail Problem.no_area }
+  area = total_area(parts)
+  if area < least_area { fail Problem.no_area }
 
+  check_zones(zones)
+  worth: Worth? = if zones.is_empty() { none } else { find_worth(parts, faces, zones) }
+  total = worth?.total else area
   (allowed, rounding) = (tolerance * total, area_rounding(faces))
   boundary = lay_out(faces, layout)
-  (areas, gaps) = (areas_before(shares, weight, total), find_gaps(boundary))
+  (values, gaps) = (values_before(shares, weight, total), find_gaps(boundary))
+  zoning = worth.map(valued => find_zoning(valued, boundary.sweep, gaps))
+  rests = stretches_of(gaps, zoning).map(stretch => stretch.value_before)
 
   // Moves into gaps may use all of the tolerance. If rounding then takes a share beyond it, the
   // next try leaves room for twice that rounding. A miss only fails the call once no cut moves.
   var leeway = allowed
   loop {
-    stops = move_into_gaps(areas, shares, gaps.map(gap => gap.area_before), leeway, rounding)
+    stops = move_into_gaps(values, shares, rests, leeway, worth?.rounding else rounding)
 
     // Both of a share's cuts may snap to corners, which leaves a third for other rounding.
-    levels = find_levels(boundary, gaps, stops, total, allowed / 3.0)
+    levels = find_levels(boundary, gaps, stops, total, allowed / 3.0, zoning)
     var (pieces, cuts) = cut_at(boundary, levels, rounding)
+    appraisals: List<F64> = if zones.is_empty() { [] } else { appraise(pieces, zones) }
 
     spec handed_out = pieces
     results = List.filled_by(shares.size, i => {
-      Share { target: total * (shares[i] / weight), pieces: pieces[i].take() }
+      target = total * (shares[i] / weight)
+      Share { target, pieces: pieces[i].take(), appraisal: appraisals.get(i) }
     })
 
     proof flat_map_same(results, share => share.pieces, handed_out, band => band)
-    check_areas(results, total, allowed) catch failure {
-      if stops == areas { fail failure }
+    check_values(results, total, allowed) catch failure {
+      if stops == values { fail failure }
       leeway = allowed - 2.0 * (worst_miss(results, total) - leeway)
       continue
     }
 
-    if not area_of(results).is_near(total, rounding) { fail Problem.out_of_precision }
+    given_out = area_of(results)
+    if not (given_out.is_near(area, rounding) and given_out.is_near(area, tolerance * area)) {
+      fail Problem.out_of_precision
+    }
+
     start = start_of(boundary.sweep, cuts[0])
     return Division { shares: results, cuts: cuts[1..shares.size], start }
   }
@@ -169,22 +212,22 @@ fn area_of(shares: [Share]) -> F64 { math.exact_sum(shares.map(share => share.ar
 
 // Returns the most that a share misses its target by, or that all of them miss the total by.
 fn worst_miss(shares: [Share], total: F64) -> F64 {
-  var worst = (area_of(shares) - total).abs()
-  for share in shares { worst = max(worst, (share.area() - share.target).abs()) }
+  var worst = (math.exact_sum(shares.map(share => share.value())) - total).abs()
+  for share in shares { worst = max(worst, (share.value() - share.target).abs()) }
   worst
 }
 
-fn check_areas(shares: [Share], total: F64, allowed: F64) {
+fn check_values(shares: [Share], total: F64, allowed: F64) {
   claim succeeds
-    == (shares.all(share => total_area(share.pieces).is_near(share.target, allowed))
-      and math.exact_sum(shares.map(share => total_area(share.pieces))).is_near(total, allowed))
+    == (shares.all(share => share.value().is_near(share.target, allowed))
+      and math.exact_sum(shares.map(share => share.value())).is_near(total, allowed))
 
-  areas = shares.map(share => share.area())
+  values = shares.map(share => share.value())
   for i, share in shares {
-    if not areas[i].is_near(share.target, allowed) { fail Problem.out_of_precision }
+    if not values[i].is_near(share.target, allowed) { fail Problem.out_of_precision }
   }
 
-  if not math.exact_sum(areas).is_near(total, allowed) { fail Problem.out_of_precision }
+  if not math.exact_sum(values).is_near(total, allowed) { fail Problem.out_of_precision }
 }
 
 fn total_weight(shares: [F64]) -> F64 {
@@ -202,17 +245,17 @@ fn total_weight(shares: [F64]) -> F64 {
   weight
 }
 
-// Returns the area before each share, and then the total.
-fn areas_before(shares: [F64], weight: F64, total: F64) -> List<F64> {
+// Returns the value before each share, and then the total.
+fn values_before(shares: [F64], weight: F64, total: F64) -> List<F64> {
   claim result.size == shares.size + 1
 
-  var areas: List<F64> = [0.0], sum = ExactSum.new()
+  var values: List<F64> = [0.0], sum = ExactSum.new()
   for share in shares {
     sum.add(share)
-    areas.push(total * (sum.value() / weight))
+    values.push(total * (sum.value() / weight))
   }
 
-  areas
+  values
 }
 
 fn lay_out(take faces: List<Face>, layout: Layout) -> Boundary {

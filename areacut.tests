@@ -294,7 +294,7 @@ test "each share's area is checked, and so is their sum, for too much and too li
 // Checks shares that miss a target of 1 by these amounts, where a quarter is allowed.
 fn check_misses(misses: [F64]) {
   plots = misses.map(miss => solid(box(0.0, 0.0, 1.0, 1.0 + miss)))
-  check_areas(plots.map(plot => Share { target: 1.0, pieces: [plot] }), F64(misses.size), 0.25)
+  check_values(plots.map(plot => Share { target: 1.0, pieces: [plot] }), F64(misses.size), 0.25)
 }
 
 test "bad arguments are refused" {

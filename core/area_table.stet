@@ -4,6 +4,8 @@
 // cut crosses the same spans, so the area grows smoothly and is quick to solve for. A row costs as
 // much as the spans that cross it, which for a spiky polygon is most of them. So only the rows that
 // a binary search looks at are filled in.
+//
+// With zones, the table is of the valued patches, and each of its areas is weighted by its rate.
 
 import math { ExactSum }
 import sorted/numbers { sort_floats }
@@ -37,6 +39,7 @@ pub fn find_levels(
   areas: [F64],
   total: F64,
   leeway: F64,
+  zoning: Zoning? = none,
 ) -> List<F64> {
   proved require are_all_gaps(boundary.spans, gaps)
   claim result.size == areas.size
@@ -52,13 +55,26 @@ pub fn find_levels(
     }
   }
 
-  table = Table.new(boundary, leeway)
+  table = match zoning {
+    some(zoned) => Table.new(zoned.patches, min(zoned.doubt, leeway))
+    none => Table.new(boundary, min(area_doubt(boundary), leeway))
+  }
+
   whole = table.whole(total)
   var levels = List.filled(areas.size, whole.low.level)
   table.search(whole, areas, edit levels)
 
-  middles = gaps.map(gap => Row { level: gap.middle(), area: gap.area_before })
-  (start, finish) = boundary.sweep.end_levels(whole.low.level, whole.high.level)
+  stretches = stretches_of(gaps, zoning)
+  middles = stretches.map(stretch => Row { level: stretch.rest, area: stretch.value_before })
+
+  // The ends are the whole polygon's, so worthless ground there goes to the nearest share.
+  (first, last) = if zoning is none {
+    (whole.low.level, whole.high.level)
+  } else {
+    boundary.extent()
+  }
+
+  (start, finish) = boundary.sweep.end_levels(first, last)
   rests = [Row { level: start, area: 0.0 }] + middles + [Row { level: finish, area: total }]
   for i, area in areas {
     invariant every j in 1..i { not (levels[j] < levels[j - 1]) }
@@ -72,6 +88,10 @@ pub fn find_levels(
     if (rest.area - area).abs() <= table.snap { levels[i] = rest.level }
 
     // Rounding may leave a cut at a gap that its area was too far from.
+    if zoning is some(zoned) and zoned.stretch_at(levels[i]) is some(stretch) {
+      levels[i] = stretch.rest
+    }
+
     if gap_at(gaps, levels[i]) is some(gap) { levels[i] = gap.middle() }
 
     // Rounding mustn't leave out a speck at either end, put cuts out of order, or give ground to a
@@ -82,6 +102,24 @@ pub fn find_levels(
   }
 
   levels
+}
+
+// With no zones, the stretches that have no value are just the gaps.
+pub fn stretches_of(gaps: [Gap], zoning: Zoning?) -> List<Stretch> {
+  if zoning is some(zoned) { return zoned.stretches }
+  gaps.map(gap => {
+    Stretch {
+      from: gap.clear_from,
+      to: gap.clear_to,
+      rest: gap.middle(),
+      value_before: gap.area_before,
+    }
+  })
+}
+
+fn Zoning.stretch_at(self, level: F64) -> Stretch? {
+  stretch = try @stretches.get(@stretches.partition_point(earlier => earlier.to < level))
+  if stretch.from <= level { stretch } else { none }
 }
 
 pub fn Gap.new(low: F64, high: F64, area_before: F64) -> Gap {
@@ -220,14 +258,15 @@ fn nearest(rows: [Row], area: F64) -> Row {
   }
 }
 
-fn Table.new(boundary: Boundary, leeway: F64) -> Table {
+fn area_doubt(boundary: Boundary) -> F64 {
+  math.sum_of(boundary.spans, span => boundary.sweep.doubt_along(span.to.point - span.from.point))
+}
+
+fn Table.new(boundary: Boundary, snap: F64) -> Table {
   var levels = boundary.spans.flat_map(span => [span.from.level, span.to.level])
   sort_floats(edit levels)
   levels.dedup()
-
-  sweep = boundary.sweep
-  doubt = math.sum_of(boundary.spans, span => sweep.doubt_along(span.to.point - span.from.point))
-  Table { boundary, levels, snap: min(doubt, leeway) }
+  Table { boundary, levels, snap }
 }
 
 fn Table.whole(self, total: F64) -> Section {
@@ -260,11 +299,10 @@ fn Table.search(self, section: Section, areas: [F64], edit levels: [F64]) {
   if before < areas.size {
     var spans = List<Int>(), settled = section.settled
     for i in section.spans {
-      span = @boundary.spans[i]
-      if span.high() > row.level {
+      if @boundary.spans[i].high() > row.level {
         spans.push(i)
       } else {
-        settled += @boundary.sweep.area_before(span, row.level)
+        settled += @boundary.value_before(i, row.level)
       }
     }
 
@@ -274,8 +312,7 @@ fn Table.search(self, section: Section, areas: [F64], edit levels: [F64]) {
 }
 
 fn Table.area_before(self, section: Section, level: F64) -> F64 {
-  section.settled
-    + math.sum_of(section.spans, i => @boundary.sweep.area_before(@boundary.spans[i], level))
+  section.settled + math.sum_of(section.spans, i => @boundary.value_before(i, level))
 }
 
 fn Table.level_within(self, section: Section, area: F64) -> F64 {

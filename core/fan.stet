@@ -83,11 +83,7 @@ fn widest_gap(boundary: Boundary) -> Gap? {
 
 // Returns all of a fan's gaps, including the one between its last corner and its first.
 fn gaps_around(boundary: Boundary) -> List<Gap> {
-  var first = tau, last = 0.0
-  for span in boundary.spans {
-    (first, last) = (min(first, span.low()), max(last, span.high()))
-  }
-
+  (first, last) = boundary.extent()
   var gaps = find_gaps(boundary)
   if first > last - tau { gaps.insert(0, Gap.new(last - tau, first, 0.0)) }
 

@@ -1,4 +1,5 @@
 // Decides which cuts move into gaps. Here a cut or a gap is just the area that comes before it.
+// With zones, an area is weighted by its rate, and a gap is any stretch with no value.
 
 // `areas` has the exact area before each share, and then the total. Returns them with each cut
 // moved to the best gap that will do, from first to last. A share may end up `leeway` from its

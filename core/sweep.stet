@@ -41,6 +41,16 @@ pub fn Boundary.value_before(self, span: Int, level: F64) -> F64 {
   if @rates.is_empty() { area } else { area * @rates[span] }
 }
 
+// Returns the levels of the first corner and the last.
+pub fn Boundary.extent(self) -> (F64, F64) {
+  var first = F64.infinity(), last = -F64.infinity()
+  for span in @spans {
+    (first, last) = (min(first, span.low()), max(last, span.high()))
+  }
+
+  (first, last)
+}
+
 pub fn Boundary.corners(self, track: Track) -> List<Point> {
   @spans[track.first..track.end].map(span => span.from.point)
 }
