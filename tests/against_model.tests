@@ -2,7 +2,7 @@
 
 import math { pi, tau }
 import random { Rng }
-import ../areacut { Cut, Division, Layout, Point, Polygon, Segment, divide, point }
+import ../areacut { Cut, Division, Layout, Point, Polygon, Segment, Zone, divide, point }
 import ../core/faces { find_faces }
 import ../core/shape { Ring }
 import ./cover { distance_to_edge }
@@ -42,8 +42,17 @@ fn random_pivot(edit rng: Rng, side: Int) -> Point {
   point(F64(rng.below(2 * side + 5) - 2), F64(rng.below(2 * side + 5) - 2)) / 2.0
 }
 
-// Tiles on a grid that has `side` squares each way, and how they're to be divided.
-data Trial { side: Int, tiles: List<Ring>, shares: List<F64>, tolerance: F64 }
+data Soil { tiles: List<Ring>, rate: F64 }
+
+// Tiles on a grid that has `side` squares each way, and how they're to be divided. Each of the
+// `soils` lies over the ones before.
+data Trial {
+  side: Int,
+  tiles: List<Ring>,
+  shares: List<F64>,
+  tolerance: F64,
+  soils: List<Soil> = [],
+}
 
 fn small_trial(edit rng: Rng) -> Trial {
   tiles = random_tiles(edit rng)
@@ -57,19 +66,88 @@ fn large_trial(edit rng: Rng) -> Trial {
   Trial { side, tiles, shares, tolerance: [1e-11, 1e-6, 0.01, 0.1, 2.0][rng.below(5)] }
 }
 
-fn Trial.total(self) -> F64 { F64(@tiles.size) / 2.0 }
-fn Trial.targets(self) -> List<F64> { @shares.map(share => @total() * share / math.sum(@shares)) }
+// Much of the ground is worthless, so that there are stretches with no value.
+fn zoned_trial(edit rng: Rng) -> Trial {
+  side = 2 + rng.below(6)
+  tiles = tiles_between_roads(edit rng, side)
+  tolerance = [1e-11, 1e-9, 1e-6, 0.01, 0.1, 2.0][rng.below(6)]
+  loop {
+    soils = List.filled_by(1 + rng.below(4), _ => {
+      Soil {
+        tiles: random_tiles(edit rng, side),
+        rate: [0.0, 0.0, 0.0, 1.0, 2.0, 5.0][rng.below(6)],
+      }
+    })
+
+    trial = Trial { side, tiles, shares: [], tolerance, soils }
+    quarters =
+      (4.0 * value_of(trial.valued_ground(), all => all)).to_int() else panic("it's finite")
+    if quarters > 0 {
+      return Trial { ..trial, shares: random_shares(edit rng, quarters, 12) }
+    }
+  }
+}
+
+// Returns the ground that has value, with no overlaps. A soil's diagonals may run the other way, so
+// it's half of a tile that has one rate.
+fn Trial.valued_ground(self) -> List<Soil> {
+  if @soils.is_empty() { return [Soil { tiles: @tiles, rate: 1.0 }] }
+
+  var ground = List<Soil>()
+  for tile in @tiles {
+    center = (tile[0] + tile[2]) / 2.0
+    for i in 0..2 {
+      inside = (tile[i] + tile[i + 1] + center) / 3.0
+      top = @soils.last_where(soil => soil.tiles.any(other => winding(other, inside) == 1))
+      half: Ring = [tile[i], tile[i + 1], center]
+      ground.push(Soil { tiles: [half], rate: top?.rate else 1.0 })
+    }
+  }
+
+  ground.filter(soil => soil.rate > 0.0)
+}
+
+fn share_values(ground: [Soil], split: fn(List<Ring>) -> List<List<Ring>>) -> List<F64> {
+  by_soil = ground.map(soil => split(soil.tiles).map(cells => soil.rate * area_of(cells)))
+  List.filled_by(by_soil[0].size, i => math.sum_of(by_soil, values => values[i]))
+}
+
+fn value_of(ground: [Soil], part: fn(List<Ring>) -> List<Ring>) -> F64 {
+  math.sum_of(ground, soil => soil.rate * area_of(part(soil.tiles)))
+}
+
+fn Trial.targets(self, total: F64) -> List<F64> {
+  @shares.map(share => total * share / math.sum(@shares))
+}
+
+fn Placement.outline(self, tiles: [Ring]) -> List<Polygon> {
+  map_rings(outline_tiles(tiles), ring => {
+    if self == on_grid { straightened(ring) } else { ring.map(corner => @there(corner)) }
+  })
+}
+
+// Off the grid, a straightened zone misses the polygon's corners by a hairline. One with holes
+// isn't straightened, since it could then cross them.
+fn Placement.zones(self, soil: Soil) -> List<Zone> {
+  polygons = outline_tiles(soil.tiles).map(polygon => {
+    if polygon.holes.is_empty() {
+      Polygon { outline: straightened(polygon.outline) }
+    } else {
+      polygon
+    }
+  })
+
+  map_rings(polygons, ring => ring.map(corner => @there(corner)))
+    .map(polygon => Zone { polygon, rate: soil.rate })
+}
 
 fn check_random_division(edit rng: Rng, trial: Trial, is_fan: Bool) {
-  Trial { side, tiles, shares, tolerance } = trial
+  Trial { side, tiles, shares, tolerance, soils } = trial
   (direction, pivot) = (random_direction(edit rng), random_pivot(edit rng, side))
-  var parts = outline_tiles(tiles), place = on_grid
+  var place = on_grid
   if rng.chance(0.5) {
     spin = point(rng.normal(), rng.normal()).normalize_or_zero() * (0.5 + rng.float())
     place = Placement { spin, shift: point(rng.normal(), rng.normal()) * 10.0 }
-    parts = map_rings(parts, ring => ring.map(corner => place.there(corner)))
-  } else {
-    parts = map_rings(parts, ring => straightened(ring))
   }
 
   layout: Layout = if not is_fan {
@@ -80,12 +158,15 @@ fn check_random_division(edit rng: Rng, trial: Trial, is_fan: Bool) {
     :fan_from(place.there(pivot), direction.rotate(place.spin))
   }
 
-  division = divide(parts, shares, layout, tolerance)
+  parts = place.outline(tiles)
+  division = divide(parts, shares, layout, tolerance, soils.flat_map(soil => place.zones(soil)))
   expect division.shares.size == shares.size and division.cuts.size == shares.size - 1
   check_seams(division, parts)
 
   cuts = division.cuts.map(cut => place.cut_back(cut))
-  (cells, stops) = if division.start is some(ray) {
+  ground = trial.valued_ground()
+  (valued, total) = (ground.flat_map(soil => soil.tiles), value_of(ground, all => all))
+  (cells, values, stops) = if division.start is some(ray) {
     start = place.cut_back(ray)
     angles = List.filled_by(cuts.size, i => {
       angle = angle_from(start, cuts[i].direction)
@@ -97,24 +178,34 @@ fn check_random_division(edit rng: Rng, trial: Trial, is_fan: Bool) {
     ranges = angle_ranges(tiles, start)
     for angle in angles { check_gap(ranges, angle) }
     if layout is :fan(_) { check_default_start(ranges, start, place == on_grid) }
-    gaps = plain_gaps(ranges, angle => area_of(wedges(tiles, start, [angle])[0]))
-    (wedges(tiles, start, angles), check_moves(trial, gaps, angles))
+    gaps = plain_stretches(angle_ranges(valued, start), ranges, angle => {
+      value_of(ground, all => wedges(all, start, [angle])[0])
+    })
+
+    found = share_values(ground, all => wedges(all, start, angles))
+    (wedges(tiles, start, angles), found, check_moves(trial, total, gaps, angles))
   } else {
     unit = direction.normalize_or_zero()
     levels = cuts.map(cut => unit.cross(cut.origin))
     ranges = level_ranges(tiles, unit)
     for level in levels { check_gap(ranges, level) }
-    gaps = plain_gaps(ranges, level => F64(ranges.count(range => range.1 < level + 1e-9)) / 2.0)
-    (strips(tiles, unit, cuts), check_moves(trial, gaps, levels))
+    gaps = plain_stretches(level_ranges(valued, unit), ranges, level => {
+      value_of(ground, all => all.filter(tile => tile.all(p => unit.cross(p) < level + 1e-9)))
+    })
+
+    found = share_values(ground, all => strips(all, unit, cuts))
+    (strips(tiles, unit, cuts), found, check_moves(trial, total, gaps, levels))
   }
 
   // These shares come in such steps that only a loose tolerance lets a cut miss its area.
   // A move may use all of it, and the plain version then adds rounding of its own.
-  allowed = if tolerance > 1e-9 { tolerance * trial.total() + 1e-11 } else { 1e-10 }
+  allowed = if tolerance > 1e-9 { tolerance * total + 1e-11 } else { 1e-10 }
   for i, share in division.shares {
     pieces = map_rings(share.pieces, ring => ring.map(corner => place.back(corner)))
-    expect area_of(cells[i]).is_near(trial.targets()[i], allowed)
-    expect area_of(cells[i]).is_near(stops[i + 1] - stops[i], 1e-10)
+    expect values[i].is_near(trial.targets(total)[i], allowed)
+    expect values[i].is_near(stops[i + 1] - stops[i], 1e-10)
+    expect values[i].is_near(share.value() / place.spin.length_squared(), 1e-10)
+    expect pieces.is_empty() == (shares[i] == 0.0)
     check_pieces(pieces, cells[i])
     expect share.is_disconnected() == (count_pieces(cells[i]) > 1)
     expect share.pieces.all(piece => find_faces([piece]).size == 1)
@@ -194,23 +285,37 @@ fn check_gap(ranges: [(F64, F64)], cut: F64) {
 }
 
 // Where tiles just meet there's a gap of no width, which rounding may open or close.
-data PlainGap { middle: F64, width: F64, area_before: F64 }
+data PlainGap { middle: F64, width: F64, value_before: F64 }
 
-fn plain_gaps(ranges: [(F64, F64)], area_before: fn(F64) -> F64) -> List<PlainGap> {
+fn plain_gaps(ranges: [(F64, F64)], value_before: fn(F64) -> F64) -> List<PlainGap> {
   var ends = ranges.map(range => range.1).sorted()
   ends.dedup()
   ends.filter_map(end => {
     next = try ranges.filter(range => range.1 > end + 1e-9).map(range => range.0).min()
     if next < end - 1e-9 { return none }
     middle = (end + next) / 2.0
-    PlainGap { middle, width: next - end, area_before: area_before(middle) }
+    PlainGap { middle, width: next - end, value_before: value_before(middle) }
+  })
+}
+
+// A gap in the valued ground takes its middle from the first of its widest gaps in all the ground.
+fn plain_stretches(
+  valued: [(F64, F64)],
+  all: [(F64, F64)],
+  value_before: fn(F64) -> F64,
+) -> List<PlainGap> {
+  roads = plain_gaps(all, _ => 0.0).filter(road => road.width > 1e-9)
+  plain_gaps(valued, value_before).map(gap => {
+    within = roads.filter(road => (road.middle - gap.middle).abs() < gap.width / 2.0)
+    widest = within.first_where(road => within.all(other => other.width < road.width + 1e-9))
+    PlainGap { ..gap, middle: widest?.middle else gap.middle }
   })
 }
 
 // Each cut is in the middle of the best gap that will do, and has moved only if there is one.
-// Returns the area that should then be before each share, and the total.
-fn check_moves(trial: Trial, gaps: [PlainGap], cuts: [F64]) -> List<F64> {
-  targets = trial.targets()
+// Returns the value that should then be before each share, and the total.
+fn check_moves(trial: Trial, total: F64, gaps: [PlainGap], cuts: [F64]) -> List<F64> {
+  targets = trial.targets(total)
   var stops: List<F64> = [0.0]
   for i, cut in cuts {
     if targets[i] == 0.0 {
@@ -222,10 +327,10 @@ fn check_moves(trial: Trial, gaps: [PlainGap], cuts: [F64]) -> List<F64> {
     // A gap's room is how far inside both limits a move to it would be.
     wanted = math.sum(targets[..i + 1])
     after = targets[i + 1..].first_where(target => target > 0.0) else 0.0
-    moves = gaps.map(gap => (gap.area_before - wanted).abs())
+    moves = gaps.map(gap => (gap.value_before - wanted).abs())
     rooms = List.filled_by(gaps.size, k => {
-      miss = max((gaps[k].area_before - stops[i] - targets[i]).abs(), moves[k])
-      min(trial.tolerance * trial.total() - miss, min(targets[i], after) / 3.0 - moves[k])
+      miss = max((gaps[k].value_before - stops[i] - targets[i]).abs(), moves[k])
+      min(trial.tolerance * total - miss, min(targets[i], after) / 3.0 - moves[k])
     })
 
     reached = gaps.find_where(gap => gap.middle.is_near(cut, 1e-9))
@@ -238,10 +343,10 @@ fn check_moves(trial: Trial, gaps: [PlainGap], cuts: [F64]) -> List<F64> {
         and moves[chosen] - moves[k] < if k < chosen { -1e-11 } else { 1e-11 }
     }
 
-    stops.push(reached.map(chosen => gaps[chosen].area_before) else wanted)
+    stops.push(reached.map(chosen => gaps[chosen].value_before) else wanted)
   }
 
-  stops + [trial.total()]
+  stops + [total]
 }
 
 fn level_ranges(tiles: [Ring], direction: Point) -> List<(F64, F64)> {
@@ -308,5 +413,17 @@ test "parallel cuts agree on larger grids, with more shares and other tolerances
 test "fans agree on larger grids, with more shares and other tolerances" (seed: u32) {
   var rng = random.new(seed)
   trial = large_trial(edit rng)
+  check_random_division(edit rng, trial, true)
+}
+
+test "parallel cuts agree on ground with zones" (seed: u32) {
+  var rng = random.new(seed)
+  trial = zoned_trial(edit rng)
+  check_random_division(edit rng, trial, false)
+}
+
+test "fans agree on ground with zones" (seed: u32) {
+  var rng = random.new(seed)
+  trial = zoned_trial(edit rng)
   check_random_division(edit rng, trial, true)
 }
