@@ -7,7 +7,6 @@
 import ./ladder { Ladder }
 import ./shape { Point, Polygon }
 import ./strands { Change, Edge, Layer, Strands }
-import ./sweep { strip_doubt }
 import ./wide { Wide }
 import ./zones { Cover, Zone, rate_under }
 
@@ -18,12 +17,6 @@ pub data Patch { corners: [Point; 4], rate: F64, value: F64 }
 pub fn Patch.area(self) -> F64 {
   [a, b, c, d] = @corners
   (b.x - a.x) * ((d.y - a.y) + (c.y - b.y)) / 2.0
-}
-
-// Is it no thicker than the strip that a line covers when it's moved this far in x and in y?
-pub fn Patch.is_within(self, width: Point) -> Bool {
-  [a, b, c, d] = @corners
-  @area() <= strip_doubt(c.max(d) - a.min(b), width)
 }
 
 // Splits a polygon's ground into patches.

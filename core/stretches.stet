@@ -8,23 +8,23 @@ import ./worth { Worth }
 
 // `gaps` are the polygon's empty ones, in order.
 pub fn find_zoning(worth: Worth, sweep: Sweep, gaps: [Gap]) -> Zoning {
+  var stretches = find_stretches(worth, sweep, gaps)
   patches = worth.lay_out(sweep)
-  var stretches = find_stretches(worth, patches, gaps)
   values = values_before(worth, patches, stretches.map(stretch => stretch.rest))
   for i, edit stretch in stretches { stretch.value_before = values[i] }
   Zoning { patches, stretches, doubt: sweep.doubt_along(worth.travel) }
 }
 
 // There's none before the first valued ground or after the last, and so none across a fan's start.
-fn find_stretches(worth: Worth, patches: Boundary, gaps: [Gap]) -> List<Stretch> {
+fn find_stretches(worth: Worth, sweep: Sweep, gaps: [Gap]) -> List<Stretch> {
+  patches = worth.lay_out_without_hairlines(sweep)
   var stretches = List<Stretch>(), covered: Station? = none, clear_from = -F64.infinity()
-  for i in far_sides(worth, patches) {
+  for i in far_sides(patches, worth.hairline) {
     Span { from, to } = patches.spans[i]
     if covered is some(last) and last.level < from.level {
       first_gap = gaps.partition_point(gap => gap.middle() < last.level)
       within = gaps[first_gap..gaps.partition_point(gap => gap.middle() <= from.level)]
-      blur =
-        blur_at(patches.sweep, last, worth.hairline) + blur_at(patches.sweep, from, worth.hairline)
+      blur = blur_at(sweep, last, worth.hairline) + blur_at(sweep, from, worth.hairline)
       if from.level - last.level > blur or not within.is_empty() {
         rest = widest_road(within)?.middle() else ((last.level + from.level) / 2.0)
         stretches.push(Stretch { from: clear_from, to: F64.infinity(), rest, value_before: 0.0 })
@@ -42,17 +42,13 @@ fn find_stretches(worth: Worth, patches: Boundary, gaps: [Gap]) -> List<Stretch>
   stretches
 }
 
-// A cut passes value just where it crosses the far side of a patch that's more than a hairline.
-// Returns those spans, by the level where they begin.
-fn far_sides(worth: Worth, patches: Boundary) -> List<Int> {
+// A cut passes value just where it crosses the far side of a patch. Returns those spans, by the
+// level where they begin.
+fn far_sides(patches: Boundary, hairline: Point) -> List<Int> {
   var sides = List<(F64, Int)>()
-  for track in patches.tracks {
-    if worth.patches[track.face].is_within(worth.hairline) { continue }
-    for i in track.first..track.end {
-      span = patches.spans[i]
-      if span.from.level < span.to.level and not is_edge_on(patches.sweep, span, worth.hairline) {
-        sides.push((span.from.level, i))
-      }
+  for i, span in patches.spans {
+    if span.from.level < span.to.level and not is_edge_on(patches.sweep, span, hairline) {
+      sides.push((span.from.level, i))
     }
   }
 

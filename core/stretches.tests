@@ -67,3 +67,13 @@ test "no stretch runs across a fan's start" {
   wedge = zone(ring([2.0, 2.0, 4.0, 0.0, 4.0, 3.0]), 0.0)
   expect rests([square_with([])], [wedge], at(2.0, 2.0)) == []
 }
+
+// The hairline's end is then part of a patch that's much thicker elsewhere.
+test "a hairline along an edge that's all but vertical doesn't shorten a stretch" {
+  (lean, side) = (each(1e-3, 1e-6, 1e-9, 1e-12), each(-1.0, 1.0))
+  edge = [0.0, 2.0, 6.0, 9.0].map(y => at(1.0 + side * lean * y, y))
+  crack = at(5e-13, 0.0)
+  field = solid([at(0.0, 0.0), edge[0], edge[3], at(0.0, 9.0)])
+  drawn = zone([at(0.0, 2.0), edge[1] - crack, edge[2] - crack, at(0.0, 6.0)], 0.0)
+  expect rests([field], [drawn]).map(rest => rest.0) == [4.0]
+}

@@ -5,7 +5,7 @@ import ./faces { Face }
 import ./fan { unroll }
 import ./overlay { Patch, find_patches }
 import ./problem { Problem }
-import ./shape { Point, Polygon }
+import ./shape { Point, Polygon, Ring }
 import ./sweep { Boundary, Sweep, bounds, grain_within, slide_over, strip_doubt }
 import ./zones { Zone }
 
@@ -34,7 +34,7 @@ pub fn find_worth(parts: [Polygon], faces: [Face], zones: [Zone]) -> Worth {
 
   total = math.exact_sum(patches.map(patch => patch.value))
   patches.retain(patch => patch.rate > 0.0 and patch.area() > 0.0)
-  if total < least_value or (has_worthless and patches.all(patch => patch.is_within(hairline))) {
+  if total < least_value or (has_worthless and patches.all(patch => is_hairline(patch, hairline))) {
     fail Problem.no_value
   }
 
@@ -62,14 +62,42 @@ fn weighted_travel(patches: [Patch]) -> Point {
   travel
 }
 
+fn is_hairline(patch: Patch, hairline: Point) -> Bool {
+  [a, b, c, d] = patch.corners
+  patch.area() <= strip_doubt(c.max(d) - a.min(b), hairline)
+}
+
+// A steep edge meets a patch's side in a long, thin tip, which may be the end of a hairline.
+// Returns the patch's corners, with any such tip moved back along that side.
+fn without_tips(patch: Patch, hairline: Point) -> Ring {
+  var corners = patch.corners
+  for (tip, along_edge, along_side) in [(0, 1, 3), (1, 0, 2), (2, 3, 1), (3, 2, 0)] {
+    edge = patch.corners[along_edge] - patch.corners[tip]
+    side = corners[along_side].y - corners[tip].y
+    length = strip_doubt(edge, hairline) / edge.x.abs()
+    if length > 8.0 * hairline.y and (edge.y > 0.0) == (side > 0.0) {
+      corners[tip].y += min(length, min(edge.y.abs(), side.abs())).copysign(side)
+    }
+  }
+
+  corners
+}
+
 // Lays out each patch as a face of its own, for the sweep that the polygon has.
 pub fn Worth.lay_out(self, sweep: Sweep) -> Boundary {
-  faces = @patches.map(patch => Face { walks: [patch.corners] })
-  var boundary = match sweep.motion {
+  var boundary = lay_out_faces(@patches.map(patch => Face { walks: [patch.corners] }), sweep)
+  for track in boundary.tracks { boundary.rates.grow_to(track.end, @patches[track.face].rate) }
+  boundary
+}
+
+pub fn Worth.lay_out_without_hairlines(self, sweep: Sweep) -> Boundary {
+  thick = @patches.filter(patch => not is_hairline(patch, @hairline))
+  lay_out_faces(thick.map(patch => Face { walks: [without_tips(patch, @hairline)] }), sweep)
+}
+
+fn lay_out_faces(faces: [Face], sweep: Sweep) -> Boundary {
+  match sweep.motion {
     :slide => slide_over(faces, sweep)
     :swing => unroll(faces, sweep)
   }
-
-  for track in boundary.tracks { boundary.rates.grow_to(track.end, @patches[track.face].rate) }
-  boundary
 }
