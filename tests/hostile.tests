@@ -1,9 +1,9 @@
 // Input that's invalid, or valid by no more than a rounding error.
 
 import random { Rng }
-import ../areacut { Division, Layout, Point, Polygon, divide, point }
+import ../areacut { Division, Layout, Point, Polygon, Zone, divide, point }
 import ../core/faces { find_faces }
-import ../core/figures { box }
+import ../core/figures { box, solid }
 import ../core/shape { Ring }
 import ./cover { find_flaw }
 import ./model { area, winding }
@@ -205,6 +205,37 @@ test "numbers of wildly different sizes give an answer or a problem, and no pani
     cut => cut.origin.is_finite() and cut.direction.length().is_near(1.0, 1e-14)
   )
   expect division.pieces().all(piece => piece.outline.all(corner => corner.is_finite()))
+}
+
+fn wild_polygon(edit rng: Rng) -> Polygon {
+  loop {
+    polygon = solid(List.filled_by(3 + rng.below(3), _ => wild_point(edit rng)))
+    _ = find_faces([polygon]) catch _ { continue }
+    return polygon
+  }
+}
+
+test "zones and rates of wildly different sizes give an answer or a problem too" (seed: u32) {
+  var rng = random.new(seed)
+  plot = if rng.chance(0.5) { wild_polygon(edit rng) } else { solid(box(-2.0, -2.0, 3.0, 3.0)) }
+  zones = List.filled_by(1 + rng.below(5), _ => {
+    Zone { polygon: wild_polygon(edit rng), rate: wild_number(edit rng).abs() }
+  })
+
+  layout = any_layout(edit rng, wild_point(edit rng), wild_point(edit rng))
+  shares = uneven_shares(edit rng)
+  division = divide(
+    [plot],
+    shares,
+    layout,
+    [1e-9, 1.0][rng.below(2)],
+    zones,
+  ) catch :out_of_precision | :no_value | :no_area | :bad_direction {
+    return
+  }
+
+  expect division.cuts.all(cut => cut.origin.is_finite() and cut.direction.is_finite())
+  expect division.shares.all(share => share.value() >= 0.0 and share.value().is_finite())
 }
 
 // Both edges at the pivot have the same angle, but only the short one is within rounding of a cut.
