@@ -173,12 +173,13 @@ pub fn divide(
   (values, gaps) = (values_before(shares, weight, total), find_gaps(boundary))
   zoning = worth.map(valued => find_zoning(valued, boundary.sweep, gaps))
   rests = stretches_of(gaps, zoning).map(stretch => stretch.value_before)
+  tie = worth?.rounding() else rounding
 
   // Moves into gaps may use all of the tolerance. If rounding then takes a share beyond it, the
   // next try leaves room for twice that rounding. A miss only fails the call once no cut moves.
   var leeway = allowed
   loop {
-    stops = move_into_gaps(values, shares, rests, leeway, worth?.rounding else rounding)
+    stops = move_into_gaps(values, shares, rests, leeway, tie)
 
     // Both of a share's cuts may snap to corners, which leaves a third for other rounding.
     levels = find_levels(boundary, gaps, stops, total, allowed / 3.0, zoning)

@@ -5,7 +5,7 @@
 // much as the spans that cross it, which for a spiky polygon is most of them. So only the rows that
 // a binary search looks at are filled in.
 //
-// With zones, the table is of the valued patches, and each of its areas is weighted by its rate.
+// With zones, the table is of the valued ground, and each of its areas is weighted by its rate.
 
 import math { ExactSum }
 import sorted/numbers { sort_floats }
@@ -22,7 +22,7 @@ pub data Stretch { from: F64, to: F64, rest: F64, value_before: F64 }
 
 // The ground that has value, and the stretches that have none. `doubt` is how much value rounding
 // leaves in doubt.
-pub data Zoning { patches: Boundary, stretches: List<Stretch>, doubt: F64 }
+pub data Zoning { valued: Boundary, stretches: List<Stretch>, doubt: F64 }
 
 // A cut that's within `snap` of a corner's area goes through the corner, to leave no sliver.
 type Table { boundary: read Boundary, levels: List<F64>, snap: F64 }
@@ -56,7 +56,7 @@ pub fn find_levels(
   }
 
   table = match zoning {
-    some(zoned) => Table.new(zoned.patches, min(zoned.doubt, leeway))
+    some(zoned) => Table.new(zoned.valued, min(zoned.doubt, leeway))
     none => Table.new(boundary, min(area_doubt(boundary), leeway))
   }
 

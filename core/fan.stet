@@ -90,7 +90,7 @@ fn gaps_around(boundary: Boundary) -> List<Gap> {
   gaps
 }
 
-pub fn unroll(faces: [Face], sweep: Sweep) -> Boundary {
+fn unroll(faces: [Face], sweep: Sweep) -> Boundary {
   var boundary = Boundary { sweep }
   for index, face in faces {
     var laps = 0
@@ -137,6 +137,19 @@ fn add_walk(edit boundary: Boundary, walk: [Point]) -> Int {
   }
 
   laps
+}
+
+// Adds an edge that's in no walk, and is only there for its area. One that meets the pivot has
+// none.
+pub fn add_loose_edge(edit boundary: Boundary, from: Point, to: Point) {
+  sweep = boundary.sweep
+  if from == sweep.origin or to == sweep.origin { return }
+  _ = add_stretch(
+    edit boundary,
+    sweep.station(from),
+    sweep.station(to),
+    turn(sweep.origin, from, to),
+  )
 }
 
 // Adds a stretch that turns about the pivot by `quarters` right angles, give or take one, and

@@ -1,26 +1,29 @@
 // Finds the stretches over which a moving cut passes no value, and where a cut goes in each.
 
 import ./area_table { Gap, Stretch, Zoning }
-import ./shape { Point }
+import ./problem { Problem }
+import ./shape { Point, triangle_area }
 import ./sweep { Boundary, Span, Station, Sweep, strip_doubt }
 import ./wide { Wide }
-import ./worth { Worth }
+import ./worth { Worth, lay_out_edges }
 
 // `gaps` are the polygon's empty ones, in order.
 pub fn find_zoning(worth: Worth, sweep: Sweep, gaps: [Gap]) -> Zoning {
+  valued = lay_out_edges(worth.edges, sweep)
+  if valued.spans.is_empty() { fail Problem.out_of_precision }
+
   var stretches = find_stretches(worth, sweep, gaps)
-  patches = worth.lay_out(sweep)
-  values = values_before(worth, patches, stretches.map(stretch => stretch.rest))
+  values = values_before(worth, valued, stretches)
   for i, edit stretch in stretches { stretch.value_before = values[i] }
-  Zoning { patches, stretches, doubt: sweep.doubt_along(worth.travel) }
+  Zoning { valued, stretches, doubt: worth.doubt(sweep.grain) }
 }
 
 // There's none before the first valued ground or after the last, and so none across a fan's start.
 fn find_stretches(worth: Worth, sweep: Sweep, gaps: [Gap]) -> List<Stretch> {
-  patches = worth.lay_out_without_hairlines(sweep)
+  valued = lay_out_edges(worth.edges_without_hairlines, sweep)
   var stretches = List<Stretch>(), covered: Station? = none, clear_from = -F64.infinity()
-  for i in far_sides(patches, worth.hairline) {
-    Span { from, to } = patches.spans[i]
+  for i in far_sides(valued, worth.hairline) {
+    Span { from, to } = valued.spans[i]
     if covered is some(last) and last.level < from.level {
       first_gap = gaps.partition_point(gap => gap.middle() < last.level)
       within = gaps[first_gap..gaps.partition_point(gap => gap.middle() <= from.level)]
@@ -42,12 +45,12 @@ fn find_stretches(worth: Worth, sweep: Sweep, gaps: [Gap]) -> List<Stretch> {
   stretches
 }
 
-// A cut passes value just where it crosses the far side of a patch. Returns those spans, by the
-// level where they begin.
-fn far_sides(patches: Boundary, hairline: Point) -> List<Int> {
+// A cut passes value just where it crosses the far side of valued ground. Returns those spans, by
+// the level where they begin.
+fn far_sides(valued: Boundary, hairline: Point) -> List<Int> {
   var sides = List<(F64, Int)>()
-  for i, span in patches.spans {
-    if span.from.level < span.to.level and not is_edge_on(patches.sweep, span, hairline) {
+  for i, span in valued.spans {
+    if span.from.level < span.to.level and not is_edge_on(valued.sweep, span, hairline) {
       sides.push((span.from.level, i))
     }
   }
@@ -91,36 +94,36 @@ fn widest_road(gaps: [Gap]) -> Gap? {
   roads.first_where(road => width(widest) - width(road) <= slack(widest) + slack(road)) else widest
 }
 
-// Returns the value before each of the levels, which are in order.
-fn values_before(worth: Worth, patches: Boundary, levels: [F64]) -> List<F64> {
-  ends = levels + [F64.infinity()]
-  var gains = List.filled(ends.size, Wide(0.0))
-  for tracks in patches.tracks.chunks_by(track => track.face) {
-    (first, end) = (tracks[0].first, tracks[tracks.size - 1].end)
-    places = patches.spans[first..end].map(span => {
-      (
-        ends.partition_point(level => level <= span.low()),
-        ends.partition_point(level => level <= span.high()),
-      )
-    })
+// Returns the value before each stretch. The spans before one close up, so it's the sum of their
+// triangles with any apex, provided that the apex is on a fan's start if that splits them.
+fn values_before(worth: Worth, valued: Boundary, stretches: [Stretch]) -> List<F64> {
+  // A near pivot may be on the spans' path, and a far one would blur the triangles.
+  sweep = valued.sweep
+  (pivot, size) = (sweep.origin, worth.high - worth.low)
+  is_near = pivot.max(worth.low - size).min(worth.high + size) == pivot
+  first = valued.spans.min_by(span => span.from.level) else panic("there are spans")
+  apex = if is_near { pivot } else { first.from.point }
 
-    // A patch's own value isn't blurred by a far pivot's rounded angles.
-    place = places[0].0
-    if places.all(range => range == (place, place)) {
-      gains[place] = gains[place].plus(Wide(worth.patches[tracks[0].face].value))
-      continue
+  var sums = List.filled(stretches.size + 1, Wide(0.0))
+  for i, span in valued.spans {
+    is_rising = span.from.level <= span.to.level
+    (from, to) = if is_rising { (span.from, span.to) } else { (span.to, span.from) }
+    rate = if is_rising { valued.rates[i] } else { -valued.rates[i] }
+
+    // A hairline's spans may cross a stretch. They're closed up along the cut there.
+    var at = stretches.partition_point(stretch => stretch.rest < from.level), passed = 0.0
+    while stretches.get(at) is some(stretch) and stretch.rest < to.level {
+      (origin, direction) = sweep.line_at(stretch.rest)
+      nearest = origin + direction * direction.dot(apex - origin)
+      crossing = sweep.crossing(span, stretch.rest)
+      area = triangle_area(apex, from.point, crossing) + triangle_area(apex, crossing, nearest)
+      sums[at] = sums[at].plus(Wide(rate * (area - replace(edit passed, area))))
+      at += 1
     }
 
-    // This one is a hairline, or touches a fan's pivot or start.
-    for i, (low, high) in places {
-      var passed = 0.0
-      for at in low..=high {
-        value = patches.value_before(first + i, ends[at])
-        gains[at] = gains[at].plus(Wide(value - replace(edit passed, value)))
-      }
-    }
+    sums[at] = sums[at].plus(Wide(rate * (triangle_area(apex, from.point, to.point) - passed)))
   }
 
-  for i in 1..levels.size { gains[i] = gains[i - 1].plus(gains[i]) }
-  gains[..levels.size].map(sum => sum.high)
+  for i in 1..stretches.size { sums[i] = sums[i - 1].plus(sums[i]) }
+  sums[..stretches.size].map(sum => sum.high)
 }

@@ -77,3 +77,9 @@ test "a hairline along an edge that's all but vertical doesn't shorten a stretch
   drawn = zone([at(0.0, 2.0), edge[1] - crack, edge[2] - crack, at(0.0, 6.0)], 0.0)
   expect rests([field], [drawn]).map(rest => rest.0) == [4.0]
 }
+
+test "the value before a stretch is right, though a hairline crosses its middle" {
+  (below, above) = (4.0 - 1e-13, 4.0 + 1e-13)
+  lower = zone(ring([0.0, 2.0, 1.0, 2.0, 1.0, each(below, above), 0.0, below]), 0.0)
+  expect rests([plot(0.0, 9.0)], [lower, easement(above, 6.0)]) == [(4.0, 2.0)]
+}

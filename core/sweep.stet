@@ -74,15 +74,7 @@ pub fn Boundary.span_areas(self) -> List<F64> {
 // Lays the faces out for cuts that are parallel to a direction of length 1.
 pub fn parallel_boundary(faces: [Face], direction: Point) -> Boundary {
   (low, high) = bounds(faces)
-  slide_over(faces, Sweep {
-    motion: :slide,
-    origin: low,
-    direction,
-    grain: grain_within(low, high),
-  })
-}
-
-pub fn slide_over(faces: [Face], sweep: Sweep) -> Boundary {
+  sweep = Sweep { motion: :slide, origin: low, direction, grain: grain_within(low, high) }
   var boundary = Boundary { sweep }
   for index, face in faces {
     for walk in face.walks {

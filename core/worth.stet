@@ -2,23 +2,26 @@
 
 import math
 import ./faces { Face }
-import ./fan { unroll }
+import ./fan { add_loose_edge }
 import ./overlay { Patch, find_patches }
 import ./problem { Problem }
-import ./shape { Point, Polygon, Ring }
-import ./sweep { Boundary, Sweep, bounds, grain_within, slide_over, strip_doubt }
+import ./shape { Point, Polygon }
+import ./sweep { Boundary, Span, Sweep, bounds, grain_within, strip_doubt }
 import ./zones { Zone }
+
+// It has ground at this rate on its left.
+pub data RatedEdge { from: Point, to: Point, rate: F64 }
 
 pub data Worth {
   total: F64,
-  // The ground that has value, apart from slivers whose rounded corners enclose nothing.
-  patches: List<Patch>,
-  // The sums of |Δx| and |Δy| over that ground's edges, weighted by rate.
-  travel: Point,
-  // How much value is left in doubt by the rounding of the polygon's own coordinates.
-  rounding: F64,
+  // These go around the ground at each rate above 0.
+  edges: List<RatedEdge>,
+  edges_without_hairlines: List<RatedEdge>,
   // How far, in x and in y, a zone may miss an edge that it was drawn along.
   hairline: Point,
+  // The box around the polygon.
+  low: Point,
+  high: Point,
 }
 
 // Below this, values lose digits to underflow.
@@ -34,32 +37,58 @@ pub fn find_worth(parts: [Polygon], faces: [Face], zones: [Zone]) -> Worth {
 
   total = math.exact_sum(patches.map(patch => patch.value))
   patches.retain(patch => patch.rate > 0.0 and patch.area() > 0.0)
-  if total < least_value or (has_worthless and patches.all(patch => is_hairline(patch, hairline))) {
-    fail Problem.no_value
+  edges = edges_around(patches)
+
+  patches.retain(patch => not is_hairline(patch, hairline))
+  for edit patch in patches { patch = without_tips(patch, hairline) }
+  if total < least_value or (has_worthless and patches.is_empty()) { fail Problem.no_value }
+  Worth { total, edges, edges_without_hairlines: edges_around(patches), hairline, low, high }
+}
+
+// Returns how much value is left in doubt if rounding may move each corner this far.
+pub fn Worth.doubt(self, grain: Point) -> F64 {
+  math.sum_of(@edges, edge => edge.rate * strip_doubt(edge.to - edge.from, grain))
+}
+
+// The same for the rounding of the polygon's own coordinates.
+pub fn Worth.rounding(self) -> F64 { @doubt(grain_within(@low, @high)) }
+
+// Most vertical sides just divide two patches at one rate. They're canceled, or else a cut across a
+// large zone would cross one for each of the polygon's corners.
+fn edges_around(patches: [Patch]) -> List<RatedEdge> {
+  var edges = List<RatedEdge>(), ends = List<SideEnd>()
+  for Patch { corners: [a, b, c, d], rate, .. } in patches {
+    edges.extend([RatedEdge { from: a, to: b, rate }, RatedEdge { from: c, to: d, rate }])
+    for (point, step) in [(a, -1), (b, 1), (c, -1), (d, 1)] {
+      ends.push(SideEnd { point, rate, step })
+    }
   }
 
-  if patches.is_empty() { fail Problem.out_of_precision }
-  travel = weighted_travel(patches)
-  Worth { total, patches, travel, rounding: strip_doubt(travel, grain_within(low, high)), hairline }
+  ends.sort_by(end => (end.point.x, end.rate, end.point.y))
+  var upward = 0
+  for i, end in ends {
+    if upward != 0 and ends[i - 1].point != end.point {
+      (from, to) = if upward > 0 {
+        (ends[i - 1].point, end.point)
+      } else {
+        (end.point, ends[i - 1].point)
+      }
+
+      edges.push(RatedEdge { from, to, rate: end.rate * F64(upward.abs()) })
+    }
+
+    upward += end.step
+  }
+
+  edges
 }
+
+// Going up past it adds `step` to the count of sides that run upward, less those that run downward.
+data SideEnd { point: Point, rate: F64, step: Int }
 
 // This allows for the rounding of a zone whose corners are a thousand widths from the box.
 fn hairline_within(low: Point, high: Point) -> Point {
   low.abs().max(high.abs()) * 2e-15 + (high - low) * 1e-12
-}
-
-// Most vertical sides just divide one patch from the next, and those cancel.
-fn weighted_travel(patches: [Patch]) -> Point {
-  var travel = Point { x: 0.0, y: 0.0 }, sides = Map<u64, F64>()
-  for patch in patches {
-    [a, b, c, d] = patch.corners
-    travel += ((b - a).abs() + (c - d).abs()) * patch.rate
-    sides.get_or_insert(a.x.bits(), 0.0) += (d.y - a.y) * patch.rate
-    sides.get_or_insert(b.x.bits(), 0.0) -= (c.y - b.y) * patch.rate
-  }
-
-  for _, side in sides { travel.y += side.abs() }
-  travel
 }
 
 fn is_hairline(patch: Patch, hairline: Point) -> Bool {
@@ -67,9 +96,9 @@ fn is_hairline(patch: Patch, hairline: Point) -> Bool {
   patch.area() <= strip_doubt(c.max(d) - a.min(b), hairline)
 }
 
-// A steep edge meets a patch's side in a long, thin tip, which may be the end of a hairline.
-// Returns the patch's corners, with any such tip moved back along that side.
-fn without_tips(patch: Patch, hairline: Point) -> Ring {
+// A steep edge meets a patch's side in a long, thin tip, which may be the end of a hairline. This
+// moves any such tip back along that side.
+fn without_tips(patch: Patch, hairline: Point) -> Patch {
   var corners = patch.corners
   for (tip, along_edge, along_side) in [(0, 1, 3), (1, 0, 2), (2, 3, 1), (3, 2, 0)] {
     edge = patch.corners[along_edge] - patch.corners[tip]
@@ -80,24 +109,19 @@ fn without_tips(patch: Patch, hairline: Point) -> Ring {
     }
   }
 
-  corners
+  Patch { ..patch, corners }
 }
 
-// Lays out each patch as a face of its own, for the sweep that the polygon has.
-pub fn Worth.lay_out(self, sweep: Sweep) -> Boundary {
-  var boundary = lay_out_faces(@patches.map(patch => Face { walks: [patch.corners] }), sweep)
-  for track in boundary.tracks { boundary.rates.grow_to(track.end, @patches[track.face].rate) }
-  boundary
-}
+pub fn lay_out_edges(edges: [RatedEdge], sweep: Sweep) -> Boundary {
+  var boundary = Boundary { sweep }
+  for RatedEdge { from, to, rate } in edges {
+    match sweep.motion {
+      :slide => boundary.spans.push(Span { from: sweep.station(from), to: sweep.station(to) })
+      :swing => add_loose_edge(edit boundary, from, to)
+    }
 
-pub fn Worth.lay_out_without_hairlines(self, sweep: Sweep) -> Boundary {
-  thick = @patches.filter(patch => not is_hairline(patch, @hairline))
-  lay_out_faces(thick.map(patch => Face { walks: [without_tips(patch, @hairline)] }), sweep)
-}
-
-fn lay_out_faces(faces: [Face], sweep: Sweep) -> Boundary {
-  match sweep.motion {
-    :slide => slide_over(faces, sweep)
-    :swing => unroll(faces, sweep)
+    boundary.rates.grow_to(boundary.spans.size, rate)
   }
+
+  boundary
 }

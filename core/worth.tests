@@ -17,11 +17,11 @@ test "value builds up at the rate of the ground that a cut passes" {
   worth = worth_of(square_with([]), [zone(box(2.0, 2.0, 9.0, 9.0), 5.0)])
   expect worth.total == 32.0
 
-  upward = worth.lay_out(parallel_boundary(faces, at(1.0, 0.0)).sweep)
+  upward = lay_out_edges(worth.edges, parallel_boundary(faces, at(1.0, 0.0)).sweep)
   expect has_value_before(upward, 2.0, 8.0) and has_value_before(upward, 3.0, 20.0)
 
   // The pivot is a corner of two patches, and on the side of the third.
-  fan = worth.lay_out(fan_boundary(faces, at(2.0, 2.0), none).sweep)
+  fan = lay_out_edges(worth.edges, fan_boundary(faces, at(2.0, 2.0), none).sweep)
   for (degrees, value) in [(45.0, 10.0), (135.0, 22.0), (270.0, 28.0), (360.0, 32.0)] {
     expect has_value_before(fan, degrees.to_radians(), value)
   }
@@ -29,7 +29,7 @@ test "value builds up at the rate of the ground that a cut passes" {
 
 test "at one rate, a value's rounding is the area's times that rate" {
   frame = square_with([ring([1.0, 1.0, 3.0, 1.5, 2.0, 3.0])])
-  expect worth_of(frame, [zone(box(-1.0, -1.0, 5.0, 5.0), 8.0)]).rounding
+  expect worth_of(frame, [zone(box(-1.0, -1.0, 5.0, 5.0), 8.0)]).rounding()
     == 8.0 * area_rounding(find_faces([frame]))
 }
 
@@ -42,4 +42,10 @@ test "ground that's worthless apart from a hairline has no value" {
   expect worth_of(plot, [zone(ring([0.0, 0.0, 3.0, 0.0, 3.0, 1.0 - 1e-11]), 0.0)]) succeeds
   expect worth_of(plot, [zone(plot.outline, 1e-190)]) succeeds
   expect worth_of(plot, [zone(plot.outline, 1e-210)]) fails :no_value
+}
+
+test "the sides between patches at one rate are left out" {
+  frame = square_with([ring([1.0, 1.0, 3.0, 1.5, 2.0, 3.0])])
+  sides = worth_of(frame, []).edges.filter(edge => edge.from.x == edge.to.x)
+  expect sides.map(side => side.from) == [at(0.0, 4.0), at(4.0, 0.0)]
 }

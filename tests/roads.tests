@@ -3,7 +3,7 @@
 
 import math
 import random { Rng }
-import ../areacut { Layout, Polygon, divide, point }
+import ../areacut { Layout, Polygon, Zone, divide, point }
 
 // `roads` has the area before each road, and `allowed` is the tolerance.
 data Row { roads: List<Int>, shares: List<Int>, allowed: Int }
@@ -17,15 +17,17 @@ fn random_row(edit rng: Rng) -> Row {
 }
 
 // Lays the plots out from right to left, on a map that may be turned or distant. In a fan they
-// widen away from the pivot.
-fn Row.lay_out(self, edit rng: Rng) -> (List<Polygon>, Layout) {
+// widen away from the pivot. Each plot is as wide as it has to be at its rate.
+fn Row.lay_out(self, edit rng: Rng, rates: [F64]) -> (List<Polygon>, Layout) {
   (depth, spread) = ([0.3, 7.0, 900.0][rng.below(3)], [0.0, 0.0, 1.0, 1e-3][rng.below(4)])
   spin = [point(1.0, 0.0), point(0.0, 0.1), point(0.7, -0.3)][rng.below(3)]
   shift = [point(0.0, 0.0), point(174.7, -41.3), point(5e5, 5.4e6)][rng.below(3)]
 
   ends = [0] + @roads + [@shares.sum()]
+  widths = List.filled_by(rates.size, i => F64(ends[i + 1] - ends[i]) / rates[i])
   plots = List.filled_by(ends.size - 1, i => {
-    (right, left) = (-F64(ends[i] + i), -F64(ends[i + 1] + i))
+    right = -math.sum(widths[..i]) - F64(i)
+    left = right - widths[i]
     far_side = [right, left].map(x => point(x * (1.0 + spread), depth))
     corners = [point(left, 0.0), point(right, 0.0)] + far_side
     Polygon { outline: corners.map(corner => corner.rotate(spin) + shift) }
@@ -54,25 +56,42 @@ fn Row.choices(self, i: Int, previous: Int) -> List<Int> {
   choices + [exact]
 }
 
-test "each cut goes to the nearest road that will do, and no move makes a call fail" (seed: u32) {
+fn check_random_row(seed: u32, has_zones: Bool) {
   var rng = random.new(seed)
   row = random_row(edit rng)
-  (plots, layout) = row.lay_out(edit rng)
+  rates = List.filled_by(row.roads.size + 1, _ => {
+    if has_zones { [0.25, 1.0, 8.0][rng.below(3)] } else { 1.0 }
+  })
+
+  (plots, layout) = row.lay_out(edit rng, rates)
+  zones = List.filled_by(if has_zones { plots.size } else { 0 }, i => Zone {
+    polygon: plots[i],
+    rate: rates[i],
+  })
+
   total = F64(row.shares.sum())
 
   // A move that's just inside the tolerance may be just outside it once its pieces are rounded.
   tolerance = F64(row.allowed) / total * (1.0 + [0.0, 1e-14, 1e-12, 1e-10][rng.below(4)])
-  division = divide(plots, row.shares.map(share => F64(share)), layout, tolerance)
+  division = divide(plots, row.shares.map(share => F64(share)), layout, tolerance, zones)
 
-  unit = math.sum_of(plots, plot => plot.area()) / total
+  unit = math.sum_of_pairs(plots, rates, (plot, rate) => plot.area() * rate) / total
   var previous = 0
   for i, cut in division.cuts {
     share = division.shares[i]
-    found = F64(previous) + share.area() / unit
+    found = F64(previous) + share.value() / unit
     stop = found.round().to_int() else panic("an area is finite")
     expect found.is_near(F64(stop), 1e-4) and row.choices(i, previous).has(stop)
     expect cut.segments.is_empty() == ([0, row.shares.sum()] + row.roads).has(stop)
     expect share.is_disconnected() == row.roads.any(road => previous < road < stop)
     previous = stop
   }
+}
+
+test "each cut goes to the nearest road that will do, and no move makes a call fail" (seed: u32) {
+  check_random_row(seed, has_zones: false)
+}
+
+test "the same goes for value, when each plot has a rate of its own" (seed: u32) {
+  check_random_row(seed, has_zones: true)
 }
