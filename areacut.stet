@@ -171,7 +171,7 @@ pub fn divide(
   (allowed, rounding) = (tolerance * total, area_rounding(faces))
   boundary = lay_out(faces, layout)
   (values, gaps) = (values_before(shares, weight, total), find_gaps(boundary))
-  zoning = worth.map(valued => find_zoning(valued, boundary.sweep, gaps))
+  zoning = worth.map(valued => find_zoning(valued, boundary, gaps))
   rests = stretches_of(gaps, zoning).map(stretch => stretch.value_before)
   tie = worth?.rounding() else rounding
 

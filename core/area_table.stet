@@ -20,9 +20,9 @@ pub data Gap { low: F64, high: F64, area_before: F64, clear_from: F64, clear_to:
 // A range of levels with no value in it, to within rounding. A cut that's in it goes to `rest`.
 pub data Stretch { from: F64, to: F64, rest: F64, value_before: F64 }
 
-// The ground that has value, and the stretches that have none. `doubt` is how much value rounding
-// leaves in doubt.
-pub data Zoning { valued: Boundary, stretches: List<Stretch>, doubt: F64 }
+// The ground that has value, the levels of its table's rows, and the stretches that have no value.
+// `doubt` is how much value rounding leaves in doubt.
+pub data Zoning { valued: Boundary, levels: List<F64>, stretches: List<Stretch>, doubt: F64 }
 
 // A cut that's within `snap` of a corner's area goes through the corner, to leave no sliver.
 type Table { boundary: read Boundary, levels: List<F64>, snap: F64 }
@@ -56,8 +56,12 @@ pub fn find_levels(
   }
 
   table = match zoning {
-    some(zoned) => Table.new(zoned.valued, min(zoned.doubt, leeway))
-    none => Table.new(boundary, min(area_doubt(boundary), leeway))
+    some(zoned) => Table {
+      boundary: zoned.valued,
+      levels: zoned.levels,
+      snap: min(zoned.doubt, leeway),
+    }
+    none => Table.new(boundary, leeway)
   }
 
   whole = table.whole(total)
@@ -258,15 +262,17 @@ fn nearest(rows: [Row], area: F64) -> Row {
   }
 }
 
-fn area_doubt(boundary: Boundary) -> F64 {
-  math.sum_of(boundary.spans, span => boundary.sweep.doubt_along(span.to.point - span.from.point))
-}
-
-fn Table.new(boundary: Boundary, snap: F64) -> Table {
+pub fn corner_levels(boundary: Boundary) -> List<F64> {
   var levels = boundary.spans.flat_map(span => [span.from.level, span.to.level])
   sort_floats(edit levels)
   levels.dedup()
-  Table { boundary, levels, snap }
+  levels
+}
+
+fn Table.new(boundary: Boundary, leeway: F64) -> Table {
+  sweep = boundary.sweep
+  doubt = math.sum_of(boundary.spans, span => sweep.doubt_along(span.to.point - span.from.point))
+  Table { boundary, levels: corner_levels(boundary), snap: min(doubt, leeway) }
 }
 
 fn Table.whole(self, total: F64) -> Section {

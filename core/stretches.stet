@@ -1,25 +1,42 @@
 // Finds the stretches over which a moving cut passes no value, and where a cut goes in each.
 
-import ./area_table { Gap, Stretch, Zoning }
+import sorted/numbers { sort_floats }
+import ./area_table { Gap, Stretch, Zoning, corner_levels }
 import ./problem { Problem }
 import ./shape { Point, triangle_area }
 import ./sweep { Boundary, Span, Station, Sweep, strip_doubt }
 import ./wide { Wide }
 import ./worth { Worth, lay_out_edges }
 
-// `gaps` are the polygon's empty ones, in order.
-pub fn find_zoning(worth: Worth, sweep: Sweep, gaps: [Gap]) -> Zoning {
-  valued = lay_out_edges(worth.edges, sweep)
+// The boundary and its gaps are the whole polygon's.
+pub fn find_zoning(worth: Worth, boundary: Boundary, gaps: [Gap]) -> Zoning {
+  valued = lay_out_edges(worth.edges, boundary.sweep)
   if valued.spans.is_empty() { fail Problem.out_of_precision }
 
-  var stretches = find_stretches(worth, sweep, gaps)
+  corners = corner_levels(boundary)
+  var stretches = find_stretches(worth, boundary.sweep, corners, gaps)
   values = values_before(worth, valued, stretches)
   for i, edit stretch in stretches { stretch.value_before = values[i] }
-  Zoning { valued, stretches, doubt: worth.doubt(sweep.grain) }
+  levels = row_levels(valued, corners)
+  Zoning { valued, levels, stretches, doubt: worth.doubt(boundary.sweep.grain) }
+}
+
+// A zone that passes through one of the polygon's corners may cross its edges just beside it. A cut
+// that snapped to a row there would leave a sliver, so the row is put at the corner.
+fn row_levels(valued: Boundary, corners: [F64]) -> List<F64> {
+  (first, last) = valued.extent()
+  var levels: List<F64> = [first, last]
+  for span in valued.spans {
+    for end in [span.from, span.to] { levels.push(at_corner(corners, end.level, 64.0 * end.slack)) }
+  }
+
+  sort_floats(edit levels)
+  levels.dedup()
+  levels
 }
 
 // There's none before the first valued ground or after the last, and so none across a fan's start.
-fn find_stretches(worth: Worth, sweep: Sweep, gaps: [Gap]) -> List<Stretch> {
+fn find_stretches(worth: Worth, sweep: Sweep, corners: [F64], gaps: [Gap]) -> List<Stretch> {
   valued = lay_out_edges(worth.edges_without_hairlines, sweep)
   var stretches = List<Stretch>(), covered: Station? = none, clear_from = -F64.infinity()
   for i in far_sides(valued, worth.hairline) {
@@ -29,7 +46,8 @@ fn find_stretches(worth: Worth, sweep: Sweep, gaps: [Gap]) -> List<Stretch> {
       within = gaps[first_gap..gaps.partition_point(gap => gap.middle() <= from.level)]
       blur = blur_at(sweep, last, worth.hairline) + blur_at(sweep, from, worth.hairline)
       if from.level - last.level > blur or not within.is_empty() {
-        rest = widest_road(within)?.middle() else ((last.level + from.level) / 2.0)
+        middle = (last.level + from.level) / 2.0
+        rest = widest_road(within)?.middle() else at_corner(corners, middle, blur / 2.0)
         stretches.push(Stretch { from: clear_from, to: F64.infinity(), rest, value_before: 0.0 })
       }
     }
@@ -43,6 +61,13 @@ fn find_stretches(worth: Worth, sweep: Sweep, gaps: [Gap]) -> List<Stretch> {
   }
 
   stretches
+}
+
+// Returns the level of the nearest corner if that's within `blur`, or else the level as it is.
+fn at_corner(corners: [F64], level: F64, blur: F64) -> F64 {
+  next = corners.partition_point(corner => corner < level)
+  nearest = corners[max(next - 1, 0)..].first_items(2).min_by(corner => (corner - level).abs())
+  if nearest is some(corner) and corner.is_near(level, blur) { corner } else { level }
 }
 
 // A cut passes value just where it crosses the far side of valued ground. Returns those spans, by

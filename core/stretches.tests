@@ -15,7 +15,7 @@ fn rests(parts: [Polygon], zones: [Zone], pivot: Point? = none) -> List<(F64, F6
     none => parallel_boundary(faces, at(1.0, 0.0))
   }
 
-  zoning = find_zoning(find_worth(parts, faces, zones), boundary.sweep, find_gaps(boundary))
+  zoning = find_zoning(find_worth(parts, faces, zones), boundary, find_gaps(boundary))
   zoning.stretches.map(stretch => {
     rest = if pivot is none { stretch.rest } else { stretch.rest.to_degrees() }
     (rounded(rest), rounded(stretch.value_before))

@@ -427,3 +427,9 @@ test "fans agree on ground with zones" (seed: u32) {
   trial = zoned_trial(edit rng)
   check_random_division(edit rng, trial, true)
 }
+
+test "a zone that crosses an edge just beside a corner leaves no sliver" {
+  var rng = random.new(634631902)
+  trial = zoned_trial(edit rng)
+  check_random_division(edit rng, trial, false)
+}

@@ -141,3 +141,10 @@ test "a vein that's too thin to cut is refused, unless the tolerance lets one sh
   expect divide_field(vein, [1.0, 1.0], each(1e-9, 0.4)) fails :out_of_precision
   expect divide_field(vein, [1.0, 1.0], 0.6) succeeds
 }
+
+test "a cut leaves no sliver at a corner that's a hairline from the middle of an easement" {
+  island = solid(ring([130.0, 120.0, 150.0, 110.0, 150.0, 130.0]))
+  easement = zone(box(100.0, 0.0, 160.0 + 1e-10, 200.0), 0.0)
+  division = divide([plot(0.0, 300.0), island], [10.0, 14.0], rightward, zones: [easement])
+  expect division.cuts[0].origin.x == 130.0 and division.piece_counts() == [1, 2]
+}
