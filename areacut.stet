@@ -183,33 +183,55 @@ pub fn divide(
 
     // Both of a share's cuts may snap to corners, which leaves a third for other rounding.
     levels = find_levels(boundary, gaps, stops, total, allowed / 3.0, zoning)
-    var (pieces, cuts) = cut_at(boundary, levels, rounding)
-    appraisals: List<F64> = if zones.is_empty() { [] } else { appraise(pieces, zones) }
-
-    spec handed_out = pieces
-    results = List.filled_by(shares.size, i => {
-      target = total * (shares[i] / weight)
-      Share { target, pieces: pieces[i].take(), appraisal: appraisals.get(i) }
-    })
-
-    proof flat_map_same(results, share => share.pieces, handed_out, band => band)
+    (pieces, cuts) = cut_at(boundary, levels, rounding)
+    results = make_shares(pieces, shares.map(share => total * (share / weight)), zones)
     check_values(results, total, allowed) catch failure {
       if stops == values { fail failure }
       leeway = allowed - 2.0 * (worst_miss(results, total) - leeway)
       continue
     }
 
-    given_out = area_of(results)
-    if not (given_out.is_near(area, rounding) and given_out.is_near(area, tolerance * area)) {
-      fail Problem.out_of_precision
-    }
-
+    check_ground(results, area, rounding, tolerance * area)
     start = start_of(boundary.sweep, cuts[0])
     return Division { shares: results, cuts: cuts[1..shares.size], start }
   }
 }
 
-fn area_of(shares: [Share]) -> F64 { math.exact_sum(shares.map(share => share.area())) }
+fn make_shares(take pieces: List<List<Polygon>>, targets: [F64], zones: [Zone]) -> List<Share> {
+  proved require pieces.size == targets.size
+  claim result.size == targets.size
+  claim every i, share in result {
+    identical(share.target, targets[i]) and identical(share.pieces, (old pieces)[i])
+  }
+
+  claim identical(result.flat_map(share => share.pieces), (old pieces).flat_map(band => band))
+  claim if zones.is_empty() {
+    every share in result { share.appraisal is none }
+  } else {
+    last appraise(old pieces, zones) returned values
+      and values.size == result.size
+      and every i, share in result { identical(share.value(), values[i]) }
+  }
+
+  appraisals: List<F64> = if zones.is_empty() { [] } else { appraise(pieces, zones) }
+  shares = List.filled_by(targets.size, i => {
+    Share { target: targets[i], pieces: pieces[i].take(), appraisal: appraisals.get(i) }
+  })
+
+  proof flat_map_same(shares, share => share.pieces, old pieces, band => band)
+  shares
+}
+
+fn check_ground(shares: [Share], area: F64, rounding: F64, allowed: F64) {
+  spec sum = math.exact_sum(shares.map(share => total_area(share.pieces)))
+
+  claim succeeds == (sum.is_near(area, rounding) and sum.is_near(area, allowed))
+
+  given_out = math.exact_sum(shares.map(share => total_area(share.pieces)))
+  if not (given_out.is_near(area, rounding) and given_out.is_near(area, allowed)) {
+    fail Problem.out_of_precision
+  }
+}
 
 // Returns the most that a share misses its target by, or that all of them miss the total by.
 fn worst_miss(shares: [Share], total: F64) -> F64 {
