@@ -81,6 +81,7 @@ pub fn find_levels(
   (start, finish) = boundary.sweep.end_levels(first, last)
   rests = [Row { level: start, area: 0.0 }] + middles + [Row { level: finish, area: total }]
   for i, area in areas {
+    // The cuts that are settled are in order, and each is centered or at an end.
     invariant every j in 1..i { not (levels[j] < levels[j - 1]) }
     invariant every j in 0..i {
       is_centered(boundary.spans, levels[j]) or any k in 0..=j {
