@@ -36,7 +36,7 @@ pub data Boundary {
 }
 
 // Returns the signed value that a span adds up to a level.
-pub fn Boundary.value_before(self, span: Int, level: F64) -> F64 {
+pub inline fn Boundary.value_before(self, span: Int, level: F64) -> F64 {
   area = @sweep.area_before(@spans[span], level)
   if @rates.is_empty() { area } else { area * @rates[span] }
 }
