@@ -1,28 +1,10 @@
 // Divides large polygons, checks the pieces that come back, and prints how long each took.
 
-import math { tau }
-import random
-import ../areacut { Layout, Point, Polygon, Zone, divide, point }
-import ../tests/cover { find_flaw }
-
-fn around(count: Int, radius: fn(Int, F64) -> F64) -> List<Point> {
-  List.filled_by(count, i => {
-    angle = F64(i) / F64(count) * tau
-    point(angle.cos(), angle.sin()) * radius(i, angle)
-  })
-}
+import ../areacut { Layout, Point, Polygon, divide, point }
+import ../tests/at_scale { around, coast, run }
 
 fn square(x: F64, y: F64, side: F64) -> List<Point> {
   [point(x, y), point(x + side, y), point(x + side, y + side), point(x, y + side)]
-}
-
-fn coast(corners: Int) -> Polygon {
-  var rng = random.new(1)
-  outline = around(corners, (_, angle) => {
-    1000.0 + 200.0 * (7.0 * angle).sin() + 20.0 * (301.0 * angle).sin() + 0.1 * rng.float()
-  })
-
-  Polygon { outline }
 }
 
 // Any line through the middle crosses a good part of its edges.
@@ -47,47 +29,6 @@ fn comb(teeth: Int) -> Polygon {
   }
 
   Polygon { outline, holes: List.filled_by(teeth, i => square(F64(i) + 0.1, 8.0, 0.3)) }
-}
-
-fn blob(center: Point, radius: F64, phase: F64) -> Polygon {
-  outline = around(100, (_, angle) => radius * (1.0 + 0.1 * (3.0 * angle + phase).sin()))
-  Polygon { outline: outline.map(corner => corner + center) }
-}
-
-// Returns 1,000 zones of 100 corners. They overlap their neighbors if the radius is over 35.
-fn soil_map(radius: F64) -> List<Zone> {
-  List.filled_by(1000, i => {
-    center = point(F64(i % 32) - 15.5, F64(i / 32) - 15.0) * 78.0
-    Zone { polygon: blob(center, radius, F64(i)), rate: F64(i % 7) }
-  })
-}
-
-// Each zone lies inside all of those before it.
-fn contour_map() -> List<Zone> {
-  List.filled_by(1000, i => {
-    Zone { polygon: blob(point(0.0, 0.0), F64(1100 - i), 0.0), rate: F64(i % 7) }
-  })
-}
-
-data WrongPieces { found: Int, expected: Int }
-
-fn run(
-  name: Str,
-  parts: [Polygon],
-  count: Int,
-  layout: Layout,
-  expected: Int? = none,
-  zones: [Zone] = [],
-) {
-  start = Clock.monotonic()
-  division = divide(parts, List.filled(count, 1.0), layout, zones: zones)
-  took = Clock.monotonic() - start
-  found = division.shares.sum(share => share.pieces.size)
-  Console.print("{name}: {count} shares in {found} pieces, {took.ms()} ms")
-  if expected is some(pieces) and found != pieces { fail WrongPieces { found, expected: pieces } }
-
-  pieces = division.shares.flat_map(share => share.pieces)
-  if find_flaw(parts, pieces, 1e-10) is some(flaw) { fail flaw }
 }
 
 data OffCenter { cut: Int, y: F64 }
@@ -132,18 +73,4 @@ fn main() {
   run("comb of 100,000 teeth with holes", [comb(100_000)], 2, level, 100_001)
   run("square, strips", [sieve(1)], 200_000, slanted)
   run("square, fan", [Polygon { outline: square(-1.0, -1.0, 3.0) }], 200_000, pie, 200_000)
-
-  farm = [coast(100_000)]
-  for (name, zones) in [
-    ("small zones", soil_map(2.0)),
-    ("soil map", soil_map(55.0)),
-    ("deep overlaps", soil_map(800.0)),
-    ("contours", contour_map()),
-  ] {
-    run("{name}, strips", farm, 1000, slanted, zones: zones)
-    run("{name}, fan", farm, 1000, pie, 1000, zones)
-  }
-
-  run("soil map, distant fan", farm, 1000, :fan(point(2e6, 1e6)), zones: soil_map(55.0))
-  run("one zone, strips", farm, 1000, level, zones: contour_map()[..1])
 }
