@@ -1,17 +1,30 @@
 # Notes
 
+## Open questions
+- Should a step be allowed to take a share beyond the tolerance? The ticket for the step doesn't
+  name rule 1, so the rule is kept and the call fails. A step therefore nearly always needs a looser
+  tolerance than the default.
+- Should a step move a cut out of the middle of a road or a worthless stretch? The ticket says "each
+  cut", but doesn't name rule 4, so such a cut stays in the middle, which may not be a mark.
+- Should a cut whose nearest mark is in a gap that won't do go on to that gap's middle, as SPEC.md
+  could be read to say? It stops on the mark, since rule 4 doesn't apply and rule 7 does.
+
 ## Rules that must always hold
 1. The value of the ground in each share's pieces is within the tolerance of its target, also when
    both of its cuts have moved, and is the value that the share reports. No ground is valued twice,
-   however zones overlap. With no zones, value is area.
+   however zones overlap. With no zones, value is area. A step that would break this fails the call.
 2. Together the pieces make up the polygon, worthless ground included: no ground is lost, added or
    given out twice. If rounding would lose or add more than the bound in README.md, the call fails,
    whatever the tolerance and the zones, and wherever the pivot is.
 3. There is exactly one result per share, in the order given.
 4. A cut goes to the middle of a gap whenever one will do, by the rule in README.md. A stretch with
-   no value counts as one gap, and its widest empty gap is where the cut goes.
+   no value counts as one gap, and its widest empty gap is where the cut goes. A step doesn't move
+   such a cut.
 5. A share is called disconnected exactly when it's in more than one piece.
 6. A polygon or a zone with no well-defined inside is refused, and never cut into nonsense.
+7. A cut that a step moves ends on a mark, to within rounding, and moves by no more than half a
+   step. A step never leaves a share that isn't 0 without ground.
+8. A call with no step is neither changed nor slowed by the code for steps.
 
 ## Other rules
 - A cut that's within rounding of a gap's edge goes to the middle, even beside a tiny share.
@@ -37,3 +50,10 @@
   overflow nor underflow.
 - A polygon that's worth less than 1e-200 is worth nothing, for the same reason.
 - A bad zone is refused even if it misses the polygon or is hidden. The first bad one is named.
+- Two marks are equally near if rounding, in the cut's position or in the value before it, could put
+  the cut halfway between them. That allowance is never more than a thousandth of a step.
+- A gap or a stretch that's no wider than rounding doesn't keep a cut from its mark.
+- With a step, a share that's no wider or larger than rounding counts as having no ground. So the
+  step is called too coarse even if the share would be as small without it.
+- A fan's marks don't begin again at the end of its turn. With a step of 50, a cut at 358 degrees
+  goes to 350, and not on to the start.
