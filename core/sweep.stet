@@ -116,6 +116,11 @@ pub fn strip_doubt(offset: Point, grain: Point) -> F64 {
 
 pub fn Sweep.doubt_along(self, offset: Point) -> F64 { strip_doubt(offset, @grain) }
 
+// Returns how far rounding may have moved the level of a cut.
+pub fn Sweep.level_grain(self) -> F64 {
+  if @motion is :slide { @doubt_along(@direction) } else { angle_grain }
+}
+
 // Returns how much area is left in doubt by the rounding of the polygon's own coordinates. It
 // doesn't use a Sweep's grain, which grows with the distance to a pivot.
 pub fn area_rounding(faces: [Face]) -> F64 {

@@ -1,0 +1,34 @@
+// Moves cuts to the marks of a step.
+
+import math { pi }
+import ./sweep { Boundary }
+
+// The marks are at the level `zero`, and each whole multiple of `spacing` after it. Levels that are
+// within `blur` of each other can't be told apart.
+pub data Marks { zero: F64, spacing: F64, blur: F64 }
+
+// The step is a distance or, in a fan, an angle in degrees.
+pub fn Marks.new(boundary: Boundary, step: F64) -> Marks {
+  blur = 2.0 * boundary.sweep.level_grain()
+  match boundary.sweep.motion {
+    :slide => Marks { zero: boundary.extent().0, spacing: step, blur }
+    :swing => Marks { zero: 0.0, spacing: step / 180.0 * pi, blur }
+  }
+}
+
+fn Marks.at(self, count: F64) -> F64 { @zero + count * @spacing }
+
+// From here on, a float has no digits left for the part of a step.
+const most_marks = 4_503_599_627_370_496.0
+
+// Returns the mark that's nearest to a level, or on a tie the earlier. But for rounding, the level
+// might have been as low as `earliest`.
+fn Marks.nearest(self, level: F64, earliest: F64) -> F64 {
+  steps = (level - @zero) / @spacing
+  if not (steps < most_marks) { return level }
+
+  // In a thin neck, a speck of doubt about value is a long way, and mustn't make everything a tie.
+  doubt = min(max(level - earliest, 0.0) + @blur, @spacing / 1000.0)
+  passed = steps.floor()
+  @at(if level <= @at(passed + 0.5) + doubt { passed } else { passed + 1.0 })
+}
