@@ -55,15 +55,7 @@ pub fn find_levels(
     }
   }
 
-  table = match zoning {
-    some(zoned) => Table {
-      boundary: zoned.valued,
-      levels: zoned.levels,
-      snap: min(zoned.doubt, leeway),
-    }
-    none => Table.new(boundary, leeway)
-  }
-
+  table = Table.new(boundary, zoning, leeway)
   whole = table.whole(total)
   var levels = List.filled(areas.size, whole.low.level)
   table.search(whole, areas, edit levels)
@@ -106,6 +98,17 @@ pub fn find_levels(
     if i > 0 and (levels[i] < levels[i - 1] or area == areas[i - 1]) { levels[i] = levels[i - 1] }
   }
 
+  levels
+}
+
+// Returns how low each area's level might be, given how much area rounding leaves in doubt.
+pub fn earliest_levels(boundary: Boundary, areas: [F64], total: F64, zoning: Zoning?) -> List<F64> {
+  claim result.size == areas.size
+
+  var table = Table.new(boundary, zoning, F64.infinity())
+  doubt = replace(edit table.snap, 0.0)
+  var levels = List.filled(areas.size, 0.0)
+  table.search(table.whole(total), areas.map(area => area - doubt), edit levels)
   levels
 }
 
@@ -270,7 +273,11 @@ pub fn corner_levels(boundary: Boundary) -> List<F64> {
   levels
 }
 
-fn Table.new(boundary: Boundary, leeway: F64) -> Table {
+fn Table.new(boundary: Boundary, zoning: Zoning?, leeway: F64) -> Table {
+  if zoning is some(zoned) {
+    return Table { boundary: zoned.valued, levels: zoned.levels, snap: min(zoned.doubt, leeway) }
+  }
+
   sweep = boundary.sweep
   doubt = math.sum_of(boundary.spans, span => sweep.doubt_along(span.to.point - span.from.point))
   Table { boundary, levels: corner_levels(boundary), snap: min(doubt, leeway) }

@@ -54,3 +54,10 @@ test "a cut is in a gap only if it's within rounding of every corner that it has
   expect [0.8, 0.875, 1.0, 2.0, 4.0, 4.125, 4.2].filter(level => gap_at(gaps, level) is not none)
     == [0.875, 1.0, 2.0, 4.0, 4.125]
 }
+
+test "rounding leaves a level in more doubt where the polygon is narrow" {
+  bottle = [solid(box(0.0, 0.0, 1.0, 1.0)), solid(box(0.0, 2.0, 1e-6, 3.0))]
+  boundary = parallel_boundary(find_faces(bottle), at(1.0, 0.0))
+  levels = earliest_levels(boundary, [0.0, 0.5, 1.0 + 0.5e-6], total_area(bottle), none)
+  expect levels[0] == 0.0 and 1e-15 < 0.5 - levels[1] < 1e-13 and 1e-9 < 2.5 - levels[2] < 1e-7
+}
