@@ -18,7 +18,8 @@ data Row { level: F64, area: F64 }
 pub data Gap { low: F64, high: F64, area_before: F64, clear_from: F64, clear_to: F64 }
 
 // A range of levels with no value in it, to within rounding. A cut that's in it goes to `rest`.
-pub data Stretch { from: F64, to: F64, rest: F64, value_before: F64 }
+// It's drawn unless it's just a gap that rounding opened.
+pub data Stretch { from: F64, to: F64, rest: F64, value_before: F64, is_drawn: Bool }
 
 // The ground that has value, the levels of its table's rows, and the stretches that have no value.
 // `doubt` is how much value rounding leaves in doubt.
@@ -85,7 +86,7 @@ pub fn find_levels(
     if (rest.area - area).abs() <= table.snap { levels[i] = rest.level }
 
     // Rounding may leave a cut at a gap that its area was too far from.
-    if zoning is some(zoned) and zoned.stretch_at(levels[i]) is some(stretch) {
+    if zoning is some(zoned) and stretch_at(zoned.stretches, levels[i]) is some(stretch) {
       levels[i] = stretch.rest
     }
 
@@ -121,12 +122,13 @@ pub fn stretches_of(gaps: [Gap], zoning: Zoning?) -> List<Stretch> {
       to: gap.clear_to,
       rest: gap.middle(),
       value_before: gap.area_before,
+      is_drawn: gap.is_road(),
     }
   })
 }
 
-fn Zoning.stretch_at(self, level: F64) -> Stretch? {
-  stretch = try @stretches.get(@stretches.partition_point(earlier => earlier.to < level))
+pub fn stretch_at(stretches: [Stretch], level: F64) -> Stretch? {
+  stretch = try stretches.get(stretches.partition_point(earlier => earlier.to < level))
   if stretch.from <= level { stretch } else { none }
 }
 
@@ -135,6 +137,11 @@ pub fn Gap.new(low: F64, high: F64, area_before: F64) -> Gap {
 }
 
 pub fn Gap.middle(self) -> F64 { (@low + @high) / 2.0 }
+pub fn Gap.width(self) -> F64 { @high - @low }
+pub fn Gap.slack(self) -> F64 { (@low - @clear_from) + (@clear_to - @high) }
+
+// Where plots just meet, rounding may open a gap that nobody drew.
+pub fn Gap.is_road(self) -> Bool { @width() > @slack() }
 
 // One span ends at `low` and another begins at `high`, and none reaches in between.
 pub spec fn is_gap(spans: [Span], low: F64, high: F64) -> Bool {

@@ -1,6 +1,8 @@
 // Moves cuts to the marks of a step.
 
 import math { pi }
+import ./area_table { Stretch, stretch_at }
+import ./problem { Problem }
 import ./sweep { Boundary }
 
 // The marks are at the level `zero`, and each whole multiple of `spacing` after it. Levels that are
@@ -14,6 +16,38 @@ pub fn Marks.new(boundary: Boundary, step: F64) -> Marks {
     :slide => Marks { zero: boundary.extent().0, spacing: step, blur }
     :swing => Marks { zero: 0.0, spacing: step / 180.0 * pi, blur }
   }
+}
+
+// `levels` has the level before each share, as it would be with no step, and then the end. Returns
+// them with each cut on its nearest mark, apart from those at either end or in a stretch. But for
+// rounding, each level might have been as low as the same item of `earliest`.
+pub fn move_to_marks(
+  levels: [F64],
+  earliest: [F64],
+  shares: [F64],
+  stretches: [Stretch],
+  marks: Marks,
+) -> List<F64> {
+  last = shares.find_last_where(share => share > 0.0)
+  var moved: List<F64> = [levels[0]]
+  for i, share in shares {
+    if not (share > 0.0) {
+      moved.push(moved[i])
+      continue
+    }
+
+    level = levels[i + 1]
+    stays = i == last or is_in_stretch(stretches, level)
+    end = if stays { level } else { marks.nearest(level, earliest[i + 1]) }
+    if not (end > moved[i] and end - moved[i] > marks.blur) { fail Problem.step_too_coarse(i) }
+    moved.push(end)
+  }
+
+  moved
+}
+
+fn is_in_stretch(stretches: [Stretch], level: F64) -> Bool {
+  stretch_at(stretches, level) is some(stretch) and stretch.is_drawn
 }
 
 fn Marks.at(self, count: F64) -> F64 { @zero + count * @spacing }

@@ -36,3 +36,26 @@ test "a level ends on a mark, no more than half a step away" (along: u32, size: 
   expect steps.is_near(steps.round(), 1e-9)
   expect marks.of(level).is_near(level, marks.spacing / 2.0 + 1e-11)
 }
+
+fn moved(levels: [F64], shares: [F64], stretches: [Stretch] = []) -> List<F64> {
+  move_to_marks(levels, levels, shares, stretches, evens)
+}
+
+test "cuts with a share of nothing between them move as one, and those at the ends stay" {
+  expect moved([0.5, 0.5, 4.5, 4.5, 9.5, 9.5], [0.0, 4.0, 0.0, 5.0, 0.0])
+    == [0.5, 0.5, 4.0, 4.0, 9.5, 9.5]
+}
+
+test "a cut in a stretch stays, unless rounding opened it" {
+  road = Stretch { from: 4.0, to: 5.0, rest: 4.5, value_before: 4.0, is_drawn: true }
+  expect moved([0.0, 4.5, 6.5, 9.0], [1.0; 3], [road]) == [0.0, 4.5, 6.0, 9.0]
+
+  crack = Stretch { ..road, from: 4.5, to: 4.5, is_drawn: false }
+  expect moved([0.0, 4.5, 6.5, 9.0], [1.0; 3], [crack]) == [0.0, 4.0, 6.0, 9.0]
+}
+
+test "a share's cuts may not meet, pass each other or come within rounding" {
+  expect moved([0.0, 0.9, 9.0], [1.0; 2]) fails :step_too_coarse(0)
+  expect moved([0.0, 3.5, 4.5, 9.0], [1.0; 3]) fails :step_too_coarse(1)
+  expect moved([0.0, 7.5, each(7.9, 8.0, 8.0 + 1e-13)], [1.0; 2]) fails :step_too_coarse(1)
+}

@@ -45,10 +45,18 @@ fn find_stretches(worth: Worth, sweep: Sweep, corners: [F64], gaps: [Gap]) -> Li
       first_gap = gaps.partition_point(gap => gap.middle() < last.level)
       within = gaps[first_gap..gaps.partition_point(gap => gap.middle() <= from.level)]
       blur = blur_at(sweep, last, worth.hairline) + blur_at(sweep, from, worth.hairline)
-      if from.level - last.level > blur or not within.is_empty() {
+      is_wide = from.level - last.level > blur
+      if is_wide or not within.is_empty() {
         middle = (last.level + from.level) / 2.0
         rest = widest_road(within)?.middle() else at_corner(corners, middle, blur / 2.0)
-        stretches.push(Stretch { from: clear_from, to: F64.infinity(), rest, value_before: 0.0 })
+        is_drawn = is_wide or within.any(gap => gap.is_road())
+        stretches.push(Stretch {
+          from: clear_from,
+          to: F64.infinity(),
+          rest,
+          value_before: 0.0,
+          is_drawn,
+        })
       }
     }
 
@@ -101,22 +109,17 @@ fn blur_at(sweep: Sweep, station: Station, hairline: Point) -> F64 {
   station.slack + across / 2.0
 }
 
-fn width(gap: Gap) -> F64 { gap.high - gap.low }
-fn slack(gap: Gap) -> F64 { (gap.low - gap.clear_from) + (gap.clear_to - gap.high) }
-
-// Where plots just meet, rounding may open a gap that nobody drew.
-fn is_road(gap: Gap) -> Bool { width(gap) > slack(gap) }
-
 // Returns the widest road, or the earlier if only rounding tells them apart.
 fn widest_road(gaps: [Gap]) -> Gap? {
-  claim (result is not none) == gaps.any(gap => is_road(gap))
+  claim (result is not none) == gaps.any(gap => gap.is_road())
   claim if result is some(road) {
-    is_road(road) and any gap in gaps { identical(gap, road) }
+    road.is_road() and any gap in gaps { identical(gap, road) }
   }
 
-  roads = gaps.filter(gap => is_road(gap))
-  widest = try roads.max_by(road => width(road))
-  roads.first_where(road => width(widest) - width(road) <= slack(widest) + slack(road)) else widest
+  roads = gaps.filter(gap => gap.is_road())
+  widest = try roads.max_by(road => road.width())
+  roads.first_where(road => widest.width() - road.width() <= widest.slack() + road.slack())
+    else widest
 }
 
 // Returns the value before each stretch. The spans before one close up, so it's the sum of their
