@@ -6,11 +6,12 @@
 pub module
 
 import math { ExactSum }
-import ./core/area_table { find_gaps, find_levels, stretches_of }
+import ./core/area_table { earliest_levels, find_gaps, find_levels, stretches_of }
 import ./core/bands { hand_out, is_largest_first, without_repeats }
 import ./core/carve { Carving, carve, is_in_order }
 import ./core/faces { Face, find_faces, is_in_range }
 import ./core/fan { fan_boundary }
+import ./core/marks { Marks, move_to_marks }
 import ./core/moves { move_into_gaps }
 import ./core/overlay { appraise }
 import ./core/problem
@@ -70,12 +71,17 @@ const least_area = 1e-200
 // their areas is as near to the whole as the rounding of the polygon's own coordinates allows.
 //
 // A unit of area is worth the rate of the last of the `zones` that covers it, or 1 if none does.
+//
+// With a `step`, each cut goes to the nearest whole multiple of it: a distance from the first
+// corner that a moving cut meets, or in a fan, degrees from the start. Cuts at either end or in the
+// middle of a gap stay. The tolerance still holds, so it has to leave room for those moves.
 pub fn divide(
   parts: [Polygon],
   shares: [F64],
   layout: Layout,
   tolerance: F64 = 1e-9,
   zones: [Zone] = [],
+  step: F64? = none,
 ) -> Division fails Problem {
   claim if succeeds {
     result.shares.size == shares.size and result.cuts.size == shares.size - 1
@@ -141,7 +147,7 @@ pub fn divide(
   }
 
   // The cuts are at the levels that `find_levels` chose, so its claims are about them.
-  claim if succeeds {
+  claim if succeeds and step is none {
     last lay_out returned boundary
       and last find_levels returned levels
       and levels.size == shares.size + 1
@@ -160,6 +166,7 @@ pub fn divide(
   claim if zones.any(zone => zone.rate < 0.0 or not zone.rate.is_finite()) { fails }
 
   if not (tolerance > 0.0 and tolerance.is_finite()) { fail Problem.bad_tolerance }
+  if step is some(size) and not (size > 0.0 and size.is_finite()) { fail Problem.bad_step }
   weight = total_weight(shares)
   faces = find_faces(parts)
   area = total_area(parts)
@@ -172,7 +179,9 @@ pub fn divide(
   boundary = lay_out(faces, layout)
   (values, gaps) = (values_before(shares, weight, total), find_gaps(boundary))
   zoning = worth.map(valued => find_zoning(valued, boundary, gaps))
-  rests = stretches_of(gaps, zoning).map(stretch => stretch.value_before)
+  stretches = stretches_of(gaps, zoning)
+  rests = stretches.map(stretch => stretch.value_before)
+  targets = shares.map(share => total * (share / weight))
   tie = worth?.rounding() else rounding
 
   // Moves into gaps may use all of the tolerance. If rounding then takes a share beyond it, the
@@ -184,16 +193,43 @@ pub fn divide(
     // Both of a share's cuts may snap to corners, which leaves a third for other rounding.
     levels = find_levels(boundary, gaps, stops, total, allowed / 3.0, zoning)
     (pieces, cuts) = cut_at(boundary, levels, rounding)
-    results = make_shares(pieces, shares.map(share => total * (share / weight)), zones)
+    results = make_shares(pieces, targets, zones)
     check_values(results, total, allowed) catch failure {
       if stops == values { fail failure }
       leeway = allowed - 2.0 * (worst_miss(results, total) - leeway)
       continue
     }
 
-    check_ground(results, area, rounding, tolerance * area)
-    start = start_of(boundary.sweep, cuts[0])
-    return Division { shares: results, cuts: cuts[1..shares.size], start }
+    size = step else {
+      check_ground(results, area, rounding, tolerance * area)
+      return make_division(results, cuts, boundary.sweep)
+    }
+
+    // Only now is it known which moves into gaps stand, and so where each cut is with no step.
+    earliest = earliest_levels(boundary, stops, total, zoning)
+    marked = move_to_marks(levels, earliest, shares, stretches, Marks(boundary, size))
+    (moved_pieces, moved_cuts) = cut_at(boundary, marked, rounding)
+    moved = make_shares(moved_pieces, targets, zones)
+    check_step(moved, shares, rounding, allowed)
+    check_values(moved, total, allowed)
+    check_ground(moved, area, rounding, tolerance * area)
+    return make_division(moved, moved_cuts, boundary.sweep)
+  }
+}
+
+// `cuts` has one before each share, and one after the last.
+fn make_division(take shares: List<Share>, cuts: [Cut], sweep: Sweep) -> Division {
+  Division { cuts: cuts[1..shares.size], start: start_of(sweep, cuts[0]), shares }
+}
+
+// The shares met the tolerance before their cuts went to marks, so the step is to blame for a miss.
+fn check_step(shares: [Share], weights: [F64], rounding: F64, allowed: F64) {
+  for i, share in shares {
+    if weights[i] > 0.0 and not (share.area() > rounding) { fail Problem.step_too_coarse(i) }
+  }
+
+  for i, share in shares {
+    if not share.value().is_near(share.target, allowed) { fail Problem.step_beyond_tolerance(i) }
   }
 }
 

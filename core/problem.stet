@@ -31,8 +31,11 @@ pub type Problem =
   // Holds the problem that the zone would have if it were a polygon's only part.
   | bad_zone(Int, Problem)
   | no_value
+  | bad_step
   // Holds a share that isn't 0, and would have no ground.
   | step_too_coarse(Int)
+  // Holds a share that would miss its target by more than the tolerance.
+  | step_beyond_tolerance(Int)
 
 Problem is Shown {
   fn text(self) -> Text { @describe(is_in_zone: false) }
@@ -56,6 +59,9 @@ fn Problem.describe(self, is_in_zone: Bool) -> Text {
     :bad_rate(zone) => "the rate of zone {zone} isn't between 0 and 1e100"
     :bad_zone(zone, flaw) => "in zone {zone}, {flaw.describe(is_in_zone: true)}"
     :no_value => "the polygon has no value to divide"
+    :bad_step => "the step isn't a finite number above 0"
     :step_too_coarse(share) => "the step is too coarse to leave share {share} any ground"
+    :step_beyond_tolerance(share) =>
+      "the step is too coarse to keep share {share} within the tolerance"
   }
 }

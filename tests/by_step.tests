@@ -1,0 +1,172 @@
+// Puts cuts on the marks of a step, in cases that can be worked out by hand.
+
+import ../areacut { Division, Layout, Point, Polygon, Zone, divide, point }
+import ../core/figures { box, ring, solid }
+
+const rightward: Layout = :parallel(Point { x: 0.0, y: -1.0 })
+
+fn plot(left: F64, right: F64) -> Polygon { solid(box(left, 0.0, right, 100.0)) }
+fn strip(left: F64, right: F64, rate: F64) -> Zone { Zone { polygon: plot(left, right), rate } }
+
+fn divide_field(shares: [F64], step: F64, tolerance: F64 = 0.01, zones: [Zone] = []) -> Division {
+  divide([plot(0.0, 300.0)], shares, rightward, tolerance, zones, step)
+}
+
+fn divide_square(shares: [F64], step: F64, start: Point = point(1.0, 0.0)) -> Division {
+  square = solid(box(-10.0, -10.0, 10.0, 10.0))
+  divide([square], shares, :fan_from(point(0.0, 0.0), start), 0.01, step: step)
+}
+
+fn Division.places(self) -> List<F64> { @cuts.map(cut => cut.origin.x.round_to(9)) }
+fn Division.values(self) -> List<F64> { @shares.map(share => share.value().round_to(9)) }
+fn Division.areas(self) -> List<F64> { @shares.map(share => share.area().round_to(9)) }
+fn Division.piece_counts(self) -> List<Int> { @shares.map(share => share.pieces.size) }
+
+fn Division.angles(self) -> List<F64> {
+  @cuts.map(cut => cut.direction.y.atan2(cut.direction.x).to_degrees().round_to(9).floor_mod(360.0))
+}
+
+test "seven strips are fenced at whole meters, and keep their targets" {
+  division = divide_field([1.0; 7], 1.0)
+  expect division.cuts.map(cut => cut.origin.x) == [43.0, 86.0, 129.0, 171.0, 214.0, 257.0]
+  for cut in division.cuts {
+    expect cut.segments is [fence]
+      and fence.from == point(cut.origin.x, 100.0)
+      and fence.to == point(cut.origin.x, 0.0)
+  }
+
+  expect division.areas() == [4300.0, 4300.0, 4300.0, 4200.0, 4300.0, 4300.0, 4300.0]
+  expect division.shares.all(share => share.target.is_near(30_000.0 / 7.0, 1e-11))
+}
+
+test "marks are counted from the first corner that a moving cut meets" {
+  (y, place) = each((-5.0, 84.25), (1.0, 216.25))
+  division = divide([plot(0.25, 300.25)], [2.0, 5.0], :parallel(point(0.0, y)), 0.01, step: 7.0)
+  expect division.places() == [place] and division.areas() == [8400.0, 21_600.0]
+}
+
+test "a cut goes to the earlier of two marks, and stays on one" {
+  expect divide_field([101.0, 199.0], 2.0).places() == [100.0]
+  expect divide_field([101.0 + 1e-10, 199.0], 2.0).places() == [102.0]
+  expect divide_field([1.0, 2.0], 2.0, tolerance: each(0.01, 1e-9)).places() == [100.0]
+}
+
+test "a step is at right angles to slanted cuts" {
+  triangle = solid(ring([0.0, 0.0, 40.0, 0.0, 0.0, 30.0]))
+  division = divide([triangle], [255.0, 745.0], :parallel(point(4.0, -3.0)), 0.01, step: 1.0)
+  [cut] = division.cuts else panic("there are two shares")
+  expect cut.direction.cross(cut.origin).is_near(12.0, 1e-13)
+  expect cut.segments is [fence]
+    and (fence.from - point(0.0, 15.0)).length() < 1e-13
+    and (fence.to - point(20.0, 0.0)).length() < 1e-13
+
+  expect division.areas() == [150.0, 450.0]
+}
+
+test "values follow a cut to its mark" {
+  division = divide_field([1.0, 6.0], 1.0, zones: [strip(0.0, 100.0, 4.0)])
+  expect division.places() == [21.0]
+  expect division.values() == [8400.0, 51_600.0] and division.areas() == [2100.0, 27_900.0]
+}
+
+test "marks are counted from the first corner, even if the ground there is worthless" {
+  expect divide_field([1.0, 1.0], 4.0, zones: [strip(0.0, 101.0, 0.0)]).places() == [200.0]
+}
+
+test "a fan's step is in degrees from its start, which doesn't move" {
+  square = solid(box(-10.0, -10.0, 10.0, 10.0))
+  pie = divide([square], [12.0, 88.0], :fan(point(0.0, 0.0)), 0.01, step: 5.0)
+  expect pie.angles() == [45.0] and pie.areas() == [50.0, 350.0]
+
+  turned = divide_square([252.0, 748.0], 30.0, point(1.0, 1.0))
+  expect turned.angles() == [135.0] and turned.areas() == [100.0, 300.0]
+  expect turned.start
+    == divide([square], [1.0, 3.0], :fan_from(point(0.0, 0.0), point(1.0, 1.0))).start
+}
+
+test "a fan's marks don't begin again at the end of its turn" {
+  square = [solid(box(-10.0, -10.0, 10.0, 10.0))]
+  pie = Layout.fan(point(0.0, 0.0))
+  expect divide(square, [199.0, 1.0], pie, 0.1, step: 50.0).angles() == [350.0]
+  expect divide(square, [199.0, 1.0], pie, 1.0, step: each(100.0, 10.0)) fails :step_too_coarse(1)
+}
+
+test "cuts with only shares of 0 before or after them stay" {
+  division = divide_field([0.0, 2.0, 0.0, 5.0, 0.0], 7.0)
+  expect division.places() == [0.0, 84.0, 84.0, 300.0]
+  expect division.piece_counts() == [0, 1, 0, 1, 0]
+  expect division.areas() == [0.0, 8400.0, 0.0, 21_600.0, 0.0]
+
+  // The start is in a gap, whose middle is 45 degrees on.
+  dial = Layout.fan_from(point(150.0, 0.0), point(-1.0, -1.0))
+  expect divide([plot(0.0, 300.0)], [0.0, 1.0, 0.0], dial, step: each(7.0, 1e300)).angles()
+    == [270.0, 225.0]
+}
+
+test "a step has to be finite and above 0" {
+  step = each(0.0, -1.0, F64.nan(), F64.infinity())
+  expect divide_field([1.0, 1.0], step) fails :bad_step
+  expect divide_field([1.0], step) fails :bad_step
+}
+
+test "a step may be as fine as any float" {
+  step = each(1e-18, 1e-300, 5e-324)
+  expect divide_field([1.0; 7], step, 1e-9) == divide([plot(0.0, 300.0)], [1.0; 7], rightward)
+  expect divide_square([1.0, 7.0], step).angles() == [45.0]
+}
+
+test "a step that would take all of a share's ground is too coarse, whatever the tolerance" {
+  tolerance = each(1e-9, 0.01, 1e9)
+  expect divide_field([1.0, 299.0], 6.0, tolerance) fails :step_too_coarse(0)
+  expect divide_field([149.0, 2.0, 149.0], 6.0, tolerance) fails :step_too_coarse(1)
+  expect divide_field([299.0, 1.0], each(6.0, 7.0), tolerance) fails :step_too_coarse(1)
+  expect divide_field([1.0, 1.0], F64.max_value(), tolerance) fails :step_too_coarse(0)
+  expect divide_field([1.0, 1e-30, 1.0], 1.0, tolerance) fails :step_too_coarse(1)
+}
+
+test "a step that would leave a share only the width of a road is too coarse" {
+  plots = [plot(0.0, 100.0), plot(110.0, 210.0)]
+  expect divide(plots, [99.0, 2.0, 99.0], rightward, 0.02, step: 10.0) fails :step_too_coarse(1)
+}
+
+test "a step never takes a share beyond the tolerance" {
+  expect divide_field([1.0; 7], 1.0, tolerance: 1e-9) fails :step_beyond_tolerance(0)
+
+  // No cut moves more than 43 of the 30,000, but both of the fourth share's move inward.
+  expect divide_field([1.0; 7], 1.0, tolerance: 85.0 / 30_000.0) fails :step_beyond_tolerance(3)
+  expect divide_field([1.0; 7], 1.0, tolerance: 86.0 / 30_000.0) succeeds
+}
+
+test "the tolerance for a step is of value, and not of area" {
+  expect divide_field([1.0, 1.0], 8.0, 0.02, [
+    strip(0.0, 100.0, 100.0),
+  ]) fails :step_beyond_tolerance(0)
+}
+
+test "a cut stays in the middle of a road or an easement, and the others go to marks" {
+  shares = [each(100.0, 101.0), 50.0, 139.0]
+  road = divide([plot(0.0, 100.0), plot(110.0, 300.0)], shares, rightward, 0.01, step: 4.0)
+  expect road.places() == [105.0, 160.0] and road.cuts[0].segments == []
+
+  easement = divide_field(shares, 4.0, zones: [strip(100.0, 110.0, 0.0)])
+  expect easement.places() == [105.0, 160.0]
+}
+
+test "a cut stops on a mark in a gap that won't do" {
+  // The road is a move of 1 away, which is more than a third of the small share.
+  plots = [plot(0.0, 100.0), plot(102.0, 202.0)]
+  division = divide(plots, [99.0, 2.5, 98.5], rightward, 0.01, step: 4.0)
+  expect division.places() == [100.0, 104.0] and division.piece_counts() == [1, 1, 1]
+}
+
+fn complaint(shares: [F64], step: F64) -> Text {
+  _ = divide_field(shares, step) catch e { return "{e}" }
+  "none"
+}
+
+test "a problem blames the step" {
+  expect complaint([1.0, 1.0], 0.0) == "the step isn't a finite number above 0"
+  expect complaint([1.0, 299.0], 6.0) == "the step is too coarse to leave share 0 any ground"
+  expect complaint([1.0, 1.0], 20.0)
+    == "the step is too coarse to keep share 0 within the tolerance"
+}
