@@ -2,7 +2,7 @@
 
 import math { pi, tau }
 import random { Rng }
-import ../areacut { Cut, Division, Layout, Point, Polygon, Segment, Zone, divide, point }
+import ../areacut { Cut, Division, Layout, Point, Polygon, Segment, Share, Zone, divide, point }
 import ../core/faces { find_faces }
 import ../core/shape { Ring }
 import ./cover { distance_to_edge }
@@ -141,8 +141,10 @@ fn Placement.zones(self, soil: Soil) -> List<Zone> {
     .map(polygon => Zone { polygon, rate: soil.rate })
 }
 
-fn check_random_division(edit rng: Rng, trial: Trial, is_fan: Bool) {
-  Trial { side, tiles, shares, tolerance, soils } = trial
+// `direction` and `pivot` are on the grid, and `layout` has them where the grid is placed.
+data Setting { direction: Point, pivot: Point, place: Placement, layout: Layout }
+
+fn random_setting(edit rng: Rng, side: Int, is_fan: Bool) -> Setting {
   (direction, pivot) = (random_direction(edit rng), random_pivot(edit rng, side))
   var place = on_grid
   if rng.chance(0.5) {
@@ -158,6 +160,12 @@ fn check_random_division(edit rng: Rng, trial: Trial, is_fan: Bool) {
     :fan_from(place.there(pivot), direction.rotate(place.spin))
   }
 
+  Setting { direction, pivot, place, layout }
+}
+
+fn check_random_division(edit rng: Rng, trial: Trial, is_fan: Bool) {
+  Trial { side, tiles, shares, tolerance, soils } = trial
+  Setting { direction, pivot, place, layout } = random_setting(edit rng, side, is_fan)
   parts = place.outline(tiles)
   division = divide(parts, shares, layout, tolerance, soils.flat_map(soil => place.zones(soil)))
   expect division.shares.size == shares.size and division.cuts.size == shares.size - 1
@@ -168,11 +176,7 @@ fn check_random_division(edit rng: Rng, trial: Trial, is_fan: Bool) {
   (valued, total) = (ground.flat_map(soil => soil.tiles), value_of(ground, all => all))
   (cells, values, stops) = if division.start is some(ray) {
     start = place.cut_back(ray)
-    angles = List.filled_by(cuts.size, i => {
-      angle = angle_from(start, cuts[i].direction)
-      if angle < 1e-9 and shares[..i + 1].any(share => share > 0.0) { tau } else { angle }
-    })
-
+    angles = cut_angles(start, cuts, shares)
     expect (start.origin - pivot).length() < 1e-12
     check_segments(trial, start, true)
     ranges = angle_ranges(tiles, start)
@@ -201,17 +205,120 @@ fn check_random_division(edit rng: Rng, trial: Trial, is_fan: Bool) {
   // A move may use all of it, and the plain version then adds rounding of its own.
   allowed = if tolerance > 1e-9 { tolerance * total + 1e-11 } else { 1e-10 }
   for i, share in division.shares {
-    pieces = map_rings(share.pieces, ring => ring.map(corner => place.back(corner)))
     expect values[i].is_near(trial.targets(total)[i], allowed)
     expect values[i].is_near(stops[i + 1] - stops[i], 1e-10)
-    expect values[i].is_near(share.value() / place.spin.length_squared(), 1e-10)
-    expect pieces.is_empty() == (shares[i] == 0.0)
-    check_pieces(pieces, cells[i])
-    expect share.is_disconnected() == (count_pieces(cells[i]) > 1)
-    expect share.pieces.all(piece => find_faces([piece]).size == 1)
+    expect share.pieces.is_empty() == (shares[i] == 0.0)
+    check_share(share, place, cells[i], values[i])
   }
 
   for cut in cuts { check_segments(trial, cut, is_fan) }
+}
+
+fn check_share(share: Share, place: Placement, cells: [Ring], value: F64) {
+  expect value.is_near(share.value() / place.spin.length_squared(), 1e-10)
+  check_pieces(map_rings(share.pieces, ring => ring.map(corner => place.back(corner))), cells)
+  expect share.is_disconnected() == (count_pieces(cells) > 1)
+  expect share.pieces.all(piece => find_faces([piece]).size == 1)
+}
+
+fn cut_angles(start: Cut, cuts: [Cut], shares: [F64]) -> List<F64> {
+  List.filled_by(cuts.size, i => {
+    angle = angle_from(start, cuts[i].direction)
+    if angle < 1e-9 and shares[..i + 1].any(share => share > 0.0) { tau } else { angle }
+  })
+}
+
+// How cuts move over the grid: from a fan's start if there is one, or else beside `unit`. A cut's
+// position is an angle or a distance.
+data Course { start: Cut?, unit: Point }
+
+fn Course.positions(self, cuts: [Cut], shares: [F64]) -> List<F64> {
+  start = @start else return cuts.map(cut => @unit.cross(cut.origin))
+  cut_angles(start, cuts, shares)
+}
+
+fn Course.ranges(self, tiles: [Ring]) -> List<(F64, F64)> {
+  start = @start else return level_ranges(tiles, @unit)
+  angle_ranges(tiles, start)
+}
+
+fn Course.split(self, tiles: [Ring], positions: [F64]) -> List<List<Ring>> {
+  if @start is some(start) {
+    return wedges(tiles, start, positions.map(angle => min(angle, tau)))
+  }
+
+  origins = positions.map(level => @unit.perpendicular() * level)
+  strips(tiles, @unit, origins.map(origin => Cut { origin, direction: @unit, segments: [] }))
+}
+
+// Counts along the marks for as long as the next is nearer.
+fn plain_mark(first: F64, step: F64, position: F64) -> F64 {
+  var mark = first
+  while (mark + step - position).abs() < (mark - position).abs() - 1e-9 { mark += step }
+  mark
+}
+
+// Works out where a step puts each cut from where it is without one, which the other tests check.
+// The call has to give just those cuts and their shares, or fail for the right reason.
+fn check_random_step(edit rng: Rng, trial: Trial, is_fan: Bool) {
+  Trial { side, tiles, shares, tolerance, soils } = trial
+  Setting { direction, place, layout, .. } = random_setting(edit rng, side, is_fan)
+  (parts, zones) = (place.outline(tiles), soils.flat_map(soil => place.zones(soil)))
+  exact = divide(parts, shares, layout, tolerance, zones)
+  course = Course {
+    start: exact.start.map(ray => place.cut_back(ray)),
+    unit: direction.normalize_or_zero(),
+  }
+
+  size = [1.0, 3.0, 5.0, 10.0, 15.0, 18.0, 30.0, 50.0, 60.0, 90.0][rng.below(10)]
+  (step, spacing) = if is_fan {
+    (size, size * pi / 180.0)
+  } else {
+    (size / 30.0 * place.spin.length(), size / 30.0)
+  }
+
+  (ground, ranges) = (trial.valued_ground(), course.ranges(tiles))
+  first = if is_fan { 0.0 } else { ranges.sorted()[0].0 }
+  gaps = plain_stretches(course.ranges(ground.flat_map(soil => soil.tiles)), ranges, _ => 0.0)
+  before = course.positions(exact.cuts.map(cut => place.cut_back(cut)), shares)
+  wanted = List.filled_by(before.size, i => {
+    is_at_end = math.sum(shares[..i + 1]) == 0.0 or math.sum(shares[i + 1..]) == 0.0
+    is_in_gap = gaps.any(gap => gap.width > 1e-9 and gap.middle.is_near(before[i], 1e-9))
+    if is_at_end or is_in_gap { before[i] } else { plain_mark(first, spacing, before[i]) }
+  })
+
+  cells = course.split(tiles, wanted)
+  is_bare = List.filled_by(shares.size, i => shares[i] > 0.0 and cells[i].is_empty())
+  values = share_values(ground, all => course.split(all, wanted))
+  total = value_of(ground, all => all)
+  excess = List.filled_by(
+    shares.size,
+    i => (values[i] - trial.targets(total)[i]).abs() - tolerance * total,
+  )
+
+  division = divide(parts, shares, layout, tolerance, zones, step) catch problem {
+    match problem {
+      :step_too_coarse(i) => expect is_bare[i]
+      :step_beyond_tolerance(i) => expect excess[i] > -1e-11 and not is_bare.has(true)
+      else => fail problem
+    }
+
+    return
+  }
+
+  expect not is_bare.has(true) and excess.all(over => over < 1e-11)
+  expect division.start == exact.start
+  check_seams(division, parts)
+  for i, share in division.shares {
+    expect share.target == exact.shares[i].target
+    check_share(share, place, cells[i], values[i])
+  }
+
+  cuts = division.cuts.map(cut => place.cut_back(cut))
+  for i, position in course.positions(cuts, shares) {
+    expect position.is_near(wanted[i], 1e-11) and position.is_near(before[i], spacing / 2.0 + 1e-11)
+    check_segments(trial, cuts[i], is_fan)
+  }
 }
 
 fn area_of(all: [Ring]) -> F64 { math.sum_of(all, ring => area(ring)) }
@@ -432,4 +539,28 @@ test "a zone that crosses an edge just beside a corner leaves no sliver" {
   var rng = random.new(634631902)
   trial = zoned_trial(edit rng)
   check_random_division(edit rng, trial, false)
+}
+
+// Most steps would be refused if there were many shares, or the tolerance were tight.
+fn loosened(edit rng: Rng, trial: Trial) -> Trial {
+  shares = trial.shares.first_items(2 + rng.below(6))
+  Trial {
+    ..trial,
+    shares: if math.sum(shares) > 0.0 { shares } else { trial.shares },
+    tolerance: [trial.tolerance, 0.03, 0.1, 2.0][rng.below(4)],
+  }
+}
+
+test "cuts go to the marks of a step as in the plain version" (seed: u32, is_fan: Bool) {
+  var rng = random.new(seed)
+  trial = if rng.chance(0.5) { small_trial(edit rng) } else { large_trial(edit rng) }
+  loose = loosened(edit rng, trial)
+  check_random_step(edit rng, loose, is_fan)
+}
+
+test "so do cuts on ground with zones" (seed: u32, is_fan: Bool) {
+  var rng = random.new(seed)
+  trial = zoned_trial(edit rng)
+  loose = loosened(edit rng, trial)
+  check_random_step(edit rng, loose, is_fan)
 }
