@@ -1,5 +1,6 @@
 // Input that's invalid, or valid by no more than a rounding error.
 
+import math
 import random { Rng }
 import ../areacut { Division, Layout, Point, Polygon, Zone, divide, point }
 import ../core/faces { find_faces }
@@ -236,6 +237,25 @@ test "zones and rates of wildly different sizes give an answer or a problem too"
 
   expect division.cuts.all(cut => cut.origin.is_finite() and cut.direction.is_finite())
   expect division.shares.all(share => share.value() >= 0.0 and share.value().is_finite())
+}
+
+test "a wild step gives a problem, or ground within the tolerance to each share" (seed: u32) {
+  var rng = random.new(seed)
+  plot = if rng.chance(0.5) { wild_polygon(edit rng) } else { solid(box(-2.0, -2.0, 3.0, 3.0)) }
+  zones = List.filled_by(rng.below(3), _ => {
+    Zone { polygon: wild_polygon(edit rng), rate: wild_number(edit rng).abs() }
+  })
+
+  layout = any_layout(edit rng, wild_point(edit rng), wild_point(edit rng))
+  shares = if rng.chance(0.5) { uneven_shares(edit rng) } else { [0.0, 1.0, 0.0, 2.0, 4.0, 0.0] }
+  (step, tolerance) = (wild_number(edit rng).abs(), [1e-9, 0.1, 1.0][rng.below(3)])
+  division = divide([plot], shares, layout, tolerance, zones, step) catch _ { return }
+  allowed = tolerance * math.sum_of(division.shares, share => share.target) * (1.0 + 1e-14)
+  expect division.cuts.all(cut => cut.origin.is_finite() and cut.direction.is_finite())
+  for i, share in division.shares {
+    expect share.pieces.is_empty() == (shares[i] == 0.0)
+    expect share.value().is_near(share.target, allowed)
+  }
 }
 
 // Both edges at the pivot have the same angle, but only the short one is within rounding of a cut.
