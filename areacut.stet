@@ -156,6 +156,24 @@ pub fn divide(
       }
   }
 
+  // With a step, they're where `move_to_marks` took them from those levels.
+  claim if succeeds and step is not none {
+    last lay_out returned boundary
+      and last find_levels returned levels
+      and last move_to_marks(levels, _, shares, _, _) returned marked
+      and marked.size == shares.size + 1
+      and every i, cut in result.cuts {
+        identical((cut.origin, cut.direction), boundary.sweep.line_at(marked[i + 1]))
+      }
+  }
+
+  // A step leaves nobody who has a share with nothing, or with just a sliver of rounding.
+  claim if succeeds and step is not none {
+    last area_rounding returned rounding and every i, share in result.shares {
+      if shares[i] > 0.0 { total_area(share.pieces) > rounding }
+    }
+  }
+
   claim if succeeds {
     last lay_out returned boundary
       and every cut in result.cuts { is_in_order(boundary.sweep, cut.segments) }
@@ -164,6 +182,7 @@ pub fn divide(
 
   claim if shares.any(share => share < 0.0 or not share.is_finite()) { fails }
   claim if zones.any(zone => zone.rate < 0.0 or not zone.rate.is_finite()) { fails }
+  claim if step is some(size) and (size <= 0.0 or not size.is_finite()) { fails }
 
   if not (tolerance > 0.0 and tolerance.is_finite()) { fail Problem.bad_tolerance }
   if step is some(size) and not (size > 0.0 and size.is_finite()) { fail Problem.bad_step }
@@ -192,38 +211,38 @@ pub fn divide(
 
     // Both of a share's cuts may snap to corners, which leaves a third for other rounding.
     levels = find_levels(boundary, gaps, stops, total, allowed / 3.0, zoning)
-    (pieces, cuts) = cut_at(boundary, levels, rounding)
-    results = make_shares(pieces, targets, zones)
+    var (pieces, cuts) = cut_at(boundary, levels, rounding)
+    var results = make_shares(pieces, targets, zones)
     check_values(results, total, allowed) catch failure {
       if stops == values { fail failure }
       leeway = allowed - 2.0 * (worst_miss(results, total) - leeway)
       continue
     }
 
-    size = step else {
-      check_ground(results, area, rounding, tolerance * area)
-      return make_division(results, cuts, boundary.sweep)
+    // Only now is it known which moves into gaps stand, and so where each cut is with no step.
+    if step is some(size) {
+      earliest = earliest_levels(boundary, stops, total, zoning)
+      marked = move_to_marks(levels, earliest, shares, stretches, Marks(boundary, size))
+      (pieces, cuts) = cut_at(boundary, marked, rounding)
+      results = make_shares(pieces, targets, zones)
+      check_step(results, shares, rounding, allowed)
+      check_values(results, total, allowed)
     }
 
-    // Only now is it known which moves into gaps stand, and so where each cut is with no step.
-    earliest = earliest_levels(boundary, stops, total, zoning)
-    marked = move_to_marks(levels, earliest, shares, stretches, Marks(boundary, size))
-    (moved_pieces, moved_cuts) = cut_at(boundary, marked, rounding)
-    moved = make_shares(moved_pieces, targets, zones)
-    check_step(moved, shares, rounding, allowed)
-    check_values(moved, total, allowed)
-    check_ground(moved, area, rounding, tolerance * area)
-    return make_division(moved, moved_cuts, boundary.sweep)
+    check_ground(results, area, rounding, tolerance * area)
+    start = start_of(boundary.sweep, cuts[0])
+    return Division { shares: results, cuts: cuts[1..shares.size], start }
   }
-}
-
-// `cuts` has one before each share, and one after the last.
-fn make_division(take shares: List<Share>, cuts: [Cut], sweep: Sweep) -> Division {
-  Division { cuts: cuts[1..shares.size], start: start_of(sweep, cuts[0]), shares }
 }
 
 // The shares met the tolerance before their cuts went to marks, so the step is to blame for a miss.
 fn check_step(shares: [Share], weights: [F64], rounding: F64, allowed: F64) {
+  claim if succeeds {
+    every i, share in shares {
+      if weights[i] > 0.0 { total_area(share.pieces) > rounding }
+    }
+  }
+
   for i, share in shares {
     if weights[i] > 0.0 and not (share.area() > rounding) { fail Problem.step_too_coarse(i) }
   }
@@ -240,6 +259,7 @@ fn make_shares(take pieces: List<List<Polygon>>, targets: [F64], zones: [Zone]) 
     identical(share.target, targets[i]) and identical(share.pieces, (old pieces)[i])
   }
 
+  claim identical(result.map(share => share.pieces), old pieces)
   claim identical(result.flat_map(share => share.pieces), (old pieces).flat_map(band => band))
   claim if zones.is_empty() {
     every share in result { share.appraisal is none }
@@ -353,6 +373,12 @@ fn cut_at(boundary: Boundary, levels: [F64], rounding: F64) -> (List<List<Polygo
 
   claim if succeeds {
     every cut in result.1 { is_in_order(boundary.sweep, cut.segments) }
+  }
+
+  claim if succeeds {
+    every i, cut in result.1 {
+      identical((cut.origin, cut.direction), boundary.sweep.line_at(levels[i]))
+    }
   }
 
   (distinct, places) = without_repeats(levels)

@@ -28,6 +28,32 @@ pub fn move_to_marks(
   stretches: [Stretch],
   marks: Marks,
 ) -> List<F64> {
+  proved require levels.size == shares.size + 1 and earliest.size == levels.size
+  claim if succeeds {
+    result.size == shares.size + 1 and identical(result[0], levels[0])
+  }
+
+  // The cuts never go backward, and only those beside a share of 0 are together.
+  claim if succeeds {
+    every i, share in shares {
+      if share > 0.0 { result[i + 1] > result[i] } else { identical(result[i + 1], result[i]) }
+    }
+  }
+
+  // A cut stays if it has no share after it, or is in a stretch. Any other goes to its mark.
+  claim if succeeds {
+    every i, share in shares {
+      if share > 0.0 {
+        is_last = every j in i + 1..shares.size { not (shares[j] > 0.0) }
+        if is_last or is_in_stretch(stretches, levels[i + 1]) {
+          identical(result[i + 1], levels[i + 1])
+        } else {
+          identical(result[i + 1], marks.nearest(levels[i + 1], earliest[i + 1]))
+        }
+      }
+    }
+  }
+
   last = shares.find_last_where(share => share > 0.0)
   var moved: List<F64> = [levels[0]]
   for i, share in shares {
