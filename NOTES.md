@@ -1,13 +1,7 @@
 # Notes
 
 ## Open questions
-- Should a step be allowed to take a share beyond the tolerance? The ticket for the step doesn't
-  name rule 1, so the rule is kept and the call fails. A step therefore nearly always needs a looser
-  tolerance than the default.
-- Should a step move a cut out of the middle of a road or a worthless stretch? The ticket says "each
-  cut", but doesn't name rule 4, so such a cut stays in the middle, which may not be a mark.
-- Should a cut whose nearest mark is in a gap that won't do go on to that gap's middle, as SPEC.md
-  could be read to say? It stops on the mark, since rule 4 doesn't apply and rule 7 does.
+None.
 
 ## Rules that must always hold
 1. The value of the ground in each share's pieces is within the tolerance of its target, also when
@@ -57,3 +51,7 @@
   step is called too coarse even if the share would be as small without it.
 - A fan's marks don't begin again at the end of its turn. With a step of 50, a cut at 358 degrees
   goes to 350, and not on to the start.
+- A step may leave a share with only worthless ground, if that's within the tolerance.
+- When a fan's widest empty angles tie, rounding decides which one it starts in.
+- Rings that touch may be refused once a map is turned or scaled, if rounding pushes a corner across
+  an edge.
