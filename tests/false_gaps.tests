@@ -1,0 +1,39 @@
+// Cuts near places where no value is passed, but that are too narrow to draw a cut.
+
+import ../areacut { Division, Layout, Polygon, divide, point }
+import ../core/figures { box, solid }
+
+fn Division.areas(self) -> List<F64> { @shares.map(share => share.area().round_to(2)) }
+fn Division.piece_counts(self) -> List<Int> { @shares.map(share => share.pieces.size) }
+
+// Returns how far the only cut is to the left of (0, 0).
+fn Division.distance(self) -> F64 { @cuts[0].direction.cross(@cuts[0].origin) }
+
+// A cut along (1, -1) leaves the first plot at x + y = 150, and meets the second `road` later.
+fn divide_neighbors(road: F64, step: F64? = none) -> Division {
+  plots = [solid(box(0.0, 0.0, 100.0, 50.0)), solid(box(150.0 + road, 0.0, 250.0 + road, 50.0))]
+  divide(plots, [505.0, 495.0], :parallel(point(1.0, -1.0)), 0.01, step: step)
+}
+
+test "a cut stays exact beside a place where it would leave one plot just as it meets the next" {
+  division = divide_neighbors(0.0)
+  expect (division.distance() * F64(2).sqrt()).is_near(160.0, 1e-9)
+  expect division.areas() == [5050.0, 4950.0] and division.piece_counts() == [2, 1]
+
+  plots = [solid(box(0.0, 0.0, 100.0, 100.0)), solid(box(-90.0, 110.0, 10.0, 210.0))]
+  diagonal = divide(plots, [99.0, 101.0], :parallel(point(1.0, 1.0)), 0.01)
+  expect (diagonal.distance() * F64(2).sqrt()).round_to(2) == 85.86
+  expect diagonal.areas() == [9900.0, 10_100.0]
+}
+
+test "with a step, such a cut goes to the mark that's nearest to its exact place" {
+  division = divide_neighbors(0.0, step: 1.0)
+  expect division.distance().is_near(113.0, 1e-9)
+  expect division.areas() == [5048.08, 4951.92] and division.piece_counts() == [2, 1]
+}
+
+test "a gap of a millimeter is real" {
+  division = divide_neighbors(0.001)
+  expect (division.distance() * F64(2).sqrt()).is_near(150.0005, 1e-9)
+  expect division.cuts[0].segments == [] and division.areas() == [5000.0, 5000.0]
+}
