@@ -181,7 +181,7 @@ fn check_random_division(edit rng: Rng, trial: Trial, is_fan: Bool) {
     check_segments(trial, start, true)
     ranges = angle_ranges(tiles, start)
     for angle in angles { check_gap(ranges, angle) }
-    if layout is :fan(_) { check_default_start(ranges, start, place == on_grid) }
+    if layout is :fan(_) { check_default_start(ranges, ray.direction) }
     gaps = plain_stretches(angle_ranges(valued, start), ranges, angle => {
       value_of(ground, all => wedges(all, start, [angle])[0])
     })
@@ -283,7 +283,7 @@ fn check_random_step(edit rng: Rng, trial: Trial, is_fan: Bool) {
   before = course.positions(exact.cuts.map(cut => place.cut_back(cut)), shares)
   wanted = List.filled_by(before.size, i => {
     is_at_end = math.sum(shares[..i + 1]) == 0.0 or math.sum(shares[i + 1..]) == 0.0
-    is_in_gap = gaps.any(gap => gap.width > 1e-9 and gap.middle.is_near(before[i], 1e-9))
+    is_in_gap = gaps.any(gap => gap.middle.is_near(before[i], 1e-9))
     if is_at_end or is_in_gap { before[i] } else { plain_mark(first, spacing, before[i]) }
   })
 
@@ -391,15 +391,15 @@ fn check_gap(ranges: [(F64, F64)], cut: F64) {
   if before < after { expect cut.is_near((before + after) / 2.0, 1e-9) }
 }
 
-// Where tiles just meet there's a gap of no width, which rounding may open or close.
 data PlainGap { middle: F64, width: F64, value_before: F64 }
 
+// There's no gap where tiles just meet, whatever rounding makes of it.
 fn plain_gaps(ranges: [(F64, F64)], value_before: fn(F64) -> F64) -> List<PlainGap> {
   var ends = ranges.map(range => range.1).sorted()
   ends.dedup()
   ends.filter_map(end => {
     next = try ranges.filter(range => range.1 > end + 1e-9).map(range => range.0).min()
-    if next < end - 1e-9 { return none }
+    if next < end + 1e-9 { return none }
     middle = (end + next) / 2.0
     PlainGap { middle, width: next - end, value_before: value_before(middle) }
   })
@@ -411,7 +411,7 @@ fn plain_stretches(
   all: [(F64, F64)],
   value_before: fn(F64) -> F64,
 ) -> List<PlainGap> {
-  roads = plain_gaps(all, _ => 0.0).filter(road => road.width > 1e-9)
+  roads = plain_gaps(all, _ => 0.0)
   plain_gaps(valued, value_before).map(gap => {
     within = roads.filter(road => (road.middle - gap.middle).abs() < gap.width / 2.0)
     widest = within.first_where(road => within.all(other => other.width < road.width + 1e-9))
@@ -442,8 +442,8 @@ fn check_moves(trial: Trial, total: F64, gaps: [PlainGap], cuts: [F64]) -> List<
 
     reached = gaps.find_where(gap => gap.middle.is_near(cut, 1e-9))
     if reached is some(chosen) { expect rooms[chosen] > -1e-11 }
-    for k, gap in gaps {
-      will_do = gap.width > 1e-9 and (rooms[k] > 1e-11 or moves[k] < 1e-12)
+    for k in 0..gaps.size {
+      will_do = rooms[k] > 1e-11 or moves[k] < 1e-12
       if not will_do { continue }
 
       expect reached is some(chosen)
@@ -483,8 +483,8 @@ fn angle_ranges(tiles: [Ring], start: Cut) -> List<(F64, F64)> {
 }
 
 // Going around from the start, the empty angle at the end is as wide as the one at the beginning,
-// and no other is wider than those two together.
-fn check_default_start(ranges: [(F64, F64)], start: Cut, is_exact: Bool) {
+// and no other is wider than those two together. If there's none, the start is the map's x axis.
+fn check_default_start(ranges: [(F64, F64)], direction: Point) {
   sorted = ranges.sorted()
   var covered = sorted[0].1, widest_other = 0.0
   for (low, high) in sorted {
@@ -494,9 +494,7 @@ fn check_default_start(ranges: [(F64, F64)], start: Cut, is_exact: Bool) {
 
   (before, after) = (max(sorted[0].0, 0.0), max(tau - covered, 0.0))
   expect before.is_near(after, 1e-9) and before + after > widest_other - 1e-9
-
-  // Off the grid, rounding may open a gap where tiles just meet.
-  if is_exact and before < 1e-9 { expect start.direction == point(1.0, 0.0) }
+  if before < 1e-9 { expect direction == point(1.0, 0.0) }
 }
 
 test "parallel cuts agree with the plain version" (seed: u32) {

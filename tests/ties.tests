@@ -1,30 +1,10 @@
 // Puts cuts on the marks of a step, where it's known exactly which is nearest, on maps whose
 // rounding is far from exact.
 
-import random { Rng }
-import ../areacut { Layout, Point, Polygon, Zone, divide, point }
-import ../core/figures { box, ring, solid }
-
-data Chart { spin: Point, shift: Point }
-
-fn random_chart(edit rng: Rng) -> Chart {
-  (unit, shift) = [
-    (1.0, point(0.0, 0.0)),
-    (0.1, point(5e5, 5.4e6)),     // Meters on a national grid.
-    (1e-5, point(174.7, -41.3)),  // Longitude and latitude.
-  ][rng.below(3)]
-
-  turned = point(rng.normal(), rng.normal()).normalize_or_zero()
-  Chart { spin: if rng.chance(0.3) { point(unit, 0.0) } else { turned * unit }, shift }
-}
-
-fn Chart.draw(self, corners: [Point]) -> Polygon {
-  solid(corners.map(corner => corner.rotate(@spin) + @shift))
-}
-
-fn Chart.back(self, p: Point) -> Point {
-  (p - @shift).rotate(point(@spin.x, -@spin.y)) / @spin.length_squared()
-}
+import random
+import ../areacut { Layout, Zone, divide, point }
+import ../core/figures { box, ring }
+import ./charts { random_chart }
 
 // A block of 100 by 100, and then a lane that's 200 long. Most of the rounding in the value before
 // a cut comes from the block, and the lane magnifies it.
