@@ -13,7 +13,8 @@ None.
 3. There is exactly one result per share, in the order given.
 4. A cut goes to the middle of a gap whenever one will do, by the rule in README.md. A stretch with
    no value counts as one gap, and its widest empty gap is where the cut goes. A step doesn't move
-   such a cut.
+   such a cut. A cut leaves its exact place only for a real gap, a real worthless stretch or a mark,
+   however the map is turned or moved.
 5. A share is called disconnected exactly when it's in more than one piece.
 6. A polygon or a zone with no well-defined inside is refused, and never cut into nonsense.
 7. A cut that a step moves ends on a mark, to within rounding, and moves by no more than half a
@@ -46,7 +47,6 @@ None.
 - A bad zone is refused even if it misses the polygon or is hidden. The first bad one is named.
 - Two marks are equally near if rounding, in the cut's position or in the value before it, could put
   the cut halfway between them. That allowance is never more than a thousandth of a step.
-- A gap or a stretch that's no wider than rounding doesn't keep a cut from its mark.
 - With a step, a share that's no wider or larger than rounding counts as having no ground. So the
   step is called too coarse even if the share would be as small without it.
 - A fan's marks don't begin again at the end of its turn. With a step of 50, a cut at 358 degrees

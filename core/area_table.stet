@@ -17,9 +17,9 @@ data Row { level: F64, area: F64 }
 // `clear_from` to `clear_to`, goes through the corners at its edge and so crosses no ground either.
 pub data Gap { low: F64, high: F64, area_before: F64, clear_from: F64, clear_to: F64 }
 
-// A range of levels with no value in it, to within rounding. A cut that's in it goes to `rest`.
-// It's drawn unless it's just a gap that rounding opened.
-pub data Stretch { from: F64, to: F64, rest: F64, value_before: F64, is_drawn: Bool }
+// A range of levels with no value in it, to within rounding, that's too wide for rounding to have
+// opened. It draws cuts, and one that's in it goes to `rest`.
+pub data Stretch { from: F64, to: F64, rest: F64, value_before: F64 }
 
 // The ground that has value, the levels of its table's rows, and the stretches that have no value.
 // `doubt` is how much value rounding leaves in doubt.
@@ -113,16 +113,15 @@ pub fn earliest_levels(boundary: Boundary, areas: [F64], total: F64, zoning: Zon
   levels
 }
 
-// With no zones, the stretches that have no value are just the gaps.
+// With no zones, the stretches that have no value are just the roads.
 pub fn stretches_of(gaps: [Gap], zoning: Zoning?) -> List<Stretch> {
   if zoning is some(zoned) { return zoned.stretches }
-  gaps.map(gap => {
+  roads_among(gaps).map(gap => {
     Stretch {
       from: gap.clear_from,
       to: gap.clear_to,
       rest: gap.middle(),
       value_before: gap.area_before,
-      is_drawn: gap.is_road(),
     }
   })
 }
@@ -142,6 +141,7 @@ pub fn Gap.slack(self) -> F64 { (@low - @clear_from) + (@clear_to - @high) }
 
 // Where plots just meet, rounding may open a gap that nobody drew.
 pub fn Gap.is_road(self) -> Bool { @width() > @slack() }
+pub fn roads_among(gaps: [Gap]) -> List<Gap> { gaps.filter(gap => gap.is_road()) }
 
 // One span ends at `low` and another begins at `high`, and none reaches in between.
 pub spec fn is_gap(spans: [Span], low: F64, high: F64) -> Bool {

@@ -5,7 +5,7 @@
 // no size, whose rim is made of spans that stay on the pivot while their level falls.
 
 import math { pi, tau }
-import ./area_table { Gap, find_gaps }
+import ./area_table { Gap, find_gaps, roads_among }
 import ./faces { Face }
 import ./shape { Point, turn }
 import ./sweep { Boundary, Span, Station, Sweep, Track, bounds, grain_within }
@@ -81,10 +81,10 @@ fn widest_gap(boundary: Boundary) -> Gap? {
   gaps_around(boundary).max_by(gap => gap.high - gap.low)
 }
 
-// Returns all of a fan's gaps, including the one between its last corner and its first.
+// Returns all of a fan's roads, and any gap between its last corner and its first.
 fn gaps_around(boundary: Boundary) -> List<Gap> {
   (first, last) = boundary.extent()
-  var gaps = find_gaps(boundary)
+  var gaps = roads_among(find_gaps(boundary))
   if first > last - tau { gaps.insert(0, Gap.new(last - tau, first, 0.0)) }
 
   gaps

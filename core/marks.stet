@@ -45,7 +45,7 @@ pub fn move_to_marks(
     every i, share in shares {
       if share > 0.0 {
         is_last = every j in i + 1..shares.size { not (shares[j] > 0.0) }
-        if is_last or is_in_stretch(stretches, levels[i + 1]) {
+        if is_last or stretch_at(stretches, levels[i + 1]) is not none {
           identical(result[i + 1], levels[i + 1])
         } else {
           identical(result[i + 1], marks.nearest(levels[i + 1], earliest[i + 1]))
@@ -63,17 +63,13 @@ pub fn move_to_marks(
     }
 
     level = levels[i + 1]
-    stays = i == last or is_in_stretch(stretches, level)
+    stays = i == last or stretch_at(stretches, level) is not none
     end = if stays { level } else { marks.nearest(level, earliest[i + 1]) }
     if not (end > moved[i] and end - moved[i] > marks.blur) { fail Problem.step_too_coarse(i) }
     moved.push(end)
   }
 
   moved
-}
-
-fn is_in_stretch(stretches: [Stretch], level: F64) -> Bool {
-  stretch_at(stretches, level) is some(stretch) and stretch.is_drawn
 }
 
 fn Marks.at(self, count: F64) -> F64 { @zero + count * @spacing }

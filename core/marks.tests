@@ -46,12 +46,9 @@ test "cuts with a share of nothing between them move as one, and those at the en
     == [0.5, 0.5, 4.0, 4.0, 9.5, 9.5]
 }
 
-test "a cut in a stretch stays, unless rounding opened it" {
-  road = Stretch { from: 4.0, to: 5.0, rest: 4.5, value_before: 4.0, is_drawn: true }
+test "a cut in a stretch stays" {
+  road = Stretch { from: 4.0, to: 5.0, rest: 4.5, value_before: 4.0 }
   expect moved([0.0, 4.5, 6.5, 9.0], [1.0; 3], [road]) == [0.0, 4.5, 6.0, 9.0]
-
-  crack = Stretch { ..road, from: 4.5, to: 4.5, is_drawn: false }
-  expect moved([0.0, 4.5, 6.5, 9.0], [1.0; 3], [crack]) == [0.0, 4.0, 6.0, 9.0]
 }
 
 test "a share's cuts may not meet, pass each other or come within rounding" {

@@ -1,7 +1,7 @@
 // Finds the stretches over which a moving cut passes no value, and where a cut goes in each.
 
 import sorted/numbers { sort_floats }
-import ./area_table { Gap, Stretch, Zoning, corner_levels }
+import ./area_table { Gap, Stretch, Zoning, corner_levels, roads_among }
 import ./problem { Problem }
 import ./shape { Point, triangle_area }
 import ./sweep { Boundary, Span, Station, Sweep, strip_doubt }
@@ -45,18 +45,11 @@ fn find_stretches(worth: Worth, sweep: Sweep, corners: [F64], gaps: [Gap]) -> Li
       first_gap = gaps.partition_point(gap => gap.middle() < last.level)
       within = gaps[first_gap..gaps.partition_point(gap => gap.middle() <= from.level)]
       blur = blur_at(sweep, last, worth.hairline) + blur_at(sweep, from, worth.hairline)
-      is_wide = from.level - last.level > blur
-      if is_wide or not within.is_empty() {
+      road = widest_road(within)
+      if road is not none or from.level - last.level > blur {
         middle = (last.level + from.level) / 2.0
-        rest = widest_road(within)?.middle() else at_corner(corners, middle, blur / 2.0)
-        is_drawn = is_wide or within.any(gap => gap.is_road())
-        stretches.push(Stretch {
-          from: clear_from,
-          to: F64.infinity(),
-          rest,
-          value_before: 0.0,
-          is_drawn,
-        })
+        rest = road?.middle() else at_corner(corners, middle, blur / 2.0)
+        stretches.push(Stretch { from: clear_from, to: F64.infinity(), rest, value_before: 0.0 })
       }
     }
 
@@ -116,7 +109,7 @@ fn widest_road(gaps: [Gap]) -> Gap? {
     road.is_road() and any gap in gaps { identical(gap, road) }
   }
 
-  roads = gaps.filter(gap => gap.is_road())
+  roads = roads_among(gaps)
   widest = try roads.max_by(road => road.width())
   roads.first_where(road => widest.width() - road.width() <= widest.slack() + road.slack())
     else widest

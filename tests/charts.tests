@@ -23,7 +23,10 @@ pub fn random_chart(edit rng: Rng) -> Chart {
 }
 
 pub fn Chart.there(self, p: Point) -> Point { p.rotate(@spin) + @shift }
-pub fn Chart.draw(self, corners: [Point]) -> Polygon { solid(corners.map(corner => @there(corner))) }
+
+pub fn Chart.draw(self, corners: [Point]) -> Polygon {
+  solid(corners.map(corner => @there(corner)))
+}
 
 pub fn Chart.back(self, p: Point) -> Point {
   (p - @shift).rotate(point(@spin.x, -@spin.y)) / @spin.length_squared()

@@ -1,7 +1,7 @@
 // Cuts near places where no value is passed, but that are too narrow to draw a cut.
 
 import ../areacut { Division, Layout, Polygon, divide, point }
-import ../core/figures { box, solid }
+import ../core/figures { box, solid, zone }
 
 fn Division.areas(self) -> List<F64> { @shares.map(share => share.area().round_to(2)) }
 fn Division.piece_counts(self) -> List<Int> { @shares.map(share => share.pieces.size) }
@@ -36,4 +36,11 @@ test "a gap of a millimeter is real" {
   division = divide_neighbors(0.001)
   expect (division.distance() * F64(2).sqrt()).is_near(150.0005, 1e-9)
   expect division.cuts[0].segments == [] and division.areas() == [5000.0, 5000.0]
+}
+
+test "a gap that rounding opened doesn't keep a cut from its mark" {
+  plots = [solid(box(0.0, 0.0, 1.0, 0.3)), solid(box(0.0, 0.1 + 0.2, 1.0, 1.0))]
+  zones = [zone(box(0.0, 0.0, 1.0, 1.0), 2.0)]
+  division = divide(plots, [3.0, 7.0], :parallel(point(1.0, 0.0)), 0.1, zones[..each(0, 1)], 0.25)
+  expect division.distance() == 0.25
 }

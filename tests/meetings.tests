@@ -19,10 +19,8 @@ fn random_spit(edit rng: Rng, base: Point, end_y: F64) -> Spit {
 
 // Returns a point of its left side (-1) or its right (1), a fraction of the way from base to end.
 fn Spit.side(self, sign: F64, fraction: F64) -> Point {
-  (@base + point(sign * @base_width / 2.0, 0.0)).mix(
-    @end + point(sign * @end_width / 2.0, 0.0),
-    fraction,
-  )
+  aside = point(sign / 2.0, 0.0)
+  (@base + aside * @base_width) * (1.0 - fraction) + (@end + aside * @end_width) * fraction
 }
 
 fn Spit.outline(self) -> Ring {
@@ -83,9 +81,14 @@ fn Meeting.check(self, parts: [Polygon], zones: [Zone]) {
       (0.0007, F64(0.0007).to_radians(), F64(-90).to_radians())
     }
 
-    mark = first + ((place - first) / spacing).round() * spacing
     marked = @position(@divide(parts, zones, miss, step).cuts[0])
-    expect marked.is_near(if @apart > 0.0 { place } else { mark }, 1e-4 * spacing)
+    if @apart > 0.0 {
+      expect marked == place
+    } else {
+      // Within a thousandth of a step, two marks may tie.
+      steps = (marked - first) / spacing
+      expect steps.is_near(steps.round(), 1e-4) and marked.is_near(place, 0.501 * spacing)
+    }
   }
 }
 
@@ -105,7 +108,7 @@ test "a fan starts where two plots pass each other only if there's a gap" (seed:
   parts = [near, chart.draw(outside + inside)]
   start = divide(parts, [1.0, 1.0], :fan(chart.shift), 1e-6).start else panic("a fan has a start")
   if apart == 0.0 {
-    expect start.direction == point(1.0, 0.0)
+    expect (start.direction - point(1.0, 0.0)).length() < 1e-7
   } else {
     expect (chart.spin.cross(start.direction) / chart.spin.length()).is_near(apart / 18.0, 1e-7)
   }
