@@ -1,9 +1,10 @@
 // Cuts near places where no value is passed, but that are too narrow to draw a cut.
 
 import ../areacut { Division, Layout, Polygon, divide, point }
-import ../core/figures { box, solid, zone }
+import ../core/figures { box, ring, solid, zone }
 
 fn Division.areas(self) -> List<F64> { @shares.map(share => share.area().round_to(2)) }
+fn Division.values(self) -> List<F64> { @shares.map(share => share.value().round_to(2)) }
 fn Division.piece_counts(self) -> List<Int> { @shares.map(share => share.pieces.size) }
 
 // Returns how far the only cut is to the left of (0, 0).
@@ -43,4 +44,30 @@ test "a gap that rounding opened doesn't keep a cut from its mark" {
   zones = [zone(box(0.0, 0.0, 1.0, 1.0), 2.0)]
   division = divide(plots, [3.0, 7.0], :parallel(point(1.0, 0.0)), 0.1, zones[..each(0, 1)], 0.25)
   expect division.distance() == 0.25
+}
+
+// The valued ground is two triangles, whose tips meet at (150, 50).
+fn divide_hourglass(step: F64? = none) -> Division {
+  left = ring([0.0, 0.0, 140.0, 0.0, 150.0, 50.0, 140.0, 100.0, 0.0, 100.0])
+  right = ring([300.0, 0.0, 160.0, 0.0, 150.0, 50.0, 160.0, 100.0, 300.0, 100.0])
+  (field, zones) = (solid(box(0.0, 0.0, 300.0, 100.0)), [zone(left, 0.0), zone(right, 0.0)])
+  divide([field], [54.0, 46.0], :parallel(point(1.0, 0.0)), 0.05, zones, step)
+}
+
+test "a point where valued ground narrows to nothing draws no cut, and keeps none from its mark" {
+  exact = divide_hourglass()
+  expect exact.distance().round_to(2) == 64.14
+  expect exact.values() == [540.0, 460.0] and exact.areas() == [19_242.64, 10_757.36]
+
+  marked = divide_hourglass(step: 3.0)
+  expect marked.distance() == 63.0
+  expect marked.values() == [533.8, 466.2] and marked.areas() == [18_900.0, 11_100.0]
+}
+
+test "a cut between a plot's tip and the next plot leaves the tip whole" {
+  plots = [solid(ring([0.0, 0.0, 20.0, 0.0, 10.0, 100.0])), solid(box(50.0, 100.0, 250.0, 150.0))]
+  zones = [zone(box(230.0, 100.0, 250.0, 150.0), 0.0)]
+  division = divide(plots, [1.0, 9.0], :parallel(point(1.0, 0.0)), zones: zones)
+  expect division.distance() == 100.0 and division.cuts[0].segments == []
+  expect division.areas() == [1000.0, 10_000.0] and division.piece_counts() == [1, 1]
 }
