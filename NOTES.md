@@ -25,10 +25,11 @@ None.
 - A cut that's within rounding of a gap's edge goes to the middle, even beside a tiny share.
 - Two moves into gaps are a tie if they differ by no more than README.md's bound on rounding. With
   zones, each edge between two rates counts toward that bound, weighted by the rates.
-- Empty gaps in one stretch are a tie if their widths differ only by rounding. One that's no wider
-  than rounding isn't a road, and doesn't draw a cut from the middle of a wider stretch.
+- Empty gaps in one stretch are a tie if their widths differ only by rounding.
 - A hairline (see README.md) counts toward a share's value. But a polygon that's worthless apart
-  from hairlines is worth nothing, and a worthless hairline isn't a stretch.
+  from hairlines is worth nothing.
+- The very end of a sharp tip may count as a hairline, and so shift the middle of a real stretch by
+  half of its length.
 - A parallel cut with no area before it, or none after it, touches the polygon's first or last
   corner, since the space beyond has no middle.
 - For such a cut in a fan, the start outranks the middle of a gap. The cut goes in the middle of the

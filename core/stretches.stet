@@ -6,7 +6,7 @@ import ./problem { Problem }
 import ./shape { Point, triangle_area }
 import ./sweep { Boundary, Span, Station, Sweep, strip_doubt }
 import ./wide { Wide }
-import ./worth { Worth, lay_out_edges }
+import ./worth { Solid, Worth, add_edge, lay_out_edges }
 
 // The boundary and its gaps are the whole polygon's.
 pub fn find_zoning(worth: Worth, boundary: Boundary, gaps: [Gap]) -> Zoning {
@@ -14,10 +14,10 @@ pub fn find_zoning(worth: Worth, boundary: Boundary, gaps: [Gap]) -> Zoning {
   if valued.spans.is_empty() { fail Problem.out_of_precision }
 
   corners = corner_levels(boundary)
-  var stretches = find_stretches(worth, boundary.sweep, corners, gaps)
+  levels = row_levels(valued, corners)
+  var stretches = find_stretches(worth, boundary.sweep, corners, levels, gaps)
   values = values_before(worth, valued, stretches)
   for i, edit stretch in stretches { stretch.value_before = values[i] }
-  levels = row_levels(valued, corners)
   Zoning { valued, levels, stretches, doubt: worth.doubt(boundary.sweep.grain) }
 }
 
@@ -35,33 +35,66 @@ fn row_levels(valued: Boundary, corners: [F64]) -> List<F64> {
   levels
 }
 
-// There's none before the first valued ground or after the last, and so none across a fan's start.
-fn find_stretches(worth: Worth, sweep: Sweep, corners: [F64], gaps: [Gap]) -> List<Stretch> {
-  valued = lay_out_edges(worth.edges_without_hairlines, sweep)
-  var stretches = List<Stretch>(), covered: Station? = none, clear_from = -F64.infinity()
-  for i in far_sides(valued, worth.hairline) {
-    Span { from, to } = valued.spans[i]
-    if covered is some(last) and last.level < from.level {
-      first_gap = gaps.partition_point(gap => gap.middle() < last.level)
-      within = gaps[first_gap..gaps.partition_point(gap => gap.middle() <= from.level)]
-      blur = blur_at(sweep, last, worth.hairline) + blur_at(sweep, from, worth.hairline)
-      road = widest_road(within)
-      if road is not none or from.level - last.level > blur {
-        middle = (last.level + from.level) / 2.0
-        rest = road?.middle() else at_corner(corners, middle, blur / 2.0)
-        stretches.push(Stretch { from: clear_from, to: F64.infinity(), rest, value_before: 0.0 })
-      }
-    }
+// The level where some valued ground begins or ends. A cut at `clear` still goes through its
+// corner, and one at `sure` is in the ground, whatever rounding and hairlines have done to it.
+data Shore { level: F64, clear: F64, sure: F64 }
 
-    if edit stretches.last() is some(stretch) {
-      stretch.to = min(stretch.to, from.level + from.slack)
-    }
+fn Shore.blur(self) -> F64 { (@sure - @level).abs() }
 
-    clear_from = max(clear_from, to.level - to.slack)
-    if not (covered is some(last) and last.level >= to.level) { covered = to }
+fn Shore.merge(self, other: Shore, pick: fn(F64, F64) -> F64) -> Shore {
+  Shore {
+    level: pick(@level, other.level),
+    clear: pick(@clear, other.clear),
+    sure: pick(@sure, other.sure),
+  }
+}
+
+// Returns where the ground before each break in the solids ends, and where that after it begins.
+// There's none before the first solid or after the last, and so none across a fan's start.
+fn find_breaks(worth: Worth, sweep: Sweep) -> List<(Shore, Shore)> {
+  var sides = far_sides(worth, sweep)
+  sides.sort_with((a, b) => a.0.level < b.0.level)
+  for i in reverse 1..sides.size {
+    sides[i - 1].0 = sides[i - 1].0.merge(sides[i].0, (a, b) => min(a, b))
   }
 
-  stretches
+  var breaks = List<(Shore, Shore)>(), covered = sides.first()?.1 else return []
+  for (from, to) in sides {
+    if covered.level < from.level { breaks.push((covered, from)) }
+    covered = covered.merge(to, (a, b) => max(a, b))
+  }
+
+  breaks
+}
+
+// `rows` has the levels of the valued ground's corners, hairlines included.
+fn find_stretches(
+  worth: Worth,
+  sweep: Sweep,
+  corners: [F64],
+  rows: [F64],
+  gaps: [Gap],
+) -> List<Stretch> {
+  find_breaks(worth, sweep).filter_map(((last, next)) => {
+    first_gap = gaps.partition_point(gap => gap.middle() < last.level)
+    road = widest_road(gaps[first_gap..gaps.partition_point(gap => gap.middle() <= next.level)])
+    blur = last.blur() + next.blur()
+    if road is none and widest_room(rows, last.level, next.level) <= blur { return none }
+
+    rest = road?.middle() else at_corner(corners, (last.level + next.level) / 2.0, blur / 2.0)
+    Stretch { from: last.clear, to: next.clear, rest, value_before: 0.0 }
+  })
+}
+
+// Hairlines that lie side by side don't add up to a stretch. So what counts of a break is its
+// widest part with no row in it.
+fn widest_room(rows: [F64], from: F64, to: F64) -> F64 {
+  var widest = 0.0, passed = from
+  for row in rows[rows.partition_point(row => row <= from)..rows.partition_point(row => row < to)] {
+    widest = max(widest, row - replace(edit passed, row))
+  }
+
+  max(widest, to - passed)
 }
 
 // Returns the level of the nearest corner if that's within `blur`, or else the level as it is.
@@ -71,18 +104,24 @@ fn at_corner(corners: [F64], level: F64, blur: F64) -> F64 {
   if nearest is some(corner) and corner.is_near(level, blur) { corner } else { level }
 }
 
-// A cut passes value just where it crosses the far side of valued ground. Returns those spans, by
-// the level where they begin.
-fn far_sides(valued: Boundary, hairline: Point) -> List<Int> {
-  var sides = List<(F64, Int)>()
-  for i, span in valued.spans {
-    if span.from.level < span.to.level and not is_edge_on(valued.sweep, span, hairline) {
-      sides.push((span.from.level, i))
+// A cut passes value just where it crosses the far side of a solid. Returns where each such side
+// begins and ends.
+fn far_sides(worth: Worth, sweep: Sweep) -> List<(Shore, Shore)> {
+  var sides = List<(Shore, Shore)>(), edge = Boundary { sweep }
+  for Solid { corners, play } in worth.solids {
+    for i in 0..4 {
+      edge.spans.clear()
+      add_edge(edit edge, corners[i], corners[(i + 1) % 4])
+      for span in edge.spans {
+        if span.from.level >= span.to.level or is_edge_on(sweep, span, worth.hairline) { continue }
+
+        from = shore_at(sweep, span.from, 1.0, play[i], worth.hairline)
+        sides.push((from, shore_at(sweep, span.to, -1.0, play[(i + 1) % 4], worth.hairline)))
+      }
     }
   }
 
-  sides.sort_with((a, b) => a.0 < b.0)
-  sides.map(side => side.1)
+  sides
 }
 
 // A span that passes within a hairline of the pivot may fill half of a fan, with no ground to show.
@@ -92,14 +131,17 @@ fn is_edge_on(sweep: Sweep, span: Span, hairline: Point) -> Bool {
   sweep.motion is :swing and miss <= strip_doubt(edge, hairline + sweep.grain)
 }
 
-// Returns how much a station's level may be changed by rounding, and by half of a hairline.
-fn blur_at(sweep: Sweep, station: Station, hairline: Point) -> F64 {
-  across = match sweep.motion {
-    :slide => strip_doubt(sweep.direction, hairline)
-    :swing => strip_doubt((station.point - sweep.origin) / station.along, hairline) / station.along
+// `inward` is 1 if the ground is after the station, and -1 if it's before. The station's level may
+// be changed by rounding, by a hairline, and by its corner's play.
+fn shore_at(sweep: Sweep, station: Station, inward: F64, play: Point, hairline: Point) -> Shore {
+  Station { point, level, along, slack } = station
+  (direction, scale) = match sweep.motion {
+    :slide => (sweep.direction, 1.0)
+    :swing => ((point - sweep.origin) / along, along)
   }
 
-  station.slack + across / 2.0
+  blur = slack + (strip_doubt(direction, hairline) + direction.cross(play).abs()) / scale
+  Shore { level, clear: level + inward * slack, sure: level + inward * blur }
 }
 
 // Returns the widest road, or the earlier if only rounding tells them apart.

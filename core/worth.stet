@@ -12,11 +12,15 @@ import ./zones { Zone }
 // It has ground at this rate on its left.
 pub data RatedEdge { from: Point, to: Point, rate: F64 }
 
+// A patch of valued ground that's more than a hairline. Where two edges meet at a sharp angle,
+// moving one by a hairline moves their corner a long way. `play` is how far, for each corner.
+pub data Solid { corners: [Point; 4], play: [Point; 4] }
+
 pub data Worth {
   total: F64,
   // These go around the ground at each rate above 0.
   edges: List<RatedEdge>,
-  edges_without_hairlines: List<RatedEdge>,
+  solids: List<Solid>,
   // How far, in x and in y, a zone may miss an edge that it was drawn along.
   hairline: Point,
   // The box around the polygon.
@@ -40,9 +44,9 @@ pub fn find_worth(parts: [Polygon], faces: [Face], zones: [Zone]) -> Worth {
   edges = edges_around(patches)
 
   patches.retain(patch => not is_hairline(patch, hairline))
-  for edit patch in patches { patch = without_tips(patch, hairline) }
   if total < least_value or (has_worthless and patches.is_empty()) { fail Problem.no_value }
-  Worth { total, edges, edges_without_hairlines: edges_around(patches), hairline, low, high }
+  solids = patches.map(patch => Solid(patch, hairline))
+  Worth { total, edges, solids, hairline, low, high }
 }
 
 // Returns how much value is left in doubt if rounding may move each corner this far.
@@ -96,32 +100,63 @@ fn is_hairline(patch: Patch, hairline: Point) -> Bool {
   patch.area() <= strip_doubt(c.max(d) - a.min(b), hairline)
 }
 
-// A steep edge meets a patch's side in a long, thin tip, which may be the end of a hairline. This
-// moves any such tip back along that side.
-fn without_tips(patch: Patch, hairline: Point) -> Patch {
-  var corners = patch.corners
+fn Solid.new(patch: Patch, hairline: Point) -> Solid {
+  var corners = patch.corners, play = [Point { x: 0.0, y: 0.0 }; 4]
+
+  // A steep edge meets a patch's side in a long, thin tip, which may be the end of a hairline. Any
+  // such tip is moved back along that side. The edge's other end may be in the tip as well.
   for (tip, along_edge, along_side) in [(0, 1, 3), (1, 0, 2), (2, 3, 1), (3, 2, 0)] {
     edge = patch.corners[along_edge] - patch.corners[tip]
     side = corners[along_side].y - corners[tip].y
-    length = strip_doubt(edge, hairline) / edge.x.abs()
-    if length > 8.0 * hairline.y and (edge.y > 0.0) == (side > 0.0) {
-      corners[tip].y += min(length, min(edge.y.abs(), side.abs())).copysign(side)
-    }
+    if side == 0.0 or (edge.y > 0.0) != (side > 0.0) { continue }
+
+    length = hairline_height(edge, hairline)
+    trim = min(length, min(edge.y.abs(), side.abs())).copysign(side)
+    if length > 8.0 * hairline.y { corners[tip].y += trim }
+    (play[tip].y, play[along_edge].y) = (2.0 * trim, 2.0 * trim)
   }
 
-  Patch { ..patch, corners }
+  [a, b, c, d] = patch.corners
+  for (i, tip) in [(0, [a, b, c, d]), (1, [b, a, d, c]), (2, [c, d, a, b]), (3, [d, c, b, a])] {
+    play[i] = closing_play(tip, hairline) else play[i]
+  }
+
+  Solid { corners, play }
+}
+
+// Returns the play of a patch's corner if its floor and ceiling close in there, to a tip or to
+// where a hairline was left out. The corners are in order from that one, by way of its floor or
+// ceiling.
+fn closing_play(corners: [Point; 4], hairline: Point) -> Point? {
+  [a, b, c, d] = corners
+  (near, far) = ((d.y - a.y).abs(), (c.y - b.y).abs())
+  (own, other) = (2.0 * hairline_height(b - a, hairline), 2.0 * hairline_height(c - d, hairline))
+  if near >= far or near > own + other { return none }
+
+  // Moving either edge slides the tip along the other, but not beyond the patch's own length.
+  parts = max(far - near, near + own + other)
+  (b - a) * ((near + other) / parts) + (c - d) * (own / parts)
+}
+
+// Returns how thick a hairline along an edge is, measured straight up.
+fn hairline_height(edge: Point, hairline: Point) -> F64 {
+  strip_doubt(edge, hairline) / edge.x.abs()
 }
 
 pub fn lay_out_edges(edges: [RatedEdge], sweep: Sweep) -> Boundary {
   var boundary = Boundary { sweep }
   for RatedEdge { from, to, rate } in edges {
-    match sweep.motion {
-      :slide => boundary.spans.push(Span { from: sweep.station(from), to: sweep.station(to) })
-      :swing => add_loose_edge(edit boundary, from, to)
-    }
-
+    add_edge(edit boundary, from, to)
     boundary.rates.grow_to(boundary.spans.size, rate)
   }
 
   boundary
+}
+
+pub fn add_edge(edit boundary: Boundary, from: Point, to: Point) {
+  sweep = boundary.sweep
+  match sweep.motion {
+    :slide => boundary.spans.push(Span { from: sweep.station(from), to: sweep.station(to) })
+    :swing => add_loose_edge(edit boundary, from, to)
+  }
 }

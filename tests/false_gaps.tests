@@ -71,3 +71,16 @@ test "a cut between a plot's tip and the next plot leaves the tip whole" {
   expect division.distance() == 100.0 and division.cuts[0].segments == []
   expect division.areas() == [1000.0, 10_000.0] and division.piece_counts() == [1, 1]
 }
+
+test "a gap or an easement counts from the least width that README.md gives" {
+  (gap, easement, counts) = each((7.5e-13, 6e-10, false), (8.5e-13, 6.1e-10, true))
+  (field, rightward) = (solid(box(0.0, 0.0, 300.0, 100.0)), Layout.parallel(point(0.0, -1.0)))
+  plots = [solid(box(0.0, 0.0, 100.0, 100.0)), solid(box(100.0 + gap, 0.0, 300.0, 100.0))]
+  zones = [zone(box(100.0, 0.0, 100.0 + easement, 100.0), 0.0)]
+  for division in [
+    divide(plots, [101.0, 199.0], rightward, 0.01),
+    divide([field], [101.0, 199.0], rightward, 0.01, zones),
+  ] {
+    expect division.distance().is_near(if counts { 100.0 } else { 101.0 }, 1e-8)
+  }
+}

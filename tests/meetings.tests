@@ -68,7 +68,8 @@ fn Meeting.check(self, parts: [Polygon], zones: [Zone]) {
     division = @divide(parts, zones, miss)
     place = @position(division.cuts[0])
     if @apart > 0.0 {
-      expect place.is_near(@middle(), 0.02 * @middle())
+      // On a distant map, the last 1e-4 of the sharpest tip is a hairline, and so in the stretch.
+      expect (place / @middle()).is_near(1.0, 2e-4 / @apart)
     } else {
       value = division.shares[0].value() / @chart.spin.length_squared()
       expect value.is_near(@spits[0].area() + miss, 1e-4 * least)
