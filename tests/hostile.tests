@@ -13,7 +13,8 @@ import ./mosaic { edges, map_rings, outline_tiles, random_tiles, star, straighte
 fn side_of(a: Point, b: Point, p: Point) -> F64 { (b - a).cross(p - a) }
 
 // On a small grid, a polygon is valid if no edges cross, and all along each edge the ground is
-// covered once on its inner side and not at all on its outer one.
+// covered once on its inner side and not at all on its outer one. That ground has to be inside a
+// part's outline, and in none of that part's holes.
 fn is_valid(parts: [Polygon]) -> Bool {
   // Each part has to be valid by itself, or it could have a hole that lies in another.
   if parts.size > 1 and not parts.all(part => is_valid([part])) { return false }
@@ -37,10 +38,16 @@ fn is_valid(parts: [Polygon]) -> Bool {
       if [p + aside, p - aside].map(q => rings.sum(ring => winding(ring, q))) != [1, 0] {
         return false
       }
+
+      if not parts.any(part => has_ground_at(part, p + aside)) { return false }
     }
   }
 
   true
+}
+
+fn has_ground_at(part: Polygon, p: Point) -> Bool {
+  winding(part.outline, p) != 0 and part.holes.all(hole => winding(hole, p) == 0)
 }
 
 fn wound(ring: Ring, sign: F64) -> Ring {
@@ -102,6 +109,49 @@ test "strokes through one point are divided if they only touch, and else refused
 
     check_verdict([Polygon { outline: strokes }], :fan(center))
     check_verdict([Polygon { outline: square, holes: [strokes] }], :fan(center))
+  }
+}
+
+// Returns the point that's so many sixteenths of the way around a square of side 4 about (0, 0).
+fn on_square(sixteenths: Int) -> Point {
+  var p = point(2.0, F64(sixteenths % 4 - 2))
+  for _ in 0..sixteenths / 4 { p = p.perpendicular() }
+  p
+}
+
+// Returns loops from (0, 0), side by side or one inside another, that meet nowhere else. Each winds
+// the other way from the one around it.
+fn petals(edit rng: Rng) -> List<Ring> {
+  var loops = List<Ring>(), open = List<Int>()
+  for at in 0..16 {
+    if open.size < 4 and open.size < 15 - at and rng.chance(0.4) {
+      open.push(at)
+    } else if (open.size >= 16 - at or rng.chance(0.3)) and open.pop() is some(first) {
+      rim = List.filled_by(at - first + 1, i => on_square(first + i) * F64(4 - open.size))
+      loops.push([point(0.0, 0.0)] + if open.size % 2 == 0 { rim } else { rim.reversed() })
+    }
+  }
+
+  loops
+}
+
+test "loops that meet at a corner are divided only if each is in its proper ring" (seed: u32) {
+  var rng = random.new(seed)
+  loops = petals(edit rng)
+  for _ in 0..8 {
+    var rings = List.filled(3, List<Point>())
+    for petal in loops { rings[rng.below(3)].extend(petal) }
+    rings.retain(ring => not ring.is_empty())
+    outline = rings.pop() else return
+    polygon = Polygon { outline, holes: rings }
+    check_verdict([polygon], :parallel(point(1.0, 0.0)))
+
+    (field, zones) = ([solid(box(-9.0, -9.0, 9.0, 9.0))], [Zone { polygon, rate: 2.0 }])
+    if is_valid([polygon]) {
+      expect divide(field, [1.0], :parallel(point(1.0, 0.0)), zones: zones) succeeds
+    } else {
+      expect divide(field, [1.0], :parallel(point(1.0, 0.0)), zones: zones) fails :bad_zone(0, _)
+    }
   }
 }
 
