@@ -16,7 +16,8 @@ None.
    such a cut. A cut leaves its exact place only for a real gap, a real worthless stretch or a mark,
    however the map is turned or moved.
 5. A share is called disconnected exactly when it's in more than one piece.
-6. A polygon or a zone with no well-defined inside is refused, and never cut into nonsense.
+6. A polygon or a zone with no well-defined inside is refused, and never cut into nonsense. No piece
+   has ground outside its part's outline, or inside one of that part's holes.
 7. A cut that a step moves ends on a mark, to within rounding, and moves by no more than half a
    step. A step never leaves a share that isn't 0 without ground.
 8. A call with no step is neither changed nor slowed by the code for steps.
@@ -38,8 +39,8 @@ None.
 - A cut that's within rounding of a corner goes through it, and a pivot that's within rounding of
   the boundary is taken to be on it. So a share as small as rounding may get no pieces, not even
   the worthless ground at the start or end.
-- Rings that pass through each other at a corner count as touching, if the inside is still well
-  defined. Two edges that cross between their ends are always refused.
+- Rings that pass through each other at a corner count as touching, if each is valid by itself and
+  the inside is still well defined. Two edges that cross between their ends are always refused.
 - A piece's outline winds counterclockwise and its holes clockwise. It may have corners that don't
   turn.
 - Coordinates are between -1e100 and 1e100, and the area is at least 1e-200, so that areas neither

@@ -15,15 +15,34 @@ pub data Face { walks: List<Ring> }
 
 // A floor has the inside above it, and is walked from left to right. Any other edge is a ceiling,
 // and is walked back. The left end of a vertical edge is its lower one.
-type Edge { left: Point, right: Point, is_floor: Bool, part: Int, next: Int = 0 }
+type Edge { left: Point, right: Point, is_floor: Bool, ring: RingName, next: Int = 0 }
 
-// `crossed` lists the edges that the line crosses, from the bottom up.
-type Scan { edges: List<Edge>, crossed: Lineup = Lineup.new(), faces: UnionFind = UnionFind.new() }
+// `crossed` lists the edges that the line crosses, from the bottom up. `knotted` has the rings that
+// pass through some point more than once.
+type Scan {
+  edges: List<Edge>,
+  crossed: Lineup = Lineup.new(),
+  faces: UnionFind = UnionFind.new(),
+  knotted: Set<RingName> = Set(),
+}
 
 // Areas are sums of products of coordinates, and this keeps them far from overflow.
 pub fn is_in_range(point: Point) -> Bool { point.x.abs() <= 1e100 and point.y.abs() <= 1e100 }
 
 pub fn find_faces(parts: [Polygon]) -> List<Face> {
+  var scan = scan_rings(parts)
+
+  // The scan only sees what the rings enclose together. A knotted one may have a loop that winds
+  // backward or twice, and that another ring makes up for. So it has to be valid by itself too.
+  for RingName { part, hole } in scan.knotted {
+    outline = hole.map(index => parts[part].holes[index]) else parts[part].outline
+    _ = scan_rings([Polygon { outline }])
+  }
+
+  scan.walk_faces()
+}
+
+fn scan_rings(parts: [Polygon]) -> Scan {
   var edges = List<Edge>()
   for part, polygon in parts {
     add_ring(edit edges, polygon.outline, RingName { part })
@@ -49,7 +68,7 @@ pub fn find_faces(parts: [Polygon]) -> List<Face> {
     scan.pass(corner, starting)
   }
 
-  scan.walk_faces()
+  scan
 }
 
 fn add_ring(edit edges: List<Edge>, ring: [Point], name: RingName) {
@@ -63,7 +82,7 @@ fn add_ring(edit edges: List<Edge>, ring: [Point], name: RingName) {
 
     runs_right = is_left_of(from, to)
     (left, right) = if runs_right { (from, to) } else { (to, from) }
-    edges.push(Edge { left, right, is_floor: runs_right == is_inside_on_left, part: name.part })
+    edges.push(Edge { left, right, is_floor: runs_right == is_inside_on_left, ring: name })
   }
 
   if edges.size - before < 3 { fail Problem.too_few_corners(name) }
@@ -115,6 +134,16 @@ fn Scan.pass(edit self, corner: Point, take starting: List<Int>) {
 
   @check_between(@crossed.previous(), @crossed.next(), corner)
   @link(starting, ending)
+  if starting.size + ending.size > 2 { @note_knots(starting + ending) }
+}
+
+// Takes all of the edges at a corner. A ring has two for each time that it passes through.
+fn Scan.note_knots(edit self, edges: [Int]) {
+  var counts = Map<RingName, Int>()
+  for edge in edges { counts.increment(@edges[edge].ring) }
+  for ring, count in counts {
+    if count > 2 { @knotted.add(ring) }
+  }
 }
 
 // Checks the space between two edges that have become neighbors, or beyond the lowest or highest
@@ -128,7 +157,7 @@ fn Scan.check_between(edit self, below: Int?, above: Int?, corner: Point) {
   upper = above else return
   if @edges[lower].crosses(@edges[upper]) { fail Problem.tangled(corner) }
   if has_floor {
-    if @edges[lower].part != @edges[upper].part { fail Problem.tangled(corner) }
+    if @edges[lower].ring.part != @edges[upper].ring.part { fail Problem.tangled(corner) }
     _ = @faces.union(lower, upper)
   }
 }
