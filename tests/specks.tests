@@ -1,0 +1,25 @@
+// Cuts that go through a corner, where a miss would leave a speck across the road.
+
+import ../areacut { Division, divide, point }
+import ../core/figures { box, solid, zone }
+
+fn Division.piece_areas(self) -> List<List<F64>> {
+  @shares.map(share => share.pieces.map(piece => piece.area().round_to(2)))
+}
+
+test "a ray goes through a corner of worthless ground" {
+  plots = [solid(box(0.0, 0.0, 50.0, 200.0)), solid(box(70.0, 0.0, 120.0, 200.0))]
+  zones = [zone(box(70.0, 0.0, 80.0, 200.0), 0.0)]
+  division = divide(plots, [29.0, 25.0], :fan(point(40.0, 200.0)), zones: zones)
+  expect division.piece_areas() == [[9666.67], [10_000.0, 333.33]]
+  expect division.shares[1].value().round_to(2) == 8333.33
+  expect division.cuts[0].segments is [fence]
+    and fence.from == point(40.0, 200.0)
+    and (fence.to - point(50.0, 400.0 / 3.0)).length() < 1e-9
+}
+
+test "a cut goes through the corner of a long, narrow plot" {
+  plots = [solid(box(0.0, 0.0, 800.0, 4.0)), solid(box(805.0, 0.0, 1605.0, 4.0))]
+  fan = divide(plots, [101.0, 99.0], :fan(point(755.0, -4.0)))
+  expect fan.piece_areas() == [[3200.0, 32.0], [3168.0]] and fan.cuts[0].segments.size == 1
+}
