@@ -14,7 +14,7 @@ const speck = 1e-9
 pub fn area(ring: [Point]) -> F64 { math.sum_of(edges(ring), ((a, b)) => a.cross(b)) / 2.0 }
 
 // Returns what's left of a line in a convex ring.
-fn clip(ring: [Point], origin: Point, direction: Point) -> Ring {
+pub fn clip(ring: [Point], origin: Point, direction: Point) -> Ring {
   var kept = List<Point>()
   for (a, b) in edges(ring) {
     (from, to) = (direction.cross(a - origin), direction.cross(b - origin))

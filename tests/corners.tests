@@ -1,0 +1,132 @@
+// Divides plots with whole-number corners, by shares that are built from a cut through a corner.
+// Such a cut passes through each other corner or well clear of it, so no piece is rightly a speck.
+
+import math
+import random { Rng }
+import ../areacut { Division, Layout, Point, Polygon, Zone, divide, point }
+import ../core/figures { box }
+import ../core/shape { Ring, signed_area }
+import ./charts { Chart, random_chart }
+import ./model { clip }
+import ./mosaic { edges }
+
+fn whole(edit rng: Rng, low: F64, high: F64) -> F64 {
+  low + (rng.float() * (high - low + 1.0)).floor()
+}
+
+// The plots are in a row above the x axis. Each has one rate, but for a strip at its left or
+// bottom.
+data Estate {
+  plots: List<Ring> = [],
+  zones: List<(Ring, F64)> = [],
+  valued: List<(Ring, F64)> = [],
+}
+
+fn random_estate(edit rng: Rng) -> Estate {
+  (length, depth) = [(8.0, 8.0), (50.0, 200.0), (800.0, 4.0), (4.0, 800.0)][rng.below(4)]
+  (has_zones, reach) =
+    (rng.chance(0.6), [0.0, 1.0, 1e3, 1e5][rng.below(4)] * max(length, depth) / 800.0)
+  var estate = Estate {}, left = 0.0
+  for _ in 0..2 + rng.below(2) {
+    (right, bottom) = (left + whole(edit rng, length / 2.0, length), whole(edit rng, 0.0, 1.0))
+    top = bottom + whole(edit rng, depth / 2.0, depth)
+    estate.plots.push(box(left, bottom, right, top))
+
+    (split, rate) = (whole(edit rng, left + 1.0, right - 1.0), [0.0, 0.0, 0.5, 3.0][rng.below(4)])
+    if has_zones {
+      estate.zones.push((box(left, bottom - reach, split, top + reach), rate))
+    }
+
+    estate.valued.push((box(left, bottom, split, top), if has_zones { rate } else { 1.0 }))
+    estate.valued.push((box(split, bottom, right, top), 1.0))
+    left = right + whole(edit rng, 1.0, 20.0)
+  }
+
+  estate
+}
+
+fn Estate.value_left_of(self, origin: Point, direction: Point) -> F64 {
+  math.sum_of(@valued, ((ring, rate)) => rate * signed_area(clip(ring, origin, direction)))
+}
+
+fn Estate.any_corner(self, edit rng: Rng) -> Point { @plots[rng.below(@plots.size)][rng.below(4)] }
+
+// Rounding on a distant map may be more than the default tolerance.
+fn Estate.divide(self, chart: Chart, shares: [F64], layout: Layout, step: F64? = none) -> Division {
+  tolerance = if step is not none { 1.0 } else if chart.shift.x == 0.0 { 1e-9 } else { 1e-6 }
+  zones = @zones.map(((ring, rate)) => Zone { polygon: chart.draw(ring), rate })
+  divide(@plots.map(plot => chart.draw(plot)), shares, layout, tolerance, zones, step)
+}
+
+fn thickness(piece: Polygon) -> F64 {
+  piece.area() / math.sum_of(edges(piece.outline), ((a, b)) => (b - a).length())
+}
+
+fn check_no_specks(division: Division, chart: Chart) {
+  speck = 1e-6 * chart.spin.length()
+  expect division.shares.all(share => share.pieces.all(piece => thickness(piece) > speck))
+  expect division.cuts.all(cut => cut.segments.all(part => (part.to - part.from).length() > speck))
+}
+
+test "a cut that should go through a corner, or through two, leaves no speck" (seed: u32) {
+  var rng = random.new(seed)
+  (estate, chart) = (random_estate(edit rng), random_chart(edit rng))
+  for _ in 0..10 {
+    corner = estate.any_corner(edit rng)
+    other = if rng.chance(0.5) {
+      estate.any_corner(edit rng)
+    } else {
+      corner + point(whole(edit rng, -60.0, 60.0), whole(edit rng, -8.0, 0.0))
+    }
+
+    // A pivot is on the line through the two, and no higher than the x axis.
+    if other.y >= corner.y { continue }
+    direction = corner - other
+    pivot =
+      other - direction * (other.y / direction.y).ceil() - direction * [0.0, 0.0, 9.0][rng.below(3)]
+    shares = [estate.value_left_of(corner, -direction), estate.value_left_of(corner, direction)]
+    if shares.any(share => share < 1e-6) or pivot == corner { continue }
+
+    layout: Layout = match rng.below(3) {
+      0 => :parallel(direction.rotate(chart.spin))
+      1 => :fan(chart.there(pivot))
+      else => :fan_from(chart.there(pivot), -chart.spin.perpendicular())
+    }
+
+    check_no_specks(estate.divide(chart, shares, layout), chart)
+  }
+}
+
+test "nor does a cut on a mark that goes through a corner" (seed: u32) {
+  var rng = random.new(seed)
+  (estate, chart) = (random_estate(edit rng), random_chart(edit rng))
+  for _ in 0..10 {
+    corner = estate.any_corner(edit rng)
+    is_fan = rng.chance(0.5)
+    direction = if is_fan {
+      point(whole(edit rng, -1.0, 1.0), 1.0)
+    } else {
+      [point(0.0, 1.0), point(3.0, 4.0), point(-1.0, 0.0)][rng.below(3)]
+    }
+
+    pivot = corner - direction * (corner.y + whole(edit rng, 0.0, 2.0))
+    shares = [estate.value_left_of(corner, -direction), estate.value_left_of(corner, direction)]
+    if shares.any(share => share < 1e-6) or pivot == corner { continue }
+
+    (layout, step): (Layout, F64) = if is_fan {
+      (
+        if pivot.y == 0.0 and rng.chance(0.5) {
+          :fan(chart.there(pivot))
+        } else {
+          :fan_from(chart.there(pivot), -chart.spin.perpendicular())
+        },
+        0.5,
+      )
+    } else {
+      (:parallel(direction.rotate(chart.spin)), 0.2 * chart.spin.length())
+    }
+
+    division = estate.divide(chart, shares, layout, step) catch :step_too_coarse(_) { continue }
+    check_no_specks(division, chart)
+  }
+}
