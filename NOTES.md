@@ -15,7 +15,8 @@ None.
    no value counts as one gap, and its widest empty gap is where the cut goes. A step doesn't move
    such a cut. A cut leaves its exact place only for a real gap, a real worthless stretch or a mark,
    however the map is turned or moved.
-5. A share is called disconnected exactly when it's in more than one piece.
+5. A share is called disconnected exactly when it's in more than one piece. A cut that should go
+   through a corner leaves no speck that makes it so, unless going there would put rule 1 at risk.
 6. A polygon or a zone with no well-defined inside is refused, and never cut into nonsense. No piece
    has ground outside its part's outline, or inside one of that part's holes.
 7. A cut that a step moves ends on a mark, to within rounding, and moves by no more than half a
@@ -36,9 +37,11 @@ None.
 - For such a cut in a fan, the start outranks the middle of a gap. The cut goes in the middle of the
   gap that the start is in, or stays on the start if it would have to pass it.
 - The tolerance binds the pieces, and not a cut's `origin` and `direction`.
-- A cut that's within rounding of a corner goes through it, and a pivot that's within rounding of
-  the boundary is taken to be on it. So a share as small as rounding may get no pieces, not even
-  the worthless ground at the start or end.
+- A pivot that's within rounding of the boundary is taken to be on it.
+- A share as small as rounding may get no pieces, not even the worthless ground at the start or end,
+  since both of its cuts may go through one corner.
+- A fan's mark goes through a corner if rounding in the start could put it there. That's never a
+  move of more than a thousandth of a step.
 - Rings that pass through each other at a corner count as touching, if each is valid by itself and
   the inside is still well defined. Two edges that cross between their ends are always refused.
 - A piece's outline winds counterclockwise and its holes clockwise. It may have corners that don't

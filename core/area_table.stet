@@ -21,12 +21,19 @@ pub data Gap { low: F64, high: F64, area_before: F64, clear_from: F64, clear_to:
 // opened. It draws cuts, and one that's in it goes to `rest`.
 pub data Stretch { from: F64, to: F64, rest: F64, value_before: F64 }
 
-// The ground that has value, the levels of its table's rows, and the stretches that have no value.
-// `doubt` is how much value rounding leaves in doubt.
-pub data Zoning { valued: Boundary, levels: List<F64>, stretches: List<Stretch>, doubt: F64 }
+// The ground that has value, the levels of its corners and of the polygon's own, and the stretches
+// that have no value. `doubt` is how much value rounding leaves in doubt.
+pub data Zoning {
+  valued: Boundary,
+  levels: List<F64>,
+  corners: List<F64>,
+  stretches: List<Stretch>,
+  doubt: F64,
+}
 
-// A cut that's within `snap` of a corner's area goes through the corner, to leave no sliver.
-type Table { boundary: read Boundary, levels: List<F64>, snap: F64 }
+// A cut that's within `snap` of a row's area goes through that corner, to leave no sliver. Any
+// other is solved for, or left where it is if the table `only_snaps`.
+type Table { boundary: read Boundary, levels: List<F64>, snap: F64, only_snaps: Bool = false }
 
 // The rows from `first` to `last`, with the spans that reach in between them. `settled` is the area
 // of the spans that end earlier.
@@ -60,6 +67,13 @@ pub fn find_levels(
   whole = table.whole(total)
   var levels = List.filled(areas.size, whole.low.level)
   table.search(whole, areas, edit levels)
+
+  // It's the polygon's own corners that leave a sliver if they're missed, even on worthless ground.
+  // So they outrank those of the valued ground, which may be just beside them.
+  if zoning is some(zoned) {
+    corners = Table { ..table, levels: zoned.corners, only_snaps: true }
+    corners.search(corners.whole(total), areas, edit levels)
+  }
 
   stretches = stretches_of(gaps, zoning)
   middles = stretches.map(stretch => Row { level: stretch.rest, area: stretch.value_before })
@@ -280,6 +294,42 @@ pub fn corner_levels(boundary: Boundary) -> List<F64> {
   levels
 }
 
+// Returns the levels for cuts through corners, and those of the first corner and the last. Of
+// corners that are on one ray to within their slack, only the surest gives a level. A cut at the
+// level of one that's nearer the pivot could miss the others.
+pub fn sure_levels(boundary: Boundary) -> List<F64> {
+  if boundary.sweep.motion is :slide { return corner_levels(boundary) }
+
+  var corners = boundary.spans.map(span => (span.from.level, span.from.slack))
+  corners.sort_with((a, b) => a.0 < b.0)
+
+  // The latest level has `least_slack`, and could go up to `limit` without missing a corner.
+  (first, last) = boundary.extent()
+  var levels: List<F64> = [first], least_slack = 0.0, limit = first
+  for (level, slack) in corners {
+    edit latest = levels[levels.size - 1]
+    if slack < least_slack and level <= limit {
+      (latest, least_slack) = (level, slack)
+    } else if slack < least_slack or level - slack > latest {
+      levels.push(level)
+      (least_slack, limit) = (slack, F64.infinity())
+    }
+
+    limit = min(limit, level + slack)
+  }
+
+  levels.push(last)
+  levels.dedup()
+  levels
+}
+
+// Returns the level of the nearest corner if that's within `blur`, or else the level as it is.
+pub fn at_corner(corners: [F64], level: F64, blur: F64) -> F64 {
+  next = corners.partition_point(corner => corner < level)
+  nearest = corners[max(next - 1, 0)..].first_items(2).min_by(corner => (corner - level).abs())
+  if nearest is some(corner) and corner.is_near(level, blur) { corner } else { level }
+}
+
 fn Table.new(boundary: Boundary, zoning: Zoning?, leeway: F64) -> Table {
   if zoning is some(zoned) {
     return Table { boundary: zoned.valued, levels: zoned.levels, snap: min(zoned.doubt, leeway) }
@@ -287,7 +337,7 @@ fn Table.new(boundary: Boundary, zoning: Zoning?, leeway: F64) -> Table {
 
   sweep = boundary.sweep
   doubt = math.sum_of(boundary.spans, span => sweep.doubt_along(span.to.point - span.from.point))
-  Table { boundary, levels: corner_levels(boundary), snap: min(doubt, leeway) }
+  Table { boundary, levels: sure_levels(boundary), snap: min(doubt + boundary.drift(), leeway) }
 }
 
 fn Table.whole(self, total: F64) -> Section {
@@ -304,7 +354,7 @@ fn Table.search(self, section: Section, areas: [F64], edit levels: [F64]) {
   decreases section.last - section.first
 
   if section.last - section.first <= 1 {
-    for i, area in areas { levels[i] = @level_within(section, area) }
+    for i, area in areas { levels[i] = @level_within(section, area) else levels[i] }
     return
   }
 
@@ -336,9 +386,10 @@ fn Table.area_before(self, section: Section, level: F64) -> F64 {
   section.settled + math.sum_of(section.spans, i => @boundary.value_before(i, level))
 }
 
-fn Table.level_within(self, section: Section, area: F64) -> F64 {
+fn Table.level_within(self, section: Section, area: F64) -> F64? {
   corner = nearest([section.low, section.high], area)
   if (corner.area - area).abs() <= @snap { return corner.level }
+  if @only_snaps { return none }
   solve(section.low, section.high, area, level => @area_before(section, level))
 }
 

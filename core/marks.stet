@@ -1,21 +1,29 @@
 // Moves cuts to the marks of a step.
 
 import math { pi }
-import ./area_table { Stretch, stretch_at }
+import ./area_table { Stretch, at_corner, stretch_at, sure_levels }
 import ./problem { Problem }
 import ./sweep { Boundary }
 
 // The marks are at the level `zero`, and each whole multiple of `spacing` after it. Levels that are
-// within `blur` of each other can't be told apart.
-pub data Marks { zero: F64, spacing: F64, blur: F64 }
+// within `blur` of each other can't be told apart. A mark that's within `play` of one of the
+// `corners` goes through it.
+pub data Marks { zero: F64, spacing: F64, blur: F64, corners: List<F64> = [], play: F64 = 0.0 }
 
 // The step is a distance or, in a fan, an angle in degrees.
 pub fn Marks.new(boundary: Boundary, step: F64) -> Marks {
   blur = 2.0 * boundary.sweep.level_grain()
-  match boundary.sweep.motion {
-    :slide => Marks { zero: boundary.extent().0, spacing: step, blur }
-    :swing => Marks { zero: 0.0, spacing: step / 180.0 * pi, blur }
+  if boundary.sweep.motion is :slide {
+    return Marks { zero: boundary.extent().0, spacing: step, blur }
   }
+
+  // A start that's halfway between the last corner and the first is only as sure as they are, and
+  // they may be much nearer to the pivot than a corner on a mark.
+  first = boundary.spans.min_by(span => span.from.level) else panic("there are spans")
+  last = boundary.spans.max_by(span => span.to.level) else panic("there are spans")
+  spacing = step / 180.0 * pi
+  play = min((first.from.slack + last.to.slack) / 2.0, spacing / 1000.0)
+  Marks { zero: 0.0, spacing, blur, corners: sure_levels(boundary), play }
 }
 
 // `levels` has the level before each share, as it would be with no step, and then the end. Returns
@@ -86,5 +94,6 @@ fn Marks.nearest(self, level: F64, earliest: F64) -> F64 {
   // In a thin neck, a speck of doubt about value is a long way, and mustn't make everything a tie.
   doubt = min(max(level - earliest, 0.0) + @blur, @spacing / 1000.0)
   passed = steps.floor()
-  @at(if level <= @at(passed + 0.5) + doubt { passed } else { passed + 1.0 })
+  mark = @at(if level <= @at(passed + 0.5) + doubt { passed } else { passed + 1.0 })
+  at_corner(@corners, mark, @play)
 }

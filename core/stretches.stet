@@ -1,7 +1,6 @@
 // Finds the stretches over which a moving cut passes no value, and where a cut goes in each.
 
-import sorted/numbers { sort_floats }
-import ./area_table { Gap, Stretch, Zoning, corner_levels, roads_among }
+import ./area_table { Gap, Stretch, Zoning, at_corner, corner_levels, roads_among, sure_levels }
 import ./problem { Problem }
 import ./shape { Point, triangle_area }
 import ./sweep { Boundary, Span, Station, Sweep, strip_doubt }
@@ -13,26 +12,12 @@ pub fn find_zoning(worth: Worth, boundary: Boundary, gaps: [Gap]) -> Zoning {
   valued = lay_out_edges(worth.edges, boundary.sweep)
   if valued.spans.is_empty() { fail Problem.out_of_precision }
 
-  corners = corner_levels(boundary)
-  levels = row_levels(valued, corners)
+  (levels, corners) = (corner_levels(valued), sure_levels(boundary))
   var stretches = find_stretches(worth, boundary.sweep, corners, levels, gaps)
   values = values_before(worth, valued, stretches)
   for i, edit stretch in stretches { stretch.value_before = values[i] }
-  Zoning { valued, levels, stretches, doubt: worth.doubt(boundary.sweep.grain) }
-}
-
-// A zone that passes through one of the polygon's corners may cross its edges just beside it. A cut
-// that snapped to a row there would leave a sliver, so the row is put at the corner.
-fn row_levels(valued: Boundary, corners: [F64]) -> List<F64> {
-  (first, last) = valued.extent()
-  var levels: List<F64> = [first, last]
-  for span in valued.spans {
-    for end in [span.from, span.to] { levels.push(at_corner(corners, end.level, 64.0 * end.slack)) }
-  }
-
-  sort_floats(edit levels)
-  levels.dedup()
-  levels
+  doubt = worth.doubt(boundary.sweep.grain.max(worth.zone_grain)) + valued.drift()
+  Zoning { valued, levels, corners, stretches, doubt }
 }
 
 // The level where some valued ground begins or ends. A cut at `clear` still goes through its
@@ -95,13 +80,6 @@ fn widest_room(rows: [F64], from: F64, to: F64) -> F64 {
   }
 
   max(widest, to - passed)
-}
-
-// Returns the level of the nearest corner if that's within `blur`, or else the level as it is.
-fn at_corner(corners: [F64], level: F64, blur: F64) -> F64 {
-  next = corners.partition_point(corner => corner < level)
-  nearest = corners[max(next - 1, 0)..].first_items(2).min_by(corner => (corner - level).abs())
-  if nearest is some(corner) and corner.is_near(level, blur) { corner } else { level }
 }
 
 // A cut passes value just where it crosses the far side of a solid. Returns where each such side

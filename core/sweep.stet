@@ -41,6 +41,13 @@ pub inline fn Boundary.value_before(self, span: Int, level: F64) -> F64 {
   if @rates.is_empty() { area } else { area * @rates[span] }
 }
 
+// Returns how much value is left in doubt by working in levels, even if the corners are exact.
+pub fn Boundary.drift(self) -> F64 {
+  var sum = 0.0
+  for i, span in @spans { sum += @sweep.drift(span) * (@rates.get(i) else 1.0) }
+  sum
+}
+
 // Returns the levels of the first corner and the last.
 pub fn Boundary.extent(self) -> (F64, F64) {
   var first = F64.infinity(), last = -F64.infinity()
@@ -186,6 +193,19 @@ pub fn Sweep.area_before(self, span: Span, level: F64) -> F64 {
     :slide => rise * (low.along + (high.along - low.along) * fraction / 2.0)
     :swing => fraction * low.along * high.along * (high.level - low.level).sin() / 2.0
   }
+}
+
+// Returns how far rounding may put `area_before` off. A level and a distance along the cut are both
+// measured from the origin, so this grows with how far that is, however thin the polygon may be.
+fn Sweep.drift(self, span: Span) -> F64 {
+  Span { from, to } = span
+  if @motion is :swing {
+    return angle_grain * max(from.along, to.along) * (to.point - from.point).length()
+  }
+
+  grain = (from.point.max(to.point) - @origin) * 4.0 * F64.epsilon()
+  strip_doubt(@direction, grain) * (to.along - from.along).abs()
+    + strip_doubt(@direction.perpendicular(), grain) * (to.level - from.level).abs()
 }
 
 // Returns how far from one station to another a cut crosses, given its levels from each of them.

@@ -23,6 +23,8 @@ pub data Worth {
   solids: List<Solid>,
   // How far, in x and in y, a zone may miss an edge that it was drawn along.
   hairline: Point,
+  // How far the rounding of the zones' own corners may have moved their edges, up to a hairline.
+  zone_grain: Point,
   // The box around the polygon.
   low: Point,
   high: Point,
@@ -46,7 +48,8 @@ pub fn find_worth(parts: [Polygon], faces: [Face], zones: [Zone]) -> Worth {
   patches.retain(patch => not is_hairline(patch, hairline))
   if total < least_value or (has_worthless and patches.is_empty()) { fail Problem.no_value }
   solids = patches.map(patch => Solid(patch, hairline))
-  Worth { total, edges, solids, hairline, low, high }
+  zone_grain = grain_of(zones).min(hairline_within(low, high))
+  Worth { total, edges, solids, hairline, zone_grain, low, high }
 }
 
 // Returns how much value is left in doubt if rounding may move each corner this far.
@@ -93,6 +96,15 @@ data SideEnd { point: Point, rate: F64, step: Int }
 // This allows for the rounding of a zone whose corners are a thousand widths from the box.
 fn hairline_within(low: Point, high: Point) -> Point {
   low.abs().max(high.abs()) * 2e-15 + (high - low) * 1e-12
+}
+
+fn grain_of(zones: [Zone]) -> Point {
+  var reach = Point { x: 0.0, y: 0.0 }
+  for zone in zones {
+    for corner in zone.polygon.outline { reach = reach.max(corner.abs()) }
+  }
+
+  reach * 2.0 * F64.epsilon()
 }
 
 fn is_hairline(patch: Patch, hairline: Point) -> Bool {

@@ -14,8 +14,7 @@ fn whole(edit rng: Rng, low: F64, high: F64) -> F64 {
   low + (rng.float() * (high - low + 1.0)).floor()
 }
 
-// The plots are in a row above the x axis. Each has one rate, but for a strip at its left or
-// bottom.
+// The plots are in a row above the x axis. Each has one rate, but for a strip at its left.
 data Estate {
   plots: List<Ring> = [],
   zones: List<(Ring, F64)> = [],
@@ -24,8 +23,8 @@ data Estate {
 
 fn random_estate(edit rng: Rng) -> Estate {
   (length, depth) = [(8.0, 8.0), (50.0, 200.0), (800.0, 4.0), (4.0, 800.0)][rng.below(4)]
-  (has_zones, reach) =
-    (rng.chance(0.6), [0.0, 1.0, 1e3, 1e5][rng.below(4)] * max(length, depth) / 800.0)
+  has_zones = rng.chance(0.6)
+  reach = [0.0, 0.001, 1.0, 1000.0][rng.below(4)] * max(length, depth)
   var estate = Estate {}, left = 0.0
   for _ in 0..2 + rng.below(2) {
     (right, bottom) = (left + whole(edit rng, length / 2.0, length), whole(edit rng, 0.0, 1.0))
@@ -129,4 +128,20 @@ test "nor does a cut on a mark that goes through a corner" (seed: u32) {
     division = estate.divide(chart, shares, layout, step) catch :step_too_coarse(_) { continue }
     check_no_specks(division, chart)
   }
+}
+
+// Rounding leaves the near corner's angle in much more doubt than the far one's.
+test "a ray through a corner beside the pivot goes through a far corner too" (seed: u32) {
+  var rng = random.new(seed)
+  (chart, far) = (random_chart(edit rng), whole(edit rng, 20.0, 400.0))
+
+  // The ray touches a corner of the first plot and of the last, and halves the one between.
+  plots: List<Ring> = [
+    box(-300.0, 1.0, 1.0, 300.0),
+    box(5.0, 5.0, 9.0, 9.0),
+    box(far, far - 5.0, far + 9.0, far),
+  ]
+
+  layout = Layout.fan_from(chart.shift, chart.spin)
+  check_no_specks(Estate { plots }.divide(chart, [45.0 + 8.0, 8.0 + 301.0 * 299.0], layout), chart)
 }

@@ -75,6 +75,10 @@ fn Meeting.check(self, parts: [Polygon], zones: [Zone]) {
       expect value.is_near(@spits[0].area() + miss, 1e-4 * least)
     }
 
+    // A cut at the meeting slices off no tip.
+    pieces = division.shares.flat_map(share => share.pieces)
+    expect miss != 0.0 or pieces.all(piece => piece.area() > @chart.spin.length_squared())
+
     // The marks are counted from 50 below the meeting, or from a right angle before it.
     (step, spacing, first) = if @pivot is none {
       (0.07 * @chart.spin.length(), 0.07, -50.0)

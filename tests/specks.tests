@@ -23,3 +23,11 @@ test "a cut goes through the corner of a long, narrow plot" {
   fan = divide(plots, [101.0, 99.0], :fan(point(755.0, -4.0)))
   expect fan.piece_areas() == [[3200.0, 32.0], [3168.0]] and fan.cuts[0].segments.size == 1
 }
+
+test "a cut that misses a corner by more than rounding stays exact, whatever the tolerance" {
+  plots = [solid(box(0.0, 0.0, 800.0, 4.0)), solid(box(805.0, 0.0, 1605.0, 4.0))]
+  (miss, zones) = (each(-1e-6, 1e-6), [zone(box(1600.0, 0.0, 1605.0, 4.0), 1.0)])
+  shares = [3232.0 + miss, 3168.0 - miss]
+  division = divide(plots, shares, :fan(point(755.0, -4.0)), 0.1, zones[..each(0, 1)])
+  expect division.shares[0].area().is_near(shares[0], 1e-8)
+}
