@@ -130,11 +130,12 @@ fn Overlay.move_to(edit self, x: Wide) {
   @x = x
 }
 
-// Both strands start at the first edge's corner. Crossings then take each to its own place.
+// Both strands start where the lower one belongs, and crossings then take the upper to its own
+// place. That has to go by slope as well as height, since a fan's pieces all start at its pivot.
 fn Overlay.start(edit self, a: Int, b: Int) {
-  height = @edges[a].left_height
-  var below = @crossed.highest_where(strand => @edge_of(strand).height_at(@x).is_below(height))
-  for edge in [a, b] {
+  (lower, upper) = if @edges[a].passes_above(@edges[b], @x) { (b, a) } else { (a, b) }
+  var below = @crossed.highest_where(strand => not @edge_of(strand).passes_above(@edges[lower], @x))
+  for edge in [lower, upper] {
     strand = @edges[edge].strand
     @strands[strand].edge = edge
     if below is some(other) {
@@ -148,7 +149,7 @@ fn Overlay.start(edit self, a: Int, b: Int) {
     below = strand
   }
 
-  @watch_around(@edges[a].strand, @edges[b].strand)
+  @watch_around(@edges[lower].strand, @edges[upper].strand)
 }
 
 fn Overlay.bend(edit self, edge: Int) {

@@ -89,6 +89,13 @@ pub fn Edge.clearance(self, upper: Edge, x: Wide) -> Wide {
   if found.high.abs() <= max(@doubt(), upper.doubt()) { Wide(0.0) } else { found }
 }
 
+// Returns true if this edge is above another just to the right of `x`, where both of them are.
+pub fn Edge.passes_above(self, other: Edge, x: Wide) -> Bool {
+  here = @clearance(other, x).high
+  if here != 0.0 { return here < 0.0 }
+  @clearance(other, Wide(min(@right, other.right))).high < 0.0
+}
+
 // Returns how far rounding may move one of the edge's heights.
 fn Edge.doubt(self) -> F64 {
   1e-30 * max(@left_height.high.abs(), @right_height.high.abs())

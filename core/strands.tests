@@ -39,3 +39,10 @@ test "edges along one line have no clearance, and a hairline has some" {
     expect (long.clearance(short, Wide(x)) == Wide(0.0)) == is_along
   }
 }
+
+test "of two edges from one corner, the steeper passes above the other" {
+  [flat, _, steep] =
+    strands_of(solid(ring([0.0, 0.0, 3.0, 1.0, 1.0, 2.0]))).edges else panic("a triangle has three")
+  expect steep.passes_above(flat, Wide(0.0)) and not flat.passes_above(steep, Wide(0.0))
+  expect not flat.passes_above(flat, Wide(0.0))
+}
