@@ -7,9 +7,10 @@ None.
 1. The value of the ground in each share's pieces is within the tolerance of its target, also when
    both of its cuts have moved, and is the value that the share reports. No ground is valued twice,
    however zones overlap. With no zones, value is area. A step that would break this fails the call.
-2. Together the pieces make up the polygon, worthless ground included: no ground is lost, added or
-   given out twice. If rounding would lose or add more than the bound in README.md, the call fails,
-   whatever the tolerance and the zones, and wherever the pivot is.
+2. Together the pieces make up the polygon, worthless ground included: no ground is lost or given
+   out twice, and no piece has ground outside its part's outline or inside one of that part's holes.
+   If rounding would lose or add more than the bound in README.md, the call fails, whatever the
+   tolerance and the zones, and wherever the pivot is.
 3. There is exactly one result per share, in the order given.
 4. A cut goes to the middle of a gap whenever one will do, by the rule in README.md. A stretch with
    no value counts as one gap, and its widest empty gap is where the cut goes. A step doesn't move
@@ -17,45 +18,47 @@ None.
    however the map is turned or moved.
 5. A share is called disconnected exactly when it's in more than one piece. A cut that should go
    through a corner leaves no speck that makes it so, unless going there would put rule 1 at risk.
-6. A polygon or a zone with no well-defined inside is refused, and never cut into nonsense. No piece
-   has ground outside its part's outline, or inside one of that part's holes.
+6. A polygon or a zone with no well-defined inside is refused, and never cut into nonsense.
 7. A cut that a step moves ends on a mark, to within rounding, and moves by no more than half a
    step. A step never leaves a share that isn't 0 without ground.
-8. A call with no step is neither changed nor slowed by the code for steps.
 
 ## Other rules
-- A cut that's within rounding of a gap's edge goes to the middle, even beside a tiny share.
-- Two moves into gaps are a tie if they differ by no more than README.md's bound on rounding. With
-  zones, each edge between two rates counts toward that bound, weighted by the rates.
-- Empty gaps in one stretch are a tie if their widths differ only by rounding.
-- A hairline (see README.md) counts toward a share's value. But a polygon that's worthless apart
-  from hairlines is worth nothing.
-- The very end of a sharp tip may count as a hairline, and so shift the middle of a real stretch by
-  half of its length.
-- A parallel cut with no area before it, or none after it, touches the polygon's first or last
-  corner, since the space beyond has no middle.
-- For such a cut in a fan, the start outranks the middle of a gap. The cut goes in the middle of the
-  gap that the start is in, or stays on the start if it would have to pass it.
-- The tolerance binds the pieces, and not a cut's `origin` and `direction`.
-- A pivot that's within rounding of the boundary is taken to be on it.
-- A share as small as rounding may get no pieces, not even the worthless ground at the start or end,
-  since both of its cuts may go through one corner.
-- A fan's mark goes through a corner if rounding in the start could put it there. That's never a
-  move of more than a thousandth of a step.
+### Input
+- Coordinates are between -1e100 and 1e100, and a polygon whose area or value is less than 1e-200
+  has none, so that neither overflows nor underflows.
 - Rings that pass through each other at a corner count as touching, if each is valid by itself and
   the inside is still well defined. Two edges that cross between their ends are always refused.
-- A piece's outline winds counterclockwise and its holes clockwise. It may have corners that don't
-  turn.
-- Coordinates are between -1e100 and 1e100, and the area is at least 1e-200, so that areas neither
-  overflow nor underflow.
-- A polygon that's worth less than 1e-200 is worth nothing, for the same reason.
 - A bad zone is refused even if it misses the polygon or is hidden. The first bad one is named.
+- A pivot that's within rounding of the boundary is taken to be on it.
+
+### Gaps and ends
+- A cut that's within rounding of a gap's edge goes to the middle, even beside a tiny share.
+- Gaps tie if only rounding tells them apart. Empty gaps in one stretch are compared by width. Two
+  moves into gaps tie if they differ by no more than README.md's bound on lost area. With zones,
+  each edge between two rates counts toward that bound, weighted by the rates.
+- A hairline (see README.md) counts toward a share's value, but a polygon that's worthless apart
+  from hairlines is worth nothing. The very end of a sharp tip may count as one, and so shift the
+  middle of a real stretch by half of its length.
+- A parallel cut with no area before it, or none after it, touches the polygon's first or last
+  corner, since the space beyond has no middle. In a fan, such a cut goes in the middle of the gap
+  that the start is in, or stays on the start if it would have to pass it.
+
+### Steps
 - Two marks are equally near if rounding, in the cut's position or in the value before it, could put
-  the cut halfway between them. That allowance is never more than a thousandth of a step.
-- With a step, a share that's no wider or larger than rounding counts as having no ground. So the
-  step is called too coarse even if the share would be as small without it.
+  the cut halfway between them. A fan's mark goes through a corner if rounding in the start could
+  put it there. Neither allowance is ever more than a thousandth of a step.
 - A fan's marks don't begin again at the end of its turn. With a step of 50, a cut at 358 degrees
   goes to 350, and not on to the start.
+
+### Pieces
+- A piece's outline winds counterclockwise and its holes clockwise. It may have corners that don't
+  turn.
+- A share as small as rounding may get no pieces, not even the worthless ground at the start or end,
+  since both of its cuts may go through one corner. With a step, a share that's no wider or larger
+  than rounding counts as having no ground, so the step is called too coarse even if the share would
+  be as small without it.
+
+### Limits
 - A step may leave a share with only worthless ground, if that's within the tolerance.
 - When a fan's widest empty angles tie, rounding decides which one it starts in.
 - Rings that touch may be refused once a map is turned or scaled, if rounding pushes a corner across
