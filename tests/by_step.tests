@@ -170,3 +170,31 @@ test "a problem blames the step" {
   expect complaint([1.0, 1.0], 20.0)
     == "the step is too coarse to keep share 0 within the tolerance"
 }
+
+test "a step may leave a share only worthless ground" {
+  division = divide_field([100.0, 2.0, 138.0], 5.0, zones: [strip(100.0, 160.0, 0.0)])
+  expect division.places() == [130.0, 160.0]
+  expect division.values() == [10_000.0, 0.0, 14_000.0]
+  expect division.areas() == [13_000.0, 3000.0, 14_000.0]
+}
+
+// At 0.02 the first cut moves into the road, which leaves too little for the second cut's mark.
+test "a looser tolerance can make a step fail" {
+  (plots, shares) = ([plot(0.0, 100.0), plot(110.0, 210.0)], [96.1, 48.1, 55.8])
+  expect divide(plots, shares, rightward, 0.01, step: 1.0).places() == [96.0, 154.0]
+  expect divide(plots, shares, rightward, 0.02, step: 1.0) fails :step_beyond_tolerance(1)
+  expect divide(plots, shares, rightward, 0.03, step: 1.0).places() == [105.0, 154.0]
+}
+
+test "with no start given, a fan's marks are counted from the middle of the empty angle" {
+  (triangle, pivot) = (solid(ring([0.0, 0.0, 40.0, 0.0, 0.0, 30.0])), point(40.0, 0.0))
+  fan = divide([triangle], [1.0, 1.0], :fan(pivot), 0.05, step: 1.0)
+  (start, cut) = (fan.start?.direction else panic("a fan has a start"), fan.cuts[0])
+  expect start.cross(cut.direction).atan2(start.dot(cut.direction)).to_degrees().round_to(2)
+    == 178.0
+  expect cut.segments is [fence]
+    and fence.from == pivot
+    and (fence.to.x, fence.to.y.round_to(2)) == (0.0, 14.9)
+
+  expect fan.areas().map(area => area.round_to(2)) == [301.93, 298.07]
+}

@@ -148,3 +148,10 @@ test "a cut leaves no sliver at a corner that's a hairline from the middle of an
   division = divide([plot(0.0, 300.0), island], [10.0, 14.0], rightward, zones: [easement])
   expect division.cuts[0].origin.x == 130.0 and division.piece_counts() == [1, 2]
 }
+
+test "a cut goes to the earlier of two easements that tie" {
+  field = box(0.1, 0.0, 3.1, 1.0)
+  easements = [zone(box(1.2, 0.0, 1.5, 1.0), 0.0), zone(box(1.7, 0.0, 2.0, 1.0), 0.0)]
+  division = divide([solid(field)], [1.0, 1.0], rightward, 0.1, [zone(field, 100.0)] + easements)
+  expect division.places() == [1.35] and division.values() == [110.0, 130.0]
+}

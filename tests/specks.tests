@@ -1,7 +1,7 @@
 // Cuts that go through a corner, where a miss would leave a speck across the road.
 
-import ../areacut { Division, divide, point }
-import ../core/figures { box, solid, zone }
+import ../areacut { Cut, Division, Point, divide, point }
+import ../core/figures { box, ring, solid, zone }
 
 fn Division.piece_areas(self) -> List<List<F64>> {
   @shares.map(share => share.pieces.map(piece => piece.area().round_to(2)))
@@ -30,4 +30,30 @@ test "a cut that misses a corner by more than rounding stays exact, whatever the
   shares = [3232.0 + miss, 3168.0 - miss]
   division = divide(plots, shares, :fan(point(755.0, -4.0)), 0.1, zones[..each(0, 1)])
   expect division.shares[0].area().is_near(shares[0], 1e-8)
+}
+
+test "a ray goes through the corner of a long, narrow plot under a zone" {
+  plots = [solid(box(0.0, 0.0, 800.0, 4.0)), solid(box(805.0, 0.0, 1605.0, 4.0))]
+  zones = [zone(box(0.0, 0.0, 1605.0, 4.0), 2.0)]
+  fan = divide(plots, [101.0, 99.0], :fan(point(755.0, -4.0)), zones: zones)
+  expect fan.cuts[0].distance_to(point(805.0, 4.0)) < 1e-12
+  expect fan.piece_areas() == [[3200.0, 32.0], [3168.0]] and fan.cuts[0].segments.size == 1
+}
+
+fn Cut.distance_to(self, corner: Point) -> F64 { @direction.cross(corner - @origin).abs() }
+
+test "a fan's mark goes through a corner on a distant map, though the start is rounded" {
+  plots = [
+    ring([0.0, 0.0, 80.0, 60.0, 50.0, 100.0, -30.0, 40.0]),
+    ring([88.0, 66.0, 168.0, 126.0, 161.4, 134.8, 81.4, 74.8]),
+  ]
+
+  shift = point(500_000.0, 5_400_000.0)
+  parts = plots.map(corners => solid(corners.map(corner => corner + shift)))
+  fan = divide(parts, [1100.5, 4999.5], :fan(point(500_079.2, 5_400_059.4)), 0.01, step: 5.0)
+  (start, cut) = (fan.start?.direction else panic("a fan has a start"), fan.cuts[0])
+  expect start.cross(cut.direction).atan2(start.dot(cut.direction)).to_degrees().round_to(2)
+    == 135.0
+  expect cut.distance_to(parts[1].outline[3]) < 1e-12
+  expect fan.piece_areas() == [[1100.0, 0.5], [4999.5]] and cut.segments.size == 1
 }

@@ -31,3 +31,10 @@ test "a hole may touch its outline, and another part may touch it there too" {
   expect division.cuts[0].origin.x.is_near(x, 1e-9)
   expect division.shares.all(share => share.area().is_near(area, 1e-9))
 }
+
+test "a bow-tie hole in a later part is refused at its knot" {
+  twisted =
+    square_with_hole([60.0, 30.0, 100.0, 50.0, 120.0, 60.0, 120.0, 40.0, 100.0, 50.0, 60.0, 70.0])
+  knot = point(100.0, 50.0)
+  expect halve([solid(box(-200.0, 0.0, -100.0, 100.0)), twisted]) fails :tangled(knot)
+}
