@@ -7,29 +7,13 @@
 //
 // With zones, the table is of the valued ground, and each of its areas is weighted by its rate.
 
-import math { ExactSum }
-import sorted/numbers { sort_floats }
-import ./sweep { Boundary, Span }
+import math
+import ./corners { sure_levels }
+import ./gaps { Gap, are_all_gaps, gap_at, is_centered }
+import ./stretches { Zoning, stretch_at, stretches_of }
+import ./sweep { Boundary }
 
 data Row { level: F64, area: F64 }
-
-// A range of levels with none of the polygon in it. A cut that's just outside it, but from
-// `clear_from` to `clear_to`, goes through the corners at its edge and so crosses no ground either.
-pub data Gap { low: F64, high: F64, area_before: F64, clear_from: F64, clear_to: F64 }
-
-// A range of levels with no value in it, to within rounding, that's too wide for rounding to have
-// opened. It draws cuts, and one that's in it goes to `rest`.
-pub data Stretch { from: F64, to: F64, rest: F64, value_before: F64 }
-
-// The ground that has value, the levels of its corners and of the polygon's own, and the stretches
-// that have no value. `doubt` is how much value rounding leaves in doubt.
-pub data Zoning {
-  valued: Boundary,
-  levels: List<F64>,
-  corners: List<F64>,
-  stretches: List<Stretch>,
-  doubt: F64,
-}
 
 // A cut that's within `snap` of a row's area goes through that corner, to leave no sliver. Any
 // other is solved for, or left where it is if the table `only_snaps`.
@@ -127,155 +111,6 @@ pub fn earliest_levels(boundary: Boundary, areas: [F64], total: F64, zoning: Zon
   levels
 }
 
-// With no zones, the stretches that have no value are just the roads.
-pub fn stretches_of(gaps: [Gap], zoning: Zoning?) -> List<Stretch> {
-  if zoning is some(zoned) { return zoned.stretches }
-  roads_among(gaps).map(gap => {
-    Stretch {
-      from: gap.clear_from,
-      to: gap.clear_to,
-      rest: gap.middle(),
-      value_before: gap.area_before,
-    }
-  })
-}
-
-pub fn stretch_at(stretches: [Stretch], level: F64) -> Stretch? {
-  stretch = try stretches.get(stretches.partition_point(earlier => earlier.to < level))
-  if stretch.from <= level { stretch } else { none }
-}
-
-pub fn Gap.new(low: F64, high: F64, area_before: F64) -> Gap {
-  Gap { low, high, area_before, clear_from: low, clear_to: high }
-}
-
-pub fn Gap.middle(self) -> F64 { (@low + @high) / 2.0 }
-pub fn Gap.width(self) -> F64 { @high - @low }
-pub fn Gap.slack(self) -> F64 { (@low - @clear_from) + (@clear_to - @high) }
-
-// Where plots just meet, rounding may open a gap that nobody drew.
-pub fn Gap.is_road(self) -> Bool { @width() > @slack() }
-pub fn roads_among(gaps: [Gap]) -> List<Gap> { gaps.filter(gap => gap.is_road()) }
-
-// One span ends at `low` and another begins at `high`, and none reaches in between.
-pub spec fn is_gap(spans: [Span], low: F64, high: F64) -> Bool {
-  low < high
-    and any span in spans { span.high() == low }
-    and any span in spans { span.low() == high }
-    and every span in spans { span.high() <= low or high <= span.low() }
-}
-
-// If the level is in a gap or on its edge, it's the middle of a gap.
-pub spec fn is_centered(spans: [Span], level: F64) -> Bool {
-  is_in_gap = any a in spans {
-    any b in spans {
-      is_gap(spans, a.high(), b.low()) and a.high() <= level <= b.low()
-    }
-  }
-
-  not is_in_gap or any low: F64 {
-    any high: F64 {
-      is_gap(spans, low, high) and identical(level, (low + high) / 2.0)
-    }
-  }
-}
-
-// These are just the gaps between the first corner and the last, in order.
-pub spec fn are_all_gaps(spans: [Span], gaps: [Gap]) -> Bool {
-  every gap in gaps { is_gap(spans, gap.low, gap.high) }
-    and every i in 0..gaps.size {
-      every j in 0..i { gaps[j].high <= gaps[i].low }
-    }
-    and every a in spans {
-      every b in spans {
-        if is_gap(spans, a.high(), b.low()) {
-          any gap in gaps { gap.low == a.high() and gap.high == b.low() }
-        }
-      }
-    }
-}
-
-pub fn find_gaps(boundary: Boundary) -> List<Gap> {
-  spec spans = boundary.spans
-
-  claim are_all_gaps(spans, result)
-
-  areas = boundary.span_areas()
-  var order = List.filled_by(boundary.spans.size, i => (boundary.spans[i].low(), i))
-  order.sort_with((a, b) => a.0 < b.0)
-
-  var gaps = List<Gap>(), area = ExactSum.new(), covered = order[0].0
-  var clear_from = -F64.infinity()
-  prove every k in 0..order.size {
-    0 <= order[k].1 < spans.size and order[k].0 == spans[order[k].1].low()
-  }
-
-  prove every k in 0..order.size {
-    every j in 0..k { order[j].0 <= order[k].0 }
-  }
-
-  for at, (low, i) in order {
-    invariant if at == 0 {
-      covered == order[0].0
-    } else {
-      any span in spans { span.high() == covered }
-    }
-
-    invariant every k in 0..at { spans[order[k].1].high() <= covered }
-    invariant every gap in gaps { gap.high <= covered and is_gap(spans, gap.low, gap.high) }
-
-    invariant every a in spans {
-      every b in spans {
-        if is_gap(spans, a.high(), b.low()) and a.high() < covered {
-          any gap in gaps { gap.low == a.high() and gap.high == b.low() }
-        }
-      }
-    }
-
-    span = boundary.spans[i]
-    if low > covered {
-      gaps.push(Gap {
-        low: covered,
-        high: low,
-        area_before: area.value(),
-        clear_from,
-        clear_to: F64.infinity(),
-      })
-    }
-
-    for end in [span.from, span.to] {
-      clear_from = max(clear_from, end.level - end.slack)
-      if edit gaps.last() is some(gap) { gap.clear_to = min(gap.clear_to, end.level + end.slack) }
-    }
-
-    covered = max(covered, span.high())
-    area.add(areas[i])
-  }
-
-  gaps
-}
-
-// Returns the gap that a cut at this level is in, to within rounding.
-fn gap_at(gaps: [Gap], level: F64) -> Gap? {
-  proved require every gap in gaps { gap.low < gap.high }
-  proved require every i in 0..gaps.size {
-    every j in 0..i { gaps[j].high <= gaps[i].low }
-  }
-
-  claim if result is some(found) {
-    any gap in gaps { identical(gap, found) }
-  }
-
-  claim if result is none {
-    every gap in gaps { not (gap.low <= level <= gap.high) }
-  }
-
-  next = gaps.partition_point(gap => gap.high < level)
-  if gaps.get(next) is some(gap) and (level >= gap.low or level >= gap.clear_from) { return gap }
-  if gaps.get(next - 1) is some(gap) and level <= gap.clear_to { return gap }
-  none
-}
-
 // Returns the row whose area is nearest. The rows are in order.
 fn nearest(rows: [Row], area: F64) -> Row {
   next = rows.partition_point(row => row.area < area)
@@ -285,49 +120,6 @@ fn nearest(rows: [Row], area: F64) -> Row {
   } else {
     rows[next]
   }
-}
-
-pub fn corner_levels(boundary: Boundary) -> List<F64> {
-  var levels = boundary.spans.flat_map(span => [span.from.level, span.to.level])
-  sort_floats(edit levels)
-  levels.dedup()
-  levels
-}
-
-// Returns the levels for cuts through corners, and those of the first corner and the last. Of
-// corners that are on one ray to within their slack, only the surest gives a level. A cut at the
-// level of one that's nearer the pivot could miss the others.
-pub fn sure_levels(boundary: Boundary) -> List<F64> {
-  if boundary.sweep.motion is :slide { return corner_levels(boundary) }
-
-  var corners = boundary.spans.map(span => (span.from.level, span.from.slack))
-  corners.sort_with((a, b) => a.0 < b.0)
-
-  // The latest level has `least_slack`, and could go up to `limit` without missing a corner.
-  (first, last) = boundary.extent()
-  var levels: List<F64> = [first], least_slack = 0.0, limit = first
-  for (level, slack) in corners {
-    edit latest = levels[levels.size - 1]
-    if slack < least_slack and level <= limit {
-      (latest, least_slack) = (level, slack)
-    } else if slack < least_slack or level - slack > latest {
-      levels.push(level)
-      (least_slack, limit) = (slack, F64.infinity())
-    }
-
-    limit = min(limit, level + slack)
-  }
-
-  levels.push(last)
-  levels.dedup()
-  levels
-}
-
-// Returns the level of the nearest corner if that's within `blur`, or else the level as it is.
-pub fn at_corner(corners: [F64], level: F64, blur: F64) -> F64 {
-  next = corners.partition_point(corner => corner < level)
-  nearest = corners[max(next - 1, 0)..].first_items(2).min_by(corner => (corner - level).abs())
-  if nearest is some(corner) and corner.is_near(level, blur) { corner } else { level }
 }
 
 fn Table.new(boundary: Boundary, zoning: Zoning?, leeway: F64) -> Table {

@@ -1,5 +1,6 @@
 import ./faces { find_faces }
-import ./figures { at, box, ring, solid }
+import ./figures { at, box, ring, solid, two_squares }
+import ./gaps { find_gaps }
 import ./shape { Polygon, total_area }
 import ./sweep { parallel_boundary }
 
@@ -7,10 +8,6 @@ import ./sweep { parallel_boundary }
 fn heights(parts: [Polygon], areas: [F64], leeway: F64 = 1e-9) -> List<F64> {
   boundary = parallel_boundary(find_faces(parts), at(1.0, 0.0))
   find_levels(boundary, find_gaps(boundary), areas, total_area(parts), leeway)
-}
-
-fn two_squares() -> List<Polygon> {
-  [solid(box(0.0, 0.0, 1.0, 1.0)), solid(box(0.0, 4.0, 1.0, 5.0))]
 }
 
 test "a rectangle fills evenly" {
@@ -41,18 +38,6 @@ test "a cut that's farther than rounding from a gap stays where it is, whatever 
 test "a cut that's within rounding of a corner goes through it" {
   step = solid(ring([0.0, 0.0, 3.0, 0.0, 3.0, 0.1, 1.0, 0.1, 1.0, 1.0, 0.0, 1.0]))
   expect heights([step], [0.3 + each(-2e-16, 0.0, 2e-16)]) == [0.1]
-}
-
-test "a cut is in a gap only if it's within rounding of every corner that it has passed" {
-  var boundary = parallel_boundary(find_faces(two_squares()), at(1.0, 0.0))
-  for edit span in boundary.spans {
-    span.from.slack = if span.from.point.x == 0.0 { 0.125 } else { 0.25 }
-    span.to.slack = if span.to.point.x == 0.0 { 0.125 } else { 0.25 }
-  }
-
-  gaps = find_gaps(boundary)
-  expect [0.8, 0.875, 1.0, 2.0, 4.0, 4.125, 4.2].filter(level => gap_at(gaps, level) is not none)
-    == [0.875, 1.0, 2.0, 4.0, 4.125]
 }
 
 test "rounding leaves a level in more doubt where the polygon is narrow" {

@@ -5,8 +5,8 @@
 // no size, whose rim is made of spans that stay on the pivot while their level falls.
 
 import math { pi, tau }
-import ./area_table { Gap, find_gaps, roads_among }
 import ./faces { Face }
+import ./gaps { Gap, find_gaps, roads_among }
 import ./shape { Point, turn }
 import ./sweep { Boundary, Span, Station, Sweep, Track, bounds, grain_within }
 

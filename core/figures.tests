@@ -25,3 +25,8 @@ pub fn square_with(take holes: List<Ring>) -> Polygon {
 pub fn letter_u(notch: F64 = 1.0) -> Polygon {
   solid(ring([0.0, 0.0, 3.0, 0.0, 3.0, 3.0, 2.0, 3.0, 2.0, notch, 1.0, 1.0, 1.0, 3.0, 0.0, 3.0]))
 }
+
+// Two squares of side 1, with a gap from y = 1 to y = 4.
+pub fn two_squares() -> List<Polygon> {
+  [solid(box(0.0, 0.0, 1.0, 1.0)), solid(box(0.0, 4.0, 1.0, 5.0))]
+}

@@ -1,8 +1,9 @@
 // Moves cuts to the marks of a step.
 
 import math { pi }
-import ./area_table { Stretch, at_corner, stretch_at, sure_levels }
+import ./corners { at_corner, sure_levels }
 import ./problem { Problem }
+import ./stretches { Stretch, stretch_at }
 import ./sweep { Boundary }
 
 // The marks are at the level `zero`, and each whole multiple of `spacing` after it. Levels that are

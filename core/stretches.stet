@@ -1,11 +1,44 @@
 // Finds the stretches over which a moving cut passes no value, and where a cut goes in each.
 
-import ./area_table { Gap, Stretch, Zoning, at_corner, corner_levels, roads_among, sure_levels }
+import ./corners { at_corner, corner_levels, sure_levels }
+import ./gaps { Gap, roads_among }
 import ./problem { Problem }
 import ./shape { Point, triangle_area }
 import ./sweep { Boundary, Span, Station, Sweep, strip_doubt }
 import ./wide { Wide }
 import ./worth { Solid, Worth, add_edge, lay_out_edges }
+
+// A range of levels with no value in it, to within rounding, that's too wide for rounding to have
+// opened. It draws cuts, and one that's in it goes to `rest`.
+pub data Stretch { from: F64, to: F64, rest: F64, value_before: F64 }
+
+// The ground that has value, the levels of its corners and of the polygon's own, and the stretches
+// that have no value. `doubt` is how much value rounding leaves in doubt.
+pub data Zoning {
+  valued: Boundary,
+  levels: List<F64>,
+  corners: List<F64>,
+  stretches: List<Stretch>,
+  doubt: F64,
+}
+
+// With no zones, the stretches that have no value are just the roads.
+pub fn stretches_of(gaps: [Gap], zoning: Zoning?) -> List<Stretch> {
+  if zoning is some(zoned) { return zoned.stretches }
+  roads_among(gaps).map(gap => {
+    Stretch {
+      from: gap.clear_from,
+      to: gap.clear_to,
+      rest: gap.middle(),
+      value_before: gap.area_before,
+    }
+  })
+}
+
+pub fn stretch_at(stretches: [Stretch], level: F64) -> Stretch? {
+  stretch = try stretches.get(stretches.partition_point(earlier => earlier.to < level))
+  if stretch.from <= level { stretch } else { none }
+}
 
 // The boundary and its gaps are the whole polygon's.
 pub fn find_zoning(worth: Worth, boundary: Boundary, gaps: [Gap]) -> Zoning {

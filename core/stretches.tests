@@ -1,7 +1,7 @@
-import ./area_table { find_gaps }
 import ./faces { find_faces }
 import ./fan { fan_boundary }
 import ./figures { at, box, ring, solid, square_with, zone }
+import ./gaps { find_gaps }
 import ./shape { Polygon }
 import ./sweep { parallel_boundary }
 import ./worth { find_worth }
