@@ -6,7 +6,6 @@
 pub module
 
 import math { ExactSum }
-import ./core/area_table { earliest_levels, find_levels }
 import ./core/bands { hand_out, is_largest_first, without_repeats }
 import ./core/carve { Carving, carve, is_in_order }
 import ./core/faces { Face, find_faces, is_in_range }
@@ -19,6 +18,7 @@ import ./core/problem
 import ./core/shape { total_area }
 import ./core/stretches { find_zoning, stretches_of }
 import ./core/sweep { Boundary, Sweep, area_rounding, parallel_boundary }
+import ./core/value_table { earliest_levels, find_levels }
 import ./core/worth { Worth, find_worth }
 import ./core/zones as zone_rules { check_zones }
 

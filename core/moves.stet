@@ -1,34 +1,34 @@
-// Decides which cuts move into gaps. Here a cut or a gap is just the area that comes before it.
-// With zones, an area is weighted by its rate, and a gap is any stretch with no value.
+// Decides which cuts move into gaps. Here a cut or a gap is just the value that comes before it,
+// and a gap is any stretch with no value.
 
-// `areas` has the exact area before each share, and then the total. Returns them with each cut
+// `values` has the exact value before each share, and then the total. Returns them with each cut
 // moved to the best gap that will do, from first to last. A share may end up `leeway` from its
-// target, and moves that differ by no more than `rounding` are a tie.
+// target, and moves that differ by no more than `tie` are equally good.
 pub fn move_into_gaps(
-  areas: [F64],
+  values: [F64],
   shares: [F64],
   gaps: [F64],
   leeway: F64,
-  rounding: F64,
+  tie: F64,
 ) -> List<F64> {
-  claim result.size == areas.size
-  claim every i, stop in result { identical(stop, areas[i]) or gaps.has(stop) }
+  claim result.size == values.size
+  claim every i, stop in result { identical(stop, values[i]) or gaps.has(stop) }
 
   // The cuts between one of these shares and the next move as one.
   nonzero = List.filled_by(shares.size, i => i).filter(i => shares[i] > 0.0)
-  var stops = copy areas
+  var stops = copy values
   for at in 1..nonzero.size {
     (before, after) = (nonzero[at - 1], nonzero[at])
-    exact = areas[after]
+    exact = values[after]
 
     // A move mustn't swallow a small share beside it.
-    reach = min(leeway, min(exact - areas[before], areas[after + 1] - exact) / 3.0)
+    reach = min(leeway, min(exact - values[before], values[after + 1] - exact) / 3.0)
 
     // The share before may already be off, because its other cut has moved.
-    earlier_move = stops[before] - areas[before]
+    earlier_move = stops[before] - values[before]
     low = exact + max(-reach, earlier_move - leeway)
     high = exact + min(reach, earlier_move + leeway)
-    if nearest_gap(gaps, exact, low, high, rounding) is some(gap) {
+    if nearest_gap(gaps, exact, low, high, tie) is some(gap) {
       for i in before..after { stops[i + 1] = gap }
     }
   }
@@ -37,7 +37,7 @@ pub fn move_into_gaps(
 }
 
 // Of the gaps from `low` to `high`, returns the nearest to `exact`, or on a tie the earlier.
-fn nearest_gap(gaps: [F64], exact: F64, low: F64, high: F64, rounding: F64) -> F64? {
+fn nearest_gap(gaps: [F64], exact: F64, low: F64, high: F64, tie: F64) -> F64? {
   claim if result is some(gap) { gaps.has(gap) and low <= gap <= high }
 
   // No gap that's in range is overlooked.
@@ -50,6 +50,6 @@ fn nearest_gap(gaps: [F64], exact: F64, low: F64, high: F64, rounding: F64) -> F
 
   next = gaps.partition_point(gap => gap < exact)
   choices = [next - 1, next].filter_map(i => gaps.get(i)).filter(gap => low <= gap <= high)
-  if choices is [earlier, later] and later - exact < exact - earlier - rounding { return later }
+  if choices is [earlier, later] and later - exact < exact - earlier - tie { return later }
   choices.first()
 }

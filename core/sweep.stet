@@ -1,7 +1,7 @@
 // Describes a polygon as a moving cut meets it.
 //
 // Each position of the cut has a *level*, and each point on it is some way *along* it. Once the
-// boundary is given in those terms, the area table and the carving needn't know how the cut moves.
+// boundary is given in those terms, the table and the carving needn't know how the cut moves.
 
 import math { tau }
 import ./faces { Face }

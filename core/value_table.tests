@@ -4,10 +4,10 @@ import ./gaps { find_gaps }
 import ./shape { Polygon, total_area }
 import ./sweep { parallel_boundary }
 
-// Returns how high above the polygon's lowest corner each area is reached.
-fn heights(parts: [Polygon], areas: [F64], leeway: F64 = 1e-9) -> List<F64> {
+// Returns how high above the polygon's lowest corner each value is reached.
+fn heights(parts: [Polygon], values: [F64], leeway: F64 = 1e-9) -> List<F64> {
   boundary = parallel_boundary(find_faces(parts), at(1.0, 0.0))
-  find_levels(boundary, find_gaps(boundary), areas, total_area(parts), leeway)
+  find_levels(boundary, find_gaps(boundary), values, total_area(parts), leeway)
 }
 
 test "a rectangle fills evenly" {
@@ -16,12 +16,12 @@ test "a rectangle fills evenly" {
 }
 
 test "a funnel fills as the square root" {
-  area = each(1e-8, 1e-3, 0.25, 0.7, 0.999999)
+  value = each(1e-8, 1e-3, 0.25, 0.7, 0.999999)
   funnel = solid(ring([0.0, 0.0, 1.0, 1.0, -1.0, 1.0]))
-  expect heights([funnel], [area])[0].is_near(area.sqrt(), 1e-15)
+  expect heights([funnel], [value])[0].is_near(value.sqrt(), 1e-15)
 }
 
-test "each area is solved for between the right corners" {
+test "each value is solved for between the right corners" {
   stairs =
     solid(ring([0.0, 0.0, 4.0, 0.0, 4.0, 1.0, 2.0, 1.0, 2.0, 2.0, 1.0, 2.0, 1.0, 3.0, 0.0, 3.0]))
   expect heights([stairs], [1.0, 4.0, 5.0, 6.0, 6.5]) == [0.25, 1.0, 1.5, 2.0, 2.5]
