@@ -11,6 +11,7 @@ import ./core/carve { Carving, carve, is_in_order }
 import ./core/faces { Face, find_faces, is_in_range }
 import ./core/fan { fan_boundary }
 import ./core/gaps { find_gaps }
+import ./core/levels { earliest_levels, find_levels }
 import ./core/marks { Marks, move_to_marks }
 import ./core/moves { move_into_gaps }
 import ./core/overlay { appraise }
@@ -18,7 +19,6 @@ import ./core/problem
 import ./core/shape { total_area }
 import ./core/stretches { find_zoning, stretches_of }
 import ./core/sweep { Boundary, Sweep, area_rounding, parallel_boundary }
-import ./core/value_table { earliest_levels, find_levels }
 import ./core/worth { Worth, find_worth }
 import ./core/zones as zone_rules { check_zones }
 

@@ -5,9 +5,9 @@ import ./shape { Polygon, total_area }
 import ./sweep { parallel_boundary }
 
 // Returns how high above the polygon's lowest corner each value is reached.
-fn heights(parts: [Polygon], values: [F64], leeway: F64 = 1e-9) -> List<F64> {
+fn heights(parts: [Polygon], values: [F64], most_snap: F64 = 1e-9) -> List<F64> {
   boundary = parallel_boundary(find_faces(parts), at(1.0, 0.0))
-  find_levels(boundary, find_gaps(boundary), values, total_area(parts), leeway)
+  find_levels(boundary, find_gaps(boundary), values, total_area(parts), most_snap)
 }
 
 test "a rectangle fills evenly" {
@@ -31,8 +31,8 @@ test "a cut that could lie anywhere in a gap goes in the middle" {
   expect heights(two_squares(), [0.5, 1.0, 1.0, 1.5]) == [0.5, 2.5, 2.5, 4.5]
 }
 
-test "a cut that's farther than rounding from a gap stays where it is, whatever the leeway" {
-  expect heights(two_squares(), [0.875, 1.0, 1.125], leeway: 0.2) == [0.875, 2.5, 4.125]
+test "a cut that's farther than rounding from a gap stays where it is, however far it may snap" {
+  expect heights(two_squares(), [0.875, 1.0, 1.125], most_snap: 0.2) == [0.875, 2.5, 4.125]
 }
 
 test "a cut that's within rounding of a corner goes through it" {
