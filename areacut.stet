@@ -17,8 +17,8 @@ import ./core/moves { move_into_gaps }
 import ./core/overlay { appraise }
 import ./core/problem
 import ./core/shape { total_area }
-import ./core/stretches { find_zoning, stretches_of }
 import ./core/sweep { Boundary, Sweep, area_rounding, parallel_boundary }
+import ./core/valuation { value_by_area, value_by_zones }
 import ./core/worth { Worth, find_worth }
 import ./core/zones as zone_rules { check_zones }
 
@@ -196,22 +196,25 @@ pub fn divide(
   worth: Worth? = if zones.is_empty() { none } else { find_worth(parts, faces, zones) }
   total = worth?.total else area
   (allowed, rounding) = (tolerance * total, area_rounding(faces))
-  boundary = lay_out(faces, layout)
+  shared = Frozen.of(lay_out(faces, layout))
+  boundary = shared.value
   (values, gaps) = (values_before(shares, weight, total), find_gaps(boundary))
-  zoning = worth.map(valued => find_zoning(valued, boundary, gaps))
-  stretches = stretches_of(gaps, zoning)
-  rests = stretches.map(stretch => stretch.value_before)
+  valuation = match worth {
+    some(valued) => value_by_zones(boundary, gaps, valued)
+    none => value_by_area(copy shared, gaps, area, rounding)
+  }
+
+  rests = valuation.stretches.map(stretch => stretch.value_before)
   targets = shares.map(share => total * (share / weight))
-  tie = worth?.rounding() else rounding
 
   // Moves into gaps may use all of the tolerance. If rounding then takes a share beyond it, the
   // next try leaves room for twice that rounding. A miss only fails the call once no cut moves.
   var leeway = allowed
   loop {
-    stops = move_into_gaps(values, shares, rests, leeway, tie)
+    stops = move_into_gaps(values, shares, rests, leeway, valuation.tie)
 
     // Both of a share's cuts may snap to corners, which leaves a third for other rounding.
-    levels = find_levels(boundary, gaps, stops, total, allowed / 3.0, zoning)
+    levels = find_levels(boundary, gaps, valuation, stops, allowed / 3.0)
     var (pieces, cuts) = cut_at(boundary, levels, rounding)
     var results = make_shares(pieces, targets, zones)
     check_values(results, total, allowed) catch failure {
@@ -222,8 +225,8 @@ pub fn divide(
 
     // Only now is it known which moves into gaps stand, and so where each cut is with no step.
     if step is some(size) {
-      earliest = earliest_levels(boundary, stops, total, zoning)
-      marked = move_to_marks(levels, earliest, shares, stretches, Marks(boundary, size))
+      earliest = earliest_levels(valuation, stops)
+      marked = move_to_marks(levels, earliest, shares, valuation.stretches, Marks(boundary, size))
       (pieces, cuts) = cut_at(boundary, marked, rounding)
       results = make_shares(pieces, targets, zones)
       check_step(results, shares, rounding, allowed)

@@ -219,6 +219,14 @@ test "a cut that rounding puts on a gap's edge goes in the middle" {
   expect division.cuts.all(cut => cut.origin.x == 5e6 + 2.0)
 }
 
+// The sliver is so thin that a cut in it is within rounding of the roads on both sides.
+test "a cut that rounding puts on the edges of two gaps goes in the later" {
+  sliver = solid(box(5e6 + 2.0, 0.0, 5e6 + 2.0 + 1e-9, 2.0))
+  plots = [solid(box(5e6, 0.0, 5e6 + 1.0, 1.0)), sliver, solid(box(5e6 + 3.0, 0.0, 5e6 + 4.0, 1.0))]
+  division = divide(plots, [0.5, 1e-30, 0.5], rightward)
+  expect division.cuts.all(cut => cut.origin.x.is_near(5e6 + 2.5, 1e-8))
+}
+
 test "a speck at either end isn't lost" {
   plots = [box(0.0, 0.0, 1.0, 1e-30), box(2.0, 0.0, 3.0, 1.0), box(4.0, 0.0, 5.0, 1e-30)]
   expect divide(plots.map(plot => solid(plot)), [1.0, 1.0], rightward).piece_counts() == [2, 2]

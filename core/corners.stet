@@ -3,7 +3,8 @@
 import sorted/numbers { sort_floats }
 import ./sweep { Boundary }
 
-pub fn corner_levels(boundary: Boundary) -> List<F64> {
+// Returns every level at which a span begins or ends, in order.
+pub fn station_levels(boundary: Boundary) -> List<F64> {
   var levels = boundary.spans.flat_map(span => [span.from.level, span.to.level])
   sort_floats(edit levels)
   levels.dedup()
@@ -13,8 +14,8 @@ pub fn corner_levels(boundary: Boundary) -> List<F64> {
 // Returns the levels for cuts through corners, and those of the first corner and the last. Of
 // corners that are on one ray to within their slack, only the surest gives a level. A cut at the
 // level of one that's nearer the pivot could miss the others.
-pub fn sure_levels(boundary: Boundary) -> List<F64> {
-  if boundary.sweep.motion is :slide { return corner_levels(boundary) }
+pub fn corner_levels(boundary: Boundary) -> List<F64> {
+  if boundary.sweep.motion is :slide { return station_levels(boundary) }
 
   var corners = boundary.spans.map(span => (span.from.level, span.from.slack))
   corners.sort_with((a, b) => a.0 < b.0)

@@ -1,22 +1,20 @@
 // Finds the level of each cut from the value that should come before it.
 
-import math
-import ./corners { sure_levels }
 import ./gaps { Gap, are_all_gaps, gap_at, is_centered }
-import ./stretches { Zoning, stretch_at, stretches_of }
+import ./stretches { stretch_at }
 import ./sweep { Boundary }
-import ./value_table { Row, Table, nearest }
+import ./valuation { Valuation }
+import ./value_table { Row, nearest }
 
-// Returns a level for each of the values, which are in order and between 0 and `total`. A cut
+// Returns a level for each of the values, which are in order and from 0 to the total. A cut
 // that's within rounding of a corner or a gap goes there, if it then misses its value by at most
 // `most_snap`.
 pub fn find_levels(
   boundary: Boundary,
   gaps: [Gap],
+  valuation: Valuation,
   values: [F64],
-  total: F64,
   most_snap: F64,
-  zoning: Zoning? = none,
 ) -> List<F64> {
   proved require are_all_gaps(boundary.spans, gaps)
   claim result.size == values.size
@@ -28,34 +26,16 @@ pub fn find_levels(
   // A cut that's in a gap is in the middle, unless it's where one with none or all of the value is.
   claim every level in result {
     is_centered(boundary.spans, level) or any i, value in values {
-      (value == 0.0 or value == total) and identical(result[i], level)
+      (value == 0.0 or value == valuation.total()) and identical(result[i], level)
     }
   }
 
-  (table, doubt) = tabulate(boundary, zoning, total)
-  snap = min(doubt, most_snap)
-  var levels = table.levels_at(values, snap)
+  snap = min(valuation.doubt, most_snap)
+  var levels = levels_through_corners(valuation, values, snap)
 
-  // It's the polygon's own corners that leave a sliver if they're missed, even on worthless ground.
-  // So they outrank those of the valued ground, which may be just beside them.
-  if zoning is some(zoned) {
-    corners = Table { ..table, levels: zoned.corners }
-    for i, corner in corners.nearest_rows(values) {
-      if (corner.value - values[i]).abs() <= snap { levels[i] = corner.level }
-    }
-  }
-
-  stretches = stretches_of(gaps, zoning)
-  middles = stretches.map(stretch => Row { level: stretch.rest, value: stretch.value_before })
-
-  // The ends are the whole polygon's, so worthless ground there goes to the nearest share.
-  (first, last) = if zoning is none {
-    (table.levels[0], table.levels[table.levels.size - 1])
-  } else {
-    boundary.extent()
-  }
-
-  (start, finish) = boundary.sweep.end_levels(first, last)
+  (total, (start, finish)) = (valuation.total(), valuation.ends)
+  middles =
+    valuation.stretches.map(stretch => Row { level: stretch.rest, value: stretch.value_before })
   rests = [Row { level: start, value: 0.0 }] + middles + [Row { level: finish, value: total }]
   for i, value in values {
     // The cuts that are settled are in order, and each is centered or at an end.
@@ -70,10 +50,7 @@ pub fn find_levels(
     if (rest.value - value).abs() <= snap { levels[i] = rest.level }
 
     // Rounding may leave a cut at a gap that its value was too far from.
-    if zoning is some(zoned) and stretch_at(zoned.stretches, levels[i]) is some(stretch) {
-      levels[i] = stretch.rest
-    }
-
+    if stretch_at(valuation.worthless, levels[i]) is some(stretch) { levels[i] = stretch.rest }
     if gap_at(gaps, levels[i]) is some(gap) { levels[i] = gap.middle() }
 
     // Rounding mustn't leave out a speck at either end, put cuts out of order, or give ground to a
@@ -86,26 +63,23 @@ pub fn find_levels(
   levels
 }
 
-// Returns how low each value's level might be, given how much value rounding leaves in doubt.
-pub fn earliest_levels(
-  boundary: Boundary,
-  values: [F64],
-  total: F64,
-  zoning: Zoning?,
-) -> List<F64> {
-  claim result.size == values.size
+// Returns the level of each value, or of a corner if that misses the value by at most `snap`.
+fn levels_through_corners(valuation: Valuation, values: [F64], snap: F64) -> List<F64> {
+  var levels = valuation.table.levels_at(values, snap)
+  corner_table = valuation.corner_table else return levels
 
-  (table, doubt) = tabulate(boundary, zoning, total)
-  table.levels_at(values.map(value => value - doubt))
-}
-
-// Returns the table of the valued ground, and how much of its value rounding leaves in doubt.
-fn tabulate(boundary: Boundary, zoning: Zoning?, total: F64) -> (Table, F64) {
-  if zoning is some(zoned) {
-    return (Table { boundary: zoned.valued, levels: zoned.levels, total }, zoned.doubt)
+  // It's the polygon's own corners that leave a sliver if they're missed, even on worthless ground.
+  // So they outrank those of the valued ground, which may be just beside them.
+  for i, corner in corner_table.nearest_rows(values) {
+    if (corner.value - values[i]).abs() <= snap { levels[i] = corner.level }
   }
 
-  sweep = boundary.sweep
-  doubt = math.sum_of(boundary.spans, span => sweep.doubt_along(span.to.point - span.from.point))
-  (Table { boundary, levels: sure_levels(boundary), total }, doubt + boundary.drift())
+  levels
+}
+
+// Returns how low each value's level might be, given how much value rounding leaves in doubt.
+pub fn earliest_levels(valuation: Valuation, values: [F64]) -> List<F64> {
+  claim result.size == values.size
+
+  valuation.table.levels_at(values.map(value => value - valuation.doubt))
 }

@@ -1,7 +1,7 @@
 // Moves cuts to the marks of a step.
 
 import math { pi }
-import ./corners { at_corner, sure_levels }
+import ./corners { at_corner, corner_levels }
 import ./problem { Problem }
 import ./stretches { Stretch, stretch_at }
 import ./sweep { Boundary }
@@ -24,7 +24,7 @@ pub fn Marks.new(boundary: Boundary, step: F64) -> Marks {
   last = boundary.spans.max_by(span => span.to.level) else panic("there are spans")
   spacing = step / 180.0 * pi
   play = min((first.from.slack + last.to.slack) / 2.0, spacing / 1000.0)
-  Marks { zero: 0.0, spacing, blur, corners: sure_levels(boundary), play }
+  Marks { zero: 0.0, spacing, blur, corners: corner_levels(boundary), play }
 }
 
 // `levels` has the level before each share, as it would be with no step, and then the end. Returns

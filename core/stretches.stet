@@ -1,30 +1,23 @@
 // Finds the stretches over which a moving cut passes no value, and where a cut goes in each.
 
-import ./corners { at_corner, corner_levels, sure_levels }
+import ./corners { at_corner }
 import ./gaps { Gap, roads_among }
-import ./problem { Problem }
 import ./shape { Point, triangle_area }
 import ./sweep { Boundary, Span, Station, Sweep, strip_doubt }
 import ./wide { Wide }
-import ./worth { Solid, Worth, add_edge, lay_out_edges }
+import ./worth { Solid, Worth, add_edge }
 
 // A range of levels with no value in it, to within rounding, that's too wide for rounding to have
 // opened. It draws cuts, and one that's in it goes to `rest`.
 pub data Stretch { from: F64, to: F64, rest: F64, value_before: F64 }
 
-// The ground that has value, the levels of its corners and of the polygon's own, and the stretches
-// that have no value. `doubt` is how much value rounding leaves in doubt.
-pub data Zoning {
-  valued: Boundary,
-  levels: List<F64>,
-  corners: List<F64>,
-  stretches: List<Stretch>,
-  doubt: F64,
+pub fn stretch_at(stretches: [Stretch], level: F64) -> Stretch? {
+  stretch = try stretches.get(stretches.partition_point(earlier => earlier.to < level))
+  if stretch.from <= level { stretch } else { none }
 }
 
 // With no zones, the stretches that have no value are just the roads.
-pub fn stretches_of(gaps: [Gap], zoning: Zoning?) -> List<Stretch> {
-  if zoning is some(zoned) { return zoned.stretches }
+pub fn road_stretches(gaps: [Gap]) -> List<Stretch> {
   roads_among(gaps).map(gap => {
     Stretch {
       from: gap.clear_from,
@@ -35,22 +28,28 @@ pub fn stretches_of(gaps: [Gap], zoning: Zoning?) -> List<Stretch> {
   })
 }
 
-pub fn stretch_at(stretches: [Stretch], level: F64) -> Stretch? {
-  stretch = try stretches.get(stretches.partition_point(earlier => earlier.to < level))
-  if stretch.from <= level { stretch } else { none }
-}
+// `rows` has the levels of the valued ground's corners, hairlines included. `corners` and `gaps`
+// are the whole polygon's.
+pub fn worthless_stretches(
+  worth: Worth,
+  valued: Boundary,
+  corners: [F64],
+  rows: [F64],
+  gaps: [Gap],
+) -> List<Stretch> {
+  var stretches = find_breaks(worth, valued.sweep).filter_map(((last, next)) => {
+    first_gap = gaps.partition_point(gap => gap.middle() < last.level)
+    road = widest_road(gaps[first_gap..gaps.partition_point(gap => gap.middle() <= next.level)])
+    blur = last.blur() + next.blur()
+    if road is none and widest_room(rows, last.level, next.level) <= blur { return none }
 
-// The boundary and its gaps are the whole polygon's.
-pub fn find_zoning(worth: Worth, boundary: Boundary, gaps: [Gap]) -> Zoning {
-  valued = lay_out_edges(worth.edges, boundary.sweep)
-  if valued.spans.is_empty() { fail Problem.out_of_precision }
+    rest = road?.middle() else at_corner(corners, (last.level + next.level) / 2.0, blur / 2.0)
+    Stretch { from: last.clear, to: next.clear, rest, value_before: 0.0 }
+  })
 
-  (levels, corners) = (corner_levels(valued), sure_levels(boundary))
-  var stretches = find_stretches(worth, boundary.sweep, corners, levels, gaps)
   values = values_before(worth, valued, stretches)
   for i, edit stretch in stretches { stretch.value_before = values[i] }
-  doubt = worth.doubt(boundary.sweep.grain.max(worth.zone_grain)) + valued.drift()
-  Zoning { valued, levels, corners, stretches, doubt }
+  stretches
 }
 
 // The level where some valued ground begins or ends. A cut at `clear` still goes through its
@@ -83,25 +82,6 @@ fn find_breaks(worth: Worth, sweep: Sweep) -> List<(Shore, Shore)> {
   }
 
   breaks
-}
-
-// `rows` has the levels of the valued ground's corners, hairlines included.
-fn find_stretches(
-  worth: Worth,
-  sweep: Sweep,
-  corners: [F64],
-  rows: [F64],
-  gaps: [Gap],
-) -> List<Stretch> {
-  find_breaks(worth, sweep).filter_map(((last, next)) => {
-    first_gap = gaps.partition_point(gap => gap.middle() < last.level)
-    road = widest_road(gaps[first_gap..gaps.partition_point(gap => gap.middle() <= next.level)])
-    blur = last.blur() + next.blur()
-    if road is none and widest_room(rows, last.level, next.level) <= blur { return none }
-
-    rest = road?.middle() else at_corner(corners, (last.level + next.level) / 2.0, blur / 2.0)
-    Stretch { from: last.clear, to: next.clear, rest, value_before: 0.0 }
-  })
 }
 
 // Hairlines that lie side by side don't add up to a stretch. So what counts of a break is its

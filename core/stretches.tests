@@ -4,6 +4,7 @@ import ./figures { at, box, ring, solid, square_with, zone }
 import ./gaps { find_gaps }
 import ./shape { Polygon }
 import ./sweep { parallel_boundary }
+import ./valuation { value_by_zones }
 import ./worth { find_worth }
 import ./zones { Zone }
 
@@ -15,8 +16,8 @@ fn rests(parts: [Polygon], zones: [Zone], pivot: Point? = none) -> List<(F64, F6
     none => parallel_boundary(faces, at(1.0, 0.0))
   }
 
-  zoning = find_zoning(find_worth(parts, faces, zones), boundary, find_gaps(boundary))
-  zoning.stretches.map(stretch => {
+  valuation = value_by_zones(boundary, find_gaps(boundary), find_worth(parts, faces, zones))
+  valuation.stretches.map(stretch => {
     rest = if pivot is none { stretch.rest } else { stretch.rest.to_degrees() }
     (rounded(rest), rounded(stretch.value_before))
   })

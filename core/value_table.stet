@@ -11,7 +11,7 @@ import ./sweep { Boundary }
 pub data Row { level: F64, value: F64 }
 
 // `levels` has the level of each row, in order, and `total` is the value before the last.
-pub data Table { boundary: read Boundary, levels: List<F64>, total: F64 }
+pub data Table { boundary: Frozen<Boundary>, levels: List<F64>, total: F64 }
 
 // The rows from `first` to `last`, with the spans that reach in between them. `settled` is the
 // value of the spans that end earlier.
@@ -83,7 +83,7 @@ fn Table.search<T: Owned>(
       if @boundary.spans[i].high() > row.level {
         spans.push(i)
       } else {
-        settled += @boundary.value_before(i, row.level)
+        settled += @boundary.value.value_before(i, row.level)
       }
     }
 
@@ -93,7 +93,7 @@ fn Table.search<T: Owned>(
 }
 
 fn Table.value_before(self, section: Section, level: F64) -> F64 {
-  section.settled + math.sum_of(section.spans, i => @boundary.value_before(i, level))
+  section.settled + math.sum_of(section.spans, i => @boundary.value.value_before(i, level))
 }
 
 fn Table.level_within(self, section: Section, value: F64, snap: F64) -> F64 {
