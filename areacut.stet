@@ -9,8 +9,7 @@ import math { ExactSum }
 import ./core/bands { hand_out, is_largest_first, without_repeats }
 import ./core/carve { Carving, carve, is_in_order }
 import ./core/faces { Face, find_faces, is_in_range }
-import ./core/fan { fan_boundary }
-import ./core/gaps { find_gaps }
+import ./core/ground { lay_out, survey }
 import ./core/levels { earliest_levels, find_levels }
 import ./core/marks { Marks, move_to_marks }
 import ./core/moves { move_into_gaps }
@@ -18,7 +17,6 @@ import ./core/overlay { appraise }
 import ./core/problem
 import ./core/shape { total_area }
 import ./core/sweep { Boundary, Sweep, area_rounding, parallel_boundary }
-import ./core/valuation { value_by_area, value_by_zones }
 import ./core/worth { Worth, find_worth }
 import ./core/zones as zone_rules { check_zones }
 
@@ -63,9 +61,6 @@ pub fn Share.is_disconnected(self) -> Bool { @pieces.size > 1 }
 // Cut i lies between shares i and i + 1. A fan also has a `start`, between its last share and its
 // first.
 pub data Division { shares: List<Share>, cuts: List<Cut>, start: Cut? }
-
-// Below this, areas lose digits to underflow.
-const least_area = 1e-200
 
 // Divides a polygon of one or more parts in proportion to `shares`. Each share's value is within
 // `tolerance` of its target, as a fraction of the whole value. Whatever the tolerance, the sum of
@@ -188,22 +183,10 @@ pub fn divide(
   if not (tolerance > 0.0 and tolerance.is_finite()) { fail Problem.bad_tolerance }
   if step is some(size) and not (size > 0.0 and size.is_finite()) { fail Problem.bad_step }
   weight = total_weight(shares)
-  faces = find_faces(parts)
-  area = total_area(parts)
-  if area < least_area { fail Problem.no_area }
-
-  check_zones(zones)
-  worth: Worth? = if zones.is_empty() { none } else { find_worth(parts, faces, zones) }
-  total = worth?.total else area
-  (allowed, rounding) = (tolerance * total, area_rounding(faces))
-  shared = Frozen.of(lay_out(faces, layout))
-  boundary = shared.value
-  (values, gaps) = (values_before(shares, weight, total), find_gaps(boundary))
-  valuation = match worth {
-    some(valued) => value_by_zones(boundary, gaps, valued)
-    none => value_by_area(copy shared, gaps, area, rounding)
-  }
-
+  ground = survey(parts, zones, layout)
+  (boundary, valuation) = (ground.boundary.value, ground.valuation)
+  (area, total, rounding) = (ground.area, valuation.total(), ground.area_doubt)
+  (values, allowed) = (values_before(shares, weight, total), tolerance * total)
   rests = valuation.stretches.map(stretch => stretch.value_before)
   targets = shares.map(share => total * (share / weight))
 
@@ -214,7 +197,7 @@ pub fn divide(
     stops = move_into_gaps(values, shares, rests, leeway, valuation.tie)
 
     // Both of a share's cuts may snap to corners, which leaves a third for other rounding.
-    levels = find_levels(boundary, gaps, valuation, stops, allowed / 3.0)
+    levels = find_levels(ground, stops, allowed / 3.0)
     var (pieces, cuts) = cut_at(boundary, levels, rounding)
     var results = make_shares(pieces, targets, zones)
     check_values(results, total, allowed) catch failure {
@@ -339,24 +322,6 @@ fn values_before(shares: [F64], weight: F64, total: F64) -> List<F64> {
   }
 
   values
-}
-
-fn lay_out(take faces: List<Face>, layout: Layout) -> Boundary {
-  match layout {
-    :parallel(direction) => parallel_boundary(faces, unit(direction))
-    :fan(pivot) => fan_boundary(faces, checked_pivot(pivot), none)
-    :fan_from(pivot, start) => fan_boundary(faces, checked_pivot(pivot), unit(start))
-  }
-}
-
-fn checked_pivot(pivot: Point) -> Point {
-  if not is_in_range(pivot) { fail Problem.bad_pivot }
-  pivot
-}
-
-fn unit(direction: Point) -> Point {
-  // Scaling first keeps the length of a huge or tiny vector from overflowing or vanishing.
-  (direction / direction.max_abs_component()).normalize() else fail Problem.bad_direction
 }
 
 // Returns the pieces between each level and the next, and the cut at each level. Levels may repeat.

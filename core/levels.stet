@@ -1,22 +1,16 @@
 // Finds the level of each cut from the value that should come before it.
 
-import ./gaps { Gap, are_all_gaps, gap_at, is_centered }
+import ./gaps { are_all_gaps, gap_at, is_centered }
+import ./ground { Ground }
 import ./stretches { stretch_at }
-import ./sweep { Boundary }
 import ./valuation { Valuation }
 import ./value_table { Row, nearest }
 
 // Returns a level for each of the values, which are in order and from 0 to the total. A cut
 // that's within rounding of a corner or a gap goes there, if it then misses its value by at most
 // `most_snap`.
-pub fn find_levels(
-  boundary: Boundary,
-  gaps: [Gap],
-  valuation: Valuation,
-  values: [F64],
-  most_snap: F64,
-) -> List<F64> {
-  proved require are_all_gaps(boundary.spans, gaps)
+pub fn find_levels(ground: Ground, values: [F64], most_snap: F64) -> List<F64> {
+  proved require are_all_gaps(ground.boundary.spans, ground.gaps)
   claim result.size == values.size
   claim every i in 1..result.size { not (result[i] < result[i - 1]) }
   claim every i in 1..result.size {
@@ -25,11 +19,12 @@ pub fn find_levels(
 
   // A cut that's in a gap is in the middle, unless it's where one with none or all of the value is.
   claim every level in result {
-    is_centered(boundary.spans, level) or any i, value in values {
-      (value == 0.0 or value == valuation.total()) and identical(result[i], level)
+    is_centered(ground.boundary.spans, level) or any i, value in values {
+      (value == 0.0 or value == ground.valuation.total()) and identical(result[i], level)
     }
   }
 
+  valuation = ground.valuation
   snap = min(valuation.doubt, most_snap)
   var levels = levels_through_corners(valuation, values, snap)
 
@@ -41,7 +36,7 @@ pub fn find_levels(
     // The cuts that are settled are in order, and each is centered or at an end.
     invariant every j in 1..i { not (levels[j] < levels[j - 1]) }
     invariant every j in 0..i {
-      is_centered(boundary.spans, levels[j]) or any k in 0..=j {
+      is_centered(ground.boundary.spans, levels[j]) or any k in 0..=j {
         (values[k] == 0.0 or values[k] == total) and identical(levels[k], levels[j])
       }
     }
@@ -51,7 +46,7 @@ pub fn find_levels(
 
     // Rounding may leave a cut at a gap that its value was too far from.
     if stretch_at(valuation.worthless, levels[i]) is some(stretch) { levels[i] = stretch.rest }
-    if gap_at(gaps, levels[i]) is some(gap) { levels[i] = gap.middle() }
+    if gap_at(ground.gaps, levels[i]) is some(gap) { levels[i] = gap.middle() }
 
     // Rounding mustn't leave out a speck at either end, put cuts out of order, or give ground to a
     // share of nothing.

@@ -1,20 +1,13 @@
-import ./faces { find_faces }
+import ../areacut { Layout }
 import ./figures { at, box, ring, solid, two_squares }
-import ./gaps { find_gaps }
-import ./shape { Polygon, total_area }
-import ./sweep { parallel_boundary }
-import ./valuation { value_by_area }
+import ./ground { survey }
+import ./shape { Polygon }
 
-fn value_upward(parts: [Polygon]) -> Valuation {
-  boundary = parallel_boundary(find_faces(parts), at(1.0, 0.0))
-  value_by_area(Frozen.of(boundary), find_gaps(boundary), total_area(parts), 0.0)
-}
+const upward: Layout = :parallel(at(1.0, 0.0))
 
 // Returns how high above the polygon's lowest corner each value is reached.
 fn heights(parts: [Polygon], values: [F64], most_snap: F64 = 1e-9) -> List<F64> {
-  valuation = value_upward(parts)
-  boundary = valuation.table.boundary.value
-  find_levels(boundary, find_gaps(boundary), valuation, values, most_snap)
+  find_levels(survey(parts, [], upward), values, most_snap)
 }
 
 test "a rectangle fills evenly" {
@@ -49,6 +42,6 @@ test "a cut that's within rounding of a corner goes through it" {
 
 test "rounding leaves a level in more doubt where the polygon is narrow" {
   bottle = [solid(box(0.0, 0.0, 1.0, 1.0)), solid(box(0.0, 2.0, 1e-6, 3.0))]
-  levels = earliest_levels(value_upward(bottle), [0.0, 0.5, 1.0 + 0.5e-6])
+  levels = earliest_levels(survey(bottle, [], upward).valuation, [0.0, 0.5, 1.0 + 0.5e-6])
   expect levels[0] == 0.0 and 1e-15 < 0.5 - levels[1] < 1e-13 and 1e-9 < 2.5 - levels[2] < 1e-7
 }
