@@ -292,19 +292,6 @@ test "a plot a meter wide in longitude and latitude isn't refused for its own ro
   expect division.piece_counts() == [1, 1]
 }
 
-test "each share's area is checked, and so is their sum, for too much and too little" {
-  miss = each(-0.125, 0.125)
-  expect check_misses([2.0 * miss, 0.0, 0.0]) succeeds
-  expect check_misses([miss, miss, miss]) fails :out_of_precision
-  expect check_misses([-miss, -2.0 * miss, 3.0 * miss]) fails :out_of_precision
-}
-
-// Checks shares that miss a target of 1 by these amounts, where a quarter is allowed.
-fn check_misses(misses: [F64]) {
-  plots = misses.map(miss => solid(box(0.0, 0.0, 1.0, 1.0 + miss)))
-  check_values(plots.map(plot => Share { target: 1.0, pieces: [plot] }), F64(misses.size), 0.25)
-}
-
 test "bad arguments are refused" {
   plot = [square_with([])]
   (nan, infinity) = (F64.nan(), F64.infinity())

@@ -11,21 +11,37 @@ import ./valuation { Valuation, value_by_area, value_by_zones }
 import ./worth { Worth, find_worth }
 import ./zones { Zone, check_zones }
 
-pub data Ground {
-  area: F64,
+pub type Ground {
+  pub readonly area: F64,
   // How much area the rounding of the polygon's own coordinates leaves in doubt.
-  area_doubt: F64,
-  zones: [Zone],
-  boundary: Frozen<Boundary>,
-  gaps: List<Gap>,
-  valuation: Valuation,
+  pub readonly area_doubt: F64,
+  pub readonly zones: [Zone],
+  pub readonly boundary: Frozen<Boundary>,
+  pub readonly gaps: List<Gap>,
+  pub readonly valuation: Valuation,
 }
+  claim are_all_gaps(@boundary.spans, @gaps)
 
 // Below this, areas lose digits to underflow.
 const least_area = 1e-200
 
 pub fn survey(parts: [Polygon], zones: [Zone], layout: Layout) -> Ground {
-  claim if succeeds { are_all_gaps(result.boundary.spans, result.gaps) }
+  claim if succeeds {
+    identical(result.area, total_area(parts)) and identical(result.zones, zones)
+  }
+
+  claim if succeeds {
+    last area_rounding returned doubt and identical(result.area_doubt, doubt)
+  }
+
+  claim if succeeds {
+    last lay_out returned boundary and identical(result.boundary.value, boundary)
+  }
+
+  claim if succeeds and zones.is_empty() { identical(result.valuation.total(), total_area(parts)) }
+  claim if succeeds and not zones.is_empty() {
+    last find_worth returned worth and identical(result.valuation.total(), worth.total)
+  }
 
   faces = find_faces(parts)
   (area, area_doubt) = (total_area(parts), area_rounding(faces))

@@ -1,6 +1,6 @@
 // Finds the level of each cut from the value that should come before it.
 
-import ./gaps { are_all_gaps, gap_at, is_centered }
+import ./gaps { gap_at, is_centered }
 import ./ground { Ground }
 import ./stretches { stretch_at }
 import ./valuation { Valuation }
@@ -10,7 +10,6 @@ import ./value_table { Row, nearest }
 // that's within rounding of a corner or a gap goes there, if it then misses its value by at most
 // `most_snap`.
 pub fn find_levels(ground: Ground, values: [F64], most_snap: F64) -> List<F64> {
-  proved require are_all_gaps(ground.boundary.spans, ground.gaps)
   claim result.size == values.size
   claim every i in 1..result.size { not (result[i] < result[i - 1]) }
   claim every i in 1..result.size {
@@ -60,6 +59,8 @@ pub fn find_levels(ground: Ground, values: [F64], most_snap: F64) -> List<F64> {
 
 // Returns the level of each value, or of a corner if that misses the value by at most `snap`.
 fn levels_through_corners(valuation: Valuation, values: [F64], snap: F64) -> List<F64> {
+  claim result.size == values.size
+
   var levels = valuation.table.levels_at(values, snap)
   corner_table = valuation.corner_table else return levels
 
