@@ -14,9 +14,9 @@ import ./core/levels { find_levels }
 import ./core/marks { move_to_marks }
 import ./core/overlay { appraise }
 import ./core/problem
+import ./core/rounding { find_area_doubt }
 import ./core/shape { total_area }
 import ./core/shares { Goal, check_total_area, check_weights }
-import ./core/sweep { area_rounding }
 import ./core/worth { find_worth }
 import ./core/zones as zone_rules
 
@@ -118,15 +118,15 @@ pub fn divide(
 
   // However loose the tolerance is, only the polygon's own rounding may lose or add ground.
   claim if succeeds {
-    last area_rounding returned rounding
+    last find_area_doubt returned area_doubt
       and math.exact_sum(result.shares.map(share => total_area(share.pieces)))
-        .is_near(total_area(parts), rounding)
+        .is_near(total_area(parts), area_doubt)
   }
 
   claim if succeeds {
-    last area_rounding returned rounding
+    last find_area_doubt returned area_doubt
       and last carve returned carving
-      and carving.flattened <= rounding
+      and carving.flattened <= area_doubt
   }
 
   // Each piece that's carved is given to exactly one share.
@@ -165,8 +165,8 @@ pub fn divide(
 
   // A step leaves nobody who has a share with nothing, or with just a sliver of rounding.
   claim if succeeds and step is not none {
-    last area_rounding returned rounding and every i, share in result.shares {
-      if shares[i] > 0.0 { total_area(share.pieces) > rounding }
+    last find_area_doubt returned area_doubt and every i, share in result.shares {
+      if shares[i] > 0.0 { total_area(share.pieces) > area_doubt }
     }
   }
 

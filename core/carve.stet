@@ -161,14 +161,14 @@ fn End.is_before(self, other: End) -> Bool {
 }
 
 // Joins each chain to the next by way of the nodes between them, so that the pieces on both sides
-// of a cut have the same corners there. A stretch with a piece on both sides is a segment.
+// of a cut have the same corners there. A part with a piece on both sides is a segment.
 fn Carver.join_chains(edit self, edit segments: [List<Segment>]) {
   @nodes.sort_with((a, b) => a.is_before(b))
   @nodes.dedup()
   @arrivals.sort_with((a, b) => a.is_before(b))
   @departures.sort_with((a, b) => a.is_before(b))
 
-  // These say whether there's a piece beside the stretch from each node to the next.
+  // These say whether there's a piece beside the cut from each node to the next.
   var has_left = List.filled(@nodes.size, false), has_right = List.filled(@nodes.size, false)
   for i, arrival in @arrivals {
     departure = @departures[i]
@@ -249,7 +249,7 @@ fn Carver.largest_graze(self) -> F64 {
     (at, length) = (@place_of(end.node), (end.toward - end.node.point).length())
     for node in @nodes[max(at - 1, 0)..].first_items(3) {
       area = triangle_area(node.point, end.node.point, end.toward).abs()
-      is_grazed = area <= length * @sweep.blur_at(node.along)
+      is_grazed = area <= length * @sweep.sideways_grain(node.along)
       if node.cut == end.node.cut and is_grazed { largest = max(largest, area) }
     }
   }

@@ -40,9 +40,9 @@ pub fn corner_levels(boundary: Boundary) -> List<F64> {
   levels
 }
 
-// Returns the level of the nearest corner if that's within `blur`, or else the level as it is.
-pub fn at_corner(corners: [F64], level: F64, blur: F64) -> F64 {
+// Returns the level of the nearest corner if that's within `reach`, or else the level as it is.
+pub fn at_corner(corners: [F64], level: F64, reach: F64) -> F64 {
   next = corners.partition_point(corner => corner < level)
   nearest = corners[max(next - 1, 0)..].first_items(2).min_by(corner => (corner - level).abs())
-  if nearest is some(corner) and corner.is_near(level, blur) { corner } else { level }
+  if nearest is some(corner) and corner.is_near(level, reach) { corner } else { level }
 }

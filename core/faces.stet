@@ -1,4 +1,4 @@
-// Checks that a polygon has a well-defined inside, and finds the connected stretches of it.
+// Checks that a polygon has a well-defined inside, and finds the connected regions of it.
 //
 // A vertical line moves across the corners from left to right, and keeps the edges that it crosses
 // in order. Going up that line they have to enter and leave the polygon by turns, and any two edges
@@ -9,7 +9,7 @@ import ./lineup { Lineup }
 import ./problem { Problem, RingName }
 import ./shape { Point, Polygon, Ring, signed_area, turn }
 
-// A connected stretch of the polygon's inside. Each walk goes around one part of its boundary with
+// A connected region of the polygon's inside. Each walk goes around one part of its boundary with
 // the inside on its left. Rings that touch are in the same walk, which passes that point twice.
 pub data Face { walks: List<Ring> }
 
@@ -40,6 +40,18 @@ pub fn find_faces(parts: [Polygon]) -> List<Face> {
   }
 
   scan.walk_faces()
+}
+
+// Returns the lowest and the highest corner of the box around the faces.
+pub fn bounds(faces: [Face]) -> (Point, Point) {
+  var low = faces[0].walks[0][0], high = low
+  for face in faces {
+    for walk in face.walks {
+      for corner in walk { (low, high) = (low.min(corner), high.max(corner)) }
+    }
+  }
+
+  (low, high)
 }
 
 fn scan_rings(parts: [Polygon]) -> Scan {

@@ -5,10 +5,11 @@
 // no size, whose rim is made of spans that stay on the pivot while their level falls.
 
 import math { pi, tau }
-import ./faces { Face }
+import ./faces { Face, bounds }
 import ./gaps { Gap, find_gaps, roads_among }
+import ./rounding { grain_within }
 import ./shape { Point, turn }
-import ./sweep { Boundary, Span, Station, Sweep, Track, bounds, grain_within }
+import ./sweep { Boundary, Span, Station, Sweep, Track }
 
 // `start` has length 1. Without one, the fan starts in the middle of its widest gap, so that it
 // sweeps from one side of the polygon to the other, or along the x axis if it has no gap.
@@ -104,7 +105,7 @@ fn unroll(faces: [Face], sweep: Sweep) -> Boundary {
     if laps != 0 {
       first = boundary.spans.size
       rim = Station { point: sweep.origin, level: 0.0, along: 0.0, slack: 0.0 }
-      _ = add_stretch(edit boundary, rim, rim, -4 * laps)
+      _ = add_turning_edge(edit boundary, rim, rim, -4 * laps)
       boundary.tracks.push(Track { face: index, first, end: boundary.spans.size })
     }
   }
@@ -124,16 +125,16 @@ fn add_walk(edit boundary: Boundary, walk: [Point]) -> Int {
     to = stations[(i + 1) % stations.size]
     side = turn(pivot, from.point, to.point)
     if walk[(corners[i] + 1) % walk.size] != pivot {
-      laps += add_stretch(edit boundary, from, to, side)
+      laps += add_turning_edge(edit boundary, from, to, side)
       continue
     }
 
     // The walk goes in to the pivot, clockwise around its rim, and out again.
     inward = Station { ..from, point: pivot, along: 0.0 }
     outward = Station { ..to, point: pivot, along: 0.0 }
-    laps += add_stretch(edit boundary, from, inward, 0)
-    laps += add_stretch(edit boundary, inward, outward, -2 - side)
-    laps += add_stretch(edit boundary, outward, to, 0)
+    laps += add_turning_edge(edit boundary, from, inward, 0)
+    laps += add_turning_edge(edit boundary, inward, outward, -2 - side)
+    laps += add_turning_edge(edit boundary, outward, to, 0)
   }
 
   laps
@@ -144,7 +145,7 @@ fn add_walk(edit boundary: Boundary, walk: [Point]) -> Int {
 pub fn add_loose_edge(edit boundary: Boundary, from: Point, to: Point) {
   sweep = boundary.sweep
   if from == sweep.origin or to == sweep.origin { return }
-  _ = add_stretch(
+  _ = add_turning_edge(
     edit boundary,
     sweep.station(from),
     sweep.station(to),
@@ -152,10 +153,10 @@ pub fn add_loose_edge(edit boundary: Boundary, from: Point, to: Point) {
   )
 }
 
-// Adds a stretch that turns about the pivot by `quarters` right angles, give or take one, and
+// Adds an edge that turns about the pivot by `quarters` right angles, give or take one, and
 // splits it wherever it crosses the starting ray. Returns the count of those crossings, which is
 // negative for clockwise ones.
-fn add_stretch(edit boundary: Boundary, from: Station, to: Station, quarters: Int) -> Int {
+fn add_turning_edge(edit boundary: Boundary, from: Station, to: Station, quarters: Int) -> Int {
   missing = F64(quarters) * pi / 2.0 - (to.level - from.level)
   laps = (missing / tau).round().to_int() else panic("levels are between 0 and tau")
   (leaves, returns) = if laps > 0 { (tau, 0.0) } else { (0.0, tau) }

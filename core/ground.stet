@@ -5,8 +5,9 @@ import ./faces { Face, find_faces, is_in_range }
 import ./fan { fan_boundary }
 import ./gaps { Gap, are_all_gaps, find_gaps }
 import ./problem { Problem }
+import ./rounding { find_area_doubt }
 import ./shape { Point, Polygon, total_area }
-import ./sweep { Boundary, area_rounding, parallel_boundary }
+import ./sweep { Boundary, parallel_boundary }
 import ./valuation { Valuation, value_by_area, value_by_zones }
 import ./worth { Worth, find_worth }
 import ./zones { Zone, check_zones }
@@ -31,7 +32,7 @@ pub fn survey(parts: [Polygon], zones: [Zone], layout: Layout) -> Ground {
   }
 
   claim if succeeds {
-    last area_rounding returned doubt and identical(result.area_doubt, doubt)
+    last find_area_doubt returned doubt and identical(result.area_doubt, doubt)
   }
 
   claim if succeeds {
@@ -44,7 +45,7 @@ pub fn survey(parts: [Polygon], zones: [Zone], layout: Layout) -> Ground {
   }
 
   faces = find_faces(parts)
-  (area, area_doubt) = (total_area(parts), area_rounding(faces))
+  (area, area_doubt) = (total_area(parts), find_area_doubt(faces))
   if area < least_area { fail Problem.no_area }
 
   check_zones(zones)

@@ -6,16 +6,25 @@ import ./problem { Problem }
 import ./stretches { Stretch, stretch_at }
 import ./sweep { Boundary }
 
-// The marks are at the level `zero`, and each whole multiple of `spacing` after it. Levels that are
-// within `blur` of each other can't be told apart. A mark that's within `play` of one of the
-// `corners` goes through it.
-pub data Marks { zero: F64, spacing: F64, blur: F64, corners: List<F64> = [], play: F64 = 0.0 }
+// The marks are at the level `zero`, and each whole multiple of `spacing` after it.
+pub data Marks {
+  zero: F64,
+  spacing: F64,
+  // Levels that are within this of each other can't be told apart.
+  slack: F64,
+  // A mark goes through one of the `corners` if it's within the slack of the fan's start.
+  corners: List<F64> = [],
+  start_slack: F64 = 0.0,
+}
+
+// However much slack there is, the marks allow for no more than a thousandth of a step.
+fn most_slack(spacing: F64) -> F64 { spacing / 1000.0 }
 
 // The step is a distance or, in a fan, an angle in degrees.
 pub fn Marks.new(boundary: Boundary, step: F64) -> Marks {
-  blur = 2.0 * boundary.sweep.level_grain()
+  slack = 2.0 * boundary.sweep.cut_slack()
   if boundary.sweep.motion is :slide {
-    return Marks { zero: boundary.extent().0, spacing: step, blur }
+    return Marks { zero: boundary.extent().0, spacing: step, slack }
   }
 
   // A start that's halfway between the last corner and the first is only as sure as they are, and
@@ -23,8 +32,8 @@ pub fn Marks.new(boundary: Boundary, step: F64) -> Marks {
   first = boundary.spans.min_by(span => span.from.level) else panic("there are spans")
   last = boundary.spans.max_by(span => span.to.level) else panic("there are spans")
   spacing = step / 180.0 * pi
-  play = min((first.from.slack + last.to.slack) / 2.0, spacing / 1000.0)
-  Marks { zero: 0.0, spacing, blur, corners: corner_levels(boundary), play }
+  start_slack = min((first.from.slack + last.to.slack) / 2.0, most_slack(spacing))
+  Marks { zero: 0.0, spacing, slack, corners: corner_levels(boundary), start_slack }
 }
 
 // `levels` has the level before each share, as it would be with no step, and then the end. Returns
@@ -74,7 +83,7 @@ pub fn move_to_marks(
     level = levels[i + 1]
     stays = i == last or stretch_at(stretches, level) is not none
     end = if stays { level } else { marks.nearest(level, earliest[i + 1]) }
-    if not (end > moved[i] and end - moved[i] > marks.blur) { fail Problem.step_too_coarse(i) }
+    if not (end > moved[i] and end - moved[i] > marks.slack) { fail Problem.step_too_coarse(i) }
     moved.push(end)
   }
 
@@ -93,8 +102,8 @@ fn Marks.nearest(self, level: F64, earliest: F64) -> F64 {
   if not (steps < most_marks) { return level }
 
   // In a thin neck, a speck of doubt about value is a long way, and mustn't make everything a tie.
-  doubt = min(max(level - earliest, 0.0) + @blur, @spacing / 1000.0)
+  slack = min(max(level - earliest, 0.0) + @slack, most_slack(@spacing))
   passed = steps.floor()
-  mark = @at(if level <= @at(passed + 0.5) + doubt { passed } else { passed + 1.0 })
-  at_corner(@corners, mark, @play)
+  mark = @at(if level <= @at(passed + 0.5) + slack { passed } else { passed + 1.0 })
+  at_corner(@corners, mark, @start_slack)
 }

@@ -3,7 +3,7 @@ import ./fan { fan_boundary }
 import ./figures { at, box, solid }
 import ./sweep { parallel_boundary }
 
-const evens = Marks { zero: 0.0, spacing: 2.0, blur: 1e-12 }
+const evens = Marks { zero: 0.0, spacing: 2.0, slack: 1e-12 }
 
 fn Marks.of(self, level: F64) -> F64 { @nearest(level, level) }
 
@@ -30,7 +30,7 @@ test "a step that's finer than rounding leaves a level where it is" {
 }
 
 test "a level ends on a mark, no more than half a step away" (along: u32, size: u16, zero: i16) {
-  marks = Marks { zero: F64(zero) / 7.0, spacing: (F64(size) + 1.0) / 300.0, blur: 0.0 }
+  marks = Marks { zero: F64(zero) / 7.0, spacing: (F64(size) + 1.0) / 300.0, slack: 0.0 }
   level = marks.zero + F64(along) / 1e6
   steps = (marks.of(level) - marks.zero) / marks.spacing
   expect steps.is_near(steps.round(), 1e-9)

@@ -86,7 +86,7 @@ pub fn Edge.height_at(self, x: Wide) -> Wide {
 // Returns how far another edge is above this one. It's exactly 0 if they lie along one line.
 pub fn Edge.clearance(self, upper: Edge, x: Wide) -> Wide {
   found = upper.height_at(x).minus(@height_at(x))
-  if found.high.abs() <= max(@doubt(), upper.doubt()) { Wide(0.0) } else { found }
+  if found.high.abs() <= max(@y_grain(), upper.y_grain()) { Wide(0.0) } else { found }
 }
 
 // Returns true if this edge is above another just to the right of `x`, where both of them are.
@@ -97,6 +97,6 @@ pub fn Edge.passes_above(self, other: Edge, x: Wide) -> Bool {
 }
 
 // Returns how far rounding may move one of the edge's heights.
-fn Edge.doubt(self) -> F64 {
+fn Edge.y_grain(self) -> F64 {
   1e-30 * max(@left_height.high.abs(), @right_height.high.abs())
 }

@@ -2,8 +2,9 @@
 
 import ./corners { at_corner }
 import ./gaps { Gap, roads_among }
+import ./rounding { strip_doubt }
 import ./shape { Point, triangle_area }
-import ./sweep { Boundary, Span, Station, Sweep, strip_doubt }
+import ./sweep { Boundary, Span, Station, Sweep }
 import ./wide { Wide }
 import ./worth { Solid, Worth, add_edge }
 
@@ -40,10 +41,10 @@ pub fn worthless_stretches(
   var stretches = find_breaks(worth, valued.sweep).filter_map(((last, next)) => {
     first_gap = gaps.partition_point(gap => gap.middle() < last.level)
     road = widest_road(gaps[first_gap..gaps.partition_point(gap => gap.middle() <= next.level)])
-    blur = last.blur() + next.blur()
-    if road is none and widest_room(rows, last.level, next.level) <= blur { return none }
+    shores = last.width() + next.width()
+    if road is none and widest_room(rows, last.level, next.level) <= shores { return none }
 
-    rest = road?.middle() else at_corner(corners, (last.level + next.level) / 2.0, blur / 2.0)
+    rest = road?.middle() else at_corner(corners, (last.level + next.level) / 2.0, shores / 2.0)
     Stretch { from: last.clear, to: next.clear, rest, value_before: 0.0 }
   })
 
@@ -56,7 +57,7 @@ pub fn worthless_stretches(
 // corner, and one at `sure` is in the ground, whatever rounding and hairlines have done to it.
 data Shore { level: F64, clear: F64, sure: F64 }
 
-fn Shore.blur(self) -> F64 { (@sure - @level).abs() }
+fn Shore.width(self) -> F64 { (@sure - @level).abs() }
 
 fn Shore.merge(self, other: Shore, pick: fn(F64, F64) -> F64) -> Shore {
   Shore {
@@ -131,8 +132,8 @@ fn shore_at(sweep: Sweep, station: Station, inward: F64, play: Point, hairline: 
     :swing => ((point - sweep.origin) / along, along)
   }
 
-  blur = slack + (strip_doubt(direction, hairline) + direction.cross(play).abs()) / scale
-  Shore { level, clear: level + inward * slack, sure: level + inward * blur }
+  width = slack + (strip_doubt(direction, hairline) + direction.cross(play).abs()) / scale
+  Shore { level, clear: level + inward * slack, sure: level + inward * width }
 }
 
 // Returns the widest road, or the earlier if only rounding tells them apart.
@@ -151,7 +152,7 @@ fn widest_road(gaps: [Gap]) -> Gap? {
 // Returns the value before each stretch. The spans before one close up, so it's the sum of their
 // triangles with any apex, provided that the apex is on a fan's start if that splits them.
 fn values_before(worth: Worth, valued: Boundary, stretches: [Stretch]) -> List<F64> {
-  // A near pivot may be on the spans' path, and a far one would blur the triangles.
+  // A near pivot may be on the spans' path, and a far one would width the triangles.
   sweep = valued.sweep
   (pivot, size) = (sweep.origin, worth.high - worth.low)
   is_near = pivot.max(worth.low - size).min(worth.high + size) == pivot

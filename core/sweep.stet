@@ -4,19 +4,17 @@
 // boundary is given in those terms, the table and the carving needn't know how the cut moves.
 
 import math { tau }
-import ./faces { Face }
+import ./faces { Face, bounds }
+import ./rounding { angle_slack, grain_within, strip_doubt }
 import ./shape { Point, triangle_area }
 
 // A cut that slides moves to its left, and its level is a distance. One that swings is a ray that
 // turns counterclockwise about the origin, and its level is an angle from 0 to tau.
 pub type Motion = slide | swing
 
-// At level 0 the cut runs from `origin` in `direction`, whose length is 1. `grain` is how far
-// rounding may have moved a corner in x and in y.
+// At level 0 the cut runs from `origin` in `direction`, whose length is 1. `grain` is that of the
+// polygon's corners, and of any pivot.
 pub data Sweep { motion: Motion, origin: Point, direction: Point, grain: Point }
-
-// How far rounding may have moved an angle.
-const angle_grain = 16.0 * F64.epsilon()
 
 // A point of the boundary. A cut within `slack` of its level can't be told from one through it.
 pub data Station { point: Point, level: F64, along: F64, slack: F64 } where not level.is_nan()
@@ -42,9 +40,9 @@ pub inline fn Boundary.value_before(self, span: Int, level: F64) -> F64 {
 }
 
 // Returns how much value is left in doubt by working in levels, even if the corners are exact.
-pub fn Boundary.drift(self) -> F64 {
+pub fn Boundary.level_doubt(self) -> F64 {
   var sum = 0.0
-  for i, span in @spans { sum += @sweep.drift(span) * (@rates.get(i) else 1.0) }
+  for i, span in @spans { sum += @sweep.level_doubt(span) * (@rates.get(i) else 1.0) }
   sum
 }
 
@@ -98,48 +96,11 @@ pub fn parallel_boundary(faces: [Face], direction: Point) -> Boundary {
   boundary
 }
 
-// Returns the lowest and the highest corner of the box around the faces.
-pub fn bounds(faces: [Face]) -> (Point, Point) {
-  var low = faces[0].walks[0][0], high = low
-  for face in faces {
-    for walk in face.walks {
-      for corner in walk { (low, high) = (low.min(corner), high.max(corner)) }
-    }
-  }
-
-  (low, high)
-}
-
-// Allows for the rounding in coordinates within a box, and in the arithmetic on their differences.
-// The axes are kept apart because they may have different units, as a chart's do.
-pub fn grain_within(low: Point, high: Point) -> Point {
-  (low.abs().max(high.abs()) * 2.0 + (high - low) * 4.0) * F64.epsilon()
-}
-
-// Returns how much the area of a strip along `offset` is left in doubt by rounding.
-pub fn strip_doubt(offset: Point, grain: Point) -> F64 {
-  offset.x.abs() * grain.y + offset.y.abs() * grain.x
-}
-
 pub fn Sweep.doubt_along(self, offset: Point) -> F64 { strip_doubt(offset, @grain) }
 
 // Returns how far rounding may have moved the level of a cut.
-pub fn Sweep.level_grain(self) -> F64 {
-  if @motion is :slide { @doubt_along(@direction) } else { angle_grain }
-}
-
-// Returns how much area is left in doubt by the rounding of the polygon's own coordinates. It
-// doesn't use a Sweep's grain, which grows with the distance to a pivot.
-pub fn area_rounding(faces: [Face]) -> F64 {
-  var travel = Point { x: 0.0, y: 0.0 }
-  for face in faces {
-    for walk in face.walks {
-      for i, from in walk { travel += (walk[(i + 1) % walk.size] - from).abs() }
-    }
-  }
-
-  (low, high) = bounds(faces)
-  strip_doubt(travel, grain_within(low, high))
+pub fn Sweep.cut_slack(self) -> F64 {
+  if @motion is :slide { @doubt_along(@direction) } else { angle_slack }
 }
 
 pub fn Sweep.along(self, point: Point) -> F64 {
@@ -155,23 +116,18 @@ pub fn Sweep.station(self, point: Point) -> Station {
   offset = point - @origin
   along = @along(point)
   if @motion is :slide {
-    return Station {
-      point,
-      level: @direction.cross(offset),
-      along,
-      slack: @doubt_along(@direction),
-    }
+    return Station { point, level: @direction.cross(offset), along, slack: @cut_slack() }
   }
 
   // A corner that's all but on the pivot has no clear angle, but mustn't swing far from its edges.
-  slack = min(@doubt_along(offset / along) / along + angle_grain, 0.01)
+  slack = min(@doubt_along(offset / along) / along + angle_slack, 0.01)
   angle = @direction.cross(offset).atan2(@direction.dot(offset))
   level = if angle.abs() <= slack { 0.0 } else if angle < 0.0 { angle + tau } else { angle }
   Station { point, level, along, slack }
 }
 
 // Returns the most that a point of a fan's cut may be to one side of it, this far from the pivot.
-pub fn Sweep.blur_at(self, along: F64) -> F64 { @grain.x + @grain.y + angle_grain * along }
+pub fn Sweep.sideways_grain(self, along: F64) -> F64 { @grain.x + @grain.y + angle_slack * along }
 
 pub fn Span.low(self) -> F64 { min(@from.level, @to.level) }
 pub fn Span.high(self) -> F64 { max(@from.level, @to.level) }
@@ -197,10 +153,10 @@ pub fn Sweep.area_before(self, span: Span, level: F64) -> F64 {
 
 // Returns how far rounding may put `area_before` off. A level and a distance along the cut are both
 // measured from the origin, so this grows with how far that is, however thin the polygon may be.
-fn Sweep.drift(self, span: Span) -> F64 {
+fn Sweep.level_doubt(self, span: Span) -> F64 {
   Span { from, to } = span
   if @motion is :swing {
-    return angle_grain * max(from.along, to.along) * (to.point - from.point).length()
+    return angle_slack * max(from.along, to.along) * (to.point - from.point).length()
   }
 
   grain = (from.point.max(to.point) - @origin) * 4.0 * F64.epsilon()

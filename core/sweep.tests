@@ -1,4 +1,3 @@
-import math
 import ./faces { find_faces }
 import ./figures { at, box, ring, solid }
 import ./shape { Polygon }
@@ -20,16 +19,4 @@ test "area builds up to the left of the direction" {
 test "a hole takes its area away" {
   frame = Polygon { outline: box(0.0, 0.0, 4.0, 4.0), holes: [box(1.0, 1.0, 3.0, 3.0)] }
   expect parallel_boundary(find_faces([frame]), at(1.0, 0.0)).area_before(1.5) == 5.0
-}
-
-test "the grain allows for the rounding of the farthest corner, on either side of the origin" {
-  (low, high) = each((at(1.0, 1e6), at(1e3, 1e6 + 1.0)), (at(-1e3, -1e6 - 1.0), at(-1.0, -1e6)))
-  grain = grain_within(low, high) / F64.epsilon()
-  expect 2e3 <= grain.x < 1e4 and 2e6 <= grain.y < 1e7
-}
-
-test "the rounding of an area is the bound that README.md gives" {
-  frame = Polygon { outline: box(100.0, -8.0, 110.0, -5.0), holes: [box(101.0, -7.0, 103.0, -6.0)] }
-  expect area_rounding(find_faces([frame])) / F64.epsilon()
-    == 24.0 * (2.0 * 8.0 + 4.0 * 3.0) + 8.0 * (2.0 * 110.0 + 4.0 * 10.0)
 }

@@ -43,7 +43,7 @@ pub fn value_by_area(
   Valuation {
     stretches: road_stretches(gaps),
     ends: sweep.end_levels(corners[0], corners[corners.size - 1]),
-    doubt: doubt + boundary.value.drift(),
+    doubt: doubt + boundary.value.level_doubt(),
     tie: area_doubt,
     table: Table { boundary, levels: corners, total: area },
   }
@@ -62,8 +62,8 @@ pub fn value_by_zones(boundary: Boundary, gaps: [Gap], worth: Worth) -> Valuatio
     stretches,
     worthless: stretches,
     ends: sweep.end_levels(first, last),
-    doubt: worth.doubt(sweep.grain.max(worth.zone_grain)) + valued.value.drift(),
-    tie: worth.rounding(),
+    doubt: worth.doubt(sweep.grain.max(worth.zone_grain)) + valued.value.level_doubt(),
+    tie: worth.own_doubt(),
     table: Table { boundary: valued, levels: rows, total: worth.total },
     corner_table: Table { boundary: valued, levels: corners, total: worth.total },
   }

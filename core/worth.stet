@@ -1,12 +1,13 @@
 // Describes a polygon's value as a moving cut meets it.
 
 import math
-import ./faces { Face }
+import ./faces { Face, bounds }
 import ./fan { add_loose_edge }
 import ./overlay { Patch, find_patches }
 import ./problem { Problem }
+import ./rounding { grain_within, hairline_within, strip_doubt }
 import ./shape { Point, Polygon }
-import ./sweep { Boundary, Span, Sweep, bounds, grain_within, strip_doubt }
+import ./sweep { Boundary, Span, Sweep }
 import ./zones { Zone }
 
 // It has ground at this rate on its left.
@@ -58,7 +59,7 @@ pub fn Worth.doubt(self, grain: Point) -> F64 {
 }
 
 // The same for the rounding of the polygon's own coordinates.
-pub fn Worth.rounding(self) -> F64 { @doubt(grain_within(@low, @high)) }
+pub fn Worth.own_doubt(self) -> F64 { @doubt(grain_within(@low, @high)) }
 
 // Most vertical sides just divide two patches at one rate. They're canceled, or else a cut across a
 // large zone would cross one for each of the polygon's corners.
@@ -92,11 +93,6 @@ fn edges_around(patches: [Patch]) -> List<RatedEdge> {
 
 // Going up past it adds `step` to the count of sides that run upward, less those that run downward.
 data SideEnd { point: Point, rate: F64, step: Int }
-
-// This allows for the rounding of a zone whose corners are a thousand widths from the box.
-fn hairline_within(low: Point, high: Point) -> Point {
-  low.abs().max(high.abs()) * 2e-15 + (high - low) * 1e-12
-}
 
 fn grain_of(zones: [Zone]) -> Point {
   var reach = Point { x: 0.0, y: 0.0 }

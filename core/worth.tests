@@ -1,7 +1,8 @@
 import ./faces { find_faces }
 import ./fan { fan_boundary }
 import ./figures { at, box, ring, solid, square_with, zone }
-import ./sweep { area_rounding, parallel_boundary }
+import ./rounding { find_area_doubt }
+import ./sweep { parallel_boundary }
 
 fn worth_of(polygon: Polygon, zones: [Zone]) -> Worth {
   find_worth([polygon], find_faces([polygon]), zones)
@@ -29,8 +30,8 @@ test "value builds up at the rate of the ground that a cut passes" {
 
 test "at one rate, a value's rounding is the area's times that rate" {
   frame = square_with([ring([1.0, 1.0, 3.0, 1.5, 2.0, 3.0])])
-  expect worth_of(frame, [zone(box(-1.0, -1.0, 5.0, 5.0), 8.0)]).rounding()
-    == 8.0 * area_rounding(find_faces([frame]))
+  expect worth_of(frame, [zone(box(-1.0, -1.0, 5.0, 5.0), 8.0)]).own_doubt()
+    == 8.0 * find_area_doubt(find_faces([frame]))
 }
 
 test "ground that's worthless apart from a hairline has no value" {
