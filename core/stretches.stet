@@ -4,9 +4,10 @@ import ./corners { at_corner }
 import ./gaps { Gap, roads_among }
 import ./rounding { strip_doubt }
 import ./shape { Point, triangle_area }
+import ./solids { Solid }
 import ./sweep { Boundary, Span, Station, Sweep }
 import ./wide { Wide }
-import ./worth { Solid, Worth, add_edge }
+import ./worth { Worth, add_edge }
 
 // A range of levels with no value in it, to within rounding, that's too wide for rounding to have
 // opened. It draws cuts, and one that's in it goes to `rest`.

@@ -7,15 +7,12 @@ import ./overlay { Patch, find_patches }
 import ./problem { Problem }
 import ./rounding { grain_within, hairline_within, strip_doubt }
 import ./shape { Point, Polygon }
+import ./solids { Solid, is_hairline }
 import ./sweep { Boundary, Span, Sweep }
 import ./zones { Zone }
 
 // It has ground at this rate on its left.
 pub data RatedEdge { from: Point, to: Point, rate: F64 }
-
-// A patch of valued ground that's more than a hairline. Where two edges meet at a sharp angle,
-// moving one by a hairline moves their corner a long way. `play` is how far, for each corner.
-pub data Solid { corners: [Point; 4], play: [Point; 4] }
 
 pub data Worth {
   total: F64,
@@ -101,54 +98,6 @@ fn grain_of(zones: [Zone]) -> Point {
   }
 
   reach * 2.0 * F64.epsilon()
-}
-
-fn is_hairline(patch: Patch, hairline: Point) -> Bool {
-  [a, b, c, d] = patch.corners
-  patch.area() <= strip_doubt(c.max(d) - a.min(b), hairline)
-}
-
-fn Solid.new(patch: Patch, hairline: Point) -> Solid {
-  var corners = patch.corners, play = [Point { x: 0.0, y: 0.0 }; 4]
-
-  // A steep edge meets a patch's side in a long, thin tip, which may be the end of a hairline. Any
-  // such tip is moved back along that side. The edge's other end may be in the tip as well.
-  for (tip, along_edge, along_side) in [(0, 1, 3), (1, 0, 2), (2, 3, 1), (3, 2, 0)] {
-    edge = patch.corners[along_edge] - patch.corners[tip]
-    side = corners[along_side].y - corners[tip].y
-    if side == 0.0 or (edge.y > 0.0) != (side > 0.0) { continue }
-
-    length = hairline_height(edge, hairline)
-    trim = min(length, min(edge.y.abs(), side.abs())).copysign(side)
-    if length > 8.0 * hairline.y { corners[tip].y += trim }
-    (play[tip].y, play[along_edge].y) = (2.0 * trim, 2.0 * trim)
-  }
-
-  [a, b, c, d] = patch.corners
-  for (i, tip) in [(0, [a, b, c, d]), (1, [b, a, d, c]), (2, [c, d, a, b]), (3, [d, c, b, a])] {
-    play[i] = closing_play(tip, hairline) else play[i]
-  }
-
-  Solid { corners, play }
-}
-
-// Returns the play of a patch's corner if its floor and ceiling close in there, to a tip or to
-// where a hairline was left out. The corners are in order from that one, by way of its floor or
-// ceiling.
-fn closing_play(corners: [Point; 4], hairline: Point) -> Point? {
-  [a, b, c, d] = corners
-  (near, far) = ((d.y - a.y).abs(), (c.y - b.y).abs())
-  (own, other) = (2.0 * hairline_height(b - a, hairline), 2.0 * hairline_height(c - d, hairline))
-  if near >= far or near > own + other { return none }
-
-  // Moving either edge slides the tip along the other, but not beyond the patch's own length.
-  parts = max(far - near, near + own + other)
-  (b - a) * ((near + other) / parts) + (c - d) * (own / parts)
-}
-
-// Returns how thick a hairline along an edge is, measured straight up.
-fn hairline_height(edge: Point, hairline: Point) -> F64 {
-  strip_doubt(edge, hairline) / edge.x.abs()
 }
 
 pub fn lay_out_edges(edges: [RatedEdge], sweep: Sweep) -> Boundary {
