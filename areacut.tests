@@ -1,10 +1,8 @@
 import ./core/figures { box, letter_u, ring, solid, square_with }
+import ./tests/readings { angles, areas, piece_areas, piece_counts, places, start_angle }
 
 const upward: Layout = :parallel(Point { x: 1.0, y: 0.0 })
 const rightward: Layout = :parallel(Point { x: 0.0, y: -1.0 })
-
-fn Division.areas(self) -> List<F64> { @shares.map(share => share.area()) }
-fn Division.piece_counts(self) -> List<Int> { @shares.map(share => share.pieces.size) }
 
 // Starts the outline at its lowest leftmost corner.
 fn normalized(piece: Polygon) -> Polygon {
@@ -33,15 +31,15 @@ test "shares come in the order given, each to the left of the last" {
 
 test "a share of nothing has a result with no pieces" {
   division = divide([square_with([])], [0.0, 1.0, 0.0, 0.0, 3.0, 0.0], upward)
-  expect division.areas() == [0.0, 4.0, 0.0, 0.0, 12.0, 0.0]
-  expect division.piece_counts() == [0, 1, 0, 0, 1, 0]
+  expect areas(division) == [0.0, 4.0, 0.0, 0.0, 12.0, 0.0]
+  expect piece_counts(division) == [0, 1, 0, 0, 1, 0]
   expect division.cuts.map(cut => cut.origin.y) == [0.0, 1.0, 1.0, 1.0, 4.0]
   expect division.shares.all(share => not share.is_disconnected())
 }
 
 test "one share is the whole polygon" {
   division = divide([square_with([box(1.0, 1.0, 2.0, 2.0)])], [0.3], upward)
-  expect division.areas() == [15.0] and division.cuts == []
+  expect areas(division) == [15.0] and division.cuts == []
 }
 
 // The lake's corner at (2, 5) is halfway up it, and is also the tip of the inlet.
@@ -53,7 +51,7 @@ test "a lake that hooks around an inlet and touches it is kept" {
   }
 
   division = divide([plot], [1.0], upward, tolerance: each(0.5, 1e-9))
-  expect division.areas() == [plot.area()]
+  expect areas(division) == [plot.area()]
   expect division.shares[0].pieces.map(piece => piece.holes.size) == [1]
 }
 
@@ -90,12 +88,12 @@ test "a cut goes down the middle of a road, though the shares are rounded" {
   plots = [solid(box(0.0, 0.0, 0.3, 1.0)), solid(box(1.7, 0.0, 2.4, 1.0))]
   division = divide(plots, [0.1 + 0.2, 0.7], rightward)
   expect division.cuts[0].origin.x == 1.0 and division.cuts[0].segments == []
-  expect division.piece_counts() == [1, 1]
+  expect piece_counts(division) == [1, 1]
 }
 
 test "a looser tolerance lets a cut move into a gap" {
   plots = [solid(box(0.0, 0.0, 1.0, 1.0)), solid(box(3.0, 0.0, 4.0, 1.0))]
-  expect divide(plots, [0.501, 0.499], rightward).piece_counts() == [2, 1]
+  expect piece_counts(divide(plots, [0.501, 0.499], rightward)) == [2, 1]
   expect divide(plots, [0.501, 0.499], rightward, tolerance: 0.01).cuts[0].origin.x == 2.0
 }
 
@@ -147,50 +145,45 @@ fn divide_hectares(count: Int, shares: [F64]) -> Division {
   divide(hectares(count), shares, rightward, tolerance: 0.01)
 }
 
-fn Division.places(self) -> List<F64> { @cuts.map(cut => cut.origin.x.round_to(9)) }
-
-fn Division.piece_areas(self) -> List<List<F64>> {
-  @shares.map(share => share.pieces.map(piece => piece.area().round_to(6)))
-}
-
 test "a cut goes down the road if that meets the tolerance, and leaves no sliver across it" {
   first = each(50.5, 50.9, 49.1)
   division = divide_hectares(2, [first, 100.0 - first])
-  expect division.places() == [105.0] and division.cuts[0].segments == []
-  expect division.piece_areas() == [[10_000.0], [10_000.0]]
+  expect places(division, digits: 9) == [105.0] and division.cuts[0].segments == []
+  expect piece_areas(division, digits: 6) == [[10_000.0], [10_000.0]]
 }
 
 test "a ray goes down the road if that meets the tolerance" {
   division = divide(hectares(2), [50.5, 49.5], :fan(point(105.0, -50.0)), tolerance: 0.01)
-  expect division.angles() == [90.0]
+  expect angles(division, digits: 9) == [90.0]
   expect division.shares.map(share => share.pieces.map(piece => normalized(piece)))
     == [[hectares(2)[1]], [hectares(2)[0]]]
 }
 
 test "cuts with a share of nothing between them move as one" {
   division = divide_hectares(2, [50.5, 0.0, 49.5])
-  expect division.places() == [105.0, 105.0] and division.piece_counts() == [1, 0, 1]
+  expect places(division, digits: 9) == [105.0, 105.0] and piece_counts(division) == [1, 0, 1]
 }
 
 test "a cut stays exact if the road is beyond the tolerance, and may if it's at the limit" {
   division = divide_hectares(2, [51.1, 48.9])
-  expect division.places() == [112.2] and division.piece_areas()[0] == [10_000.0, 220.0]
-  expect [105.0, 112.0].has(divide_hectares(2, [51.0, 49.0]).places()[0])
+  expect places(division, digits: 9) == [112.2]
+    and piece_areas(division, digits: 6)[0] == [10_000.0, 220.0]
+  expect [105.0, 112.0].has(places(divide_hectares(2, [51.0, 49.0]), digits: 9)[0])
 }
 
 test "cuts stay exact beside a share that's too small for the move, however small it is" {
-  expect divide_hectares(2, [50.5, 1.0, 48.5]).places() == [111.0, 113.0]
-  expect divide_hectares(2, [50.5, each(1e-20, 5e-324), 49.5]).places() == [111.0, 111.0]
+  expect places(divide_hectares(2, [50.5, 1.0, 48.5]), digits: 9) == [111.0, 113.0]
+  expect places(divide_hectares(2, [50.5, each(1e-20, 5e-324), 49.5]), digits: 9) == [111.0, 111.0]
 }
 
 test "both of a share's cuts move only if it's then within the tolerance" {
   both = divide_hectares(3, [102.0, 100.0, 98.0])
-  expect both.places() == [105.0, 215.0]
-  expect both.piece_areas() == [[10_000.0], [10_000.0], [10_000.0]]
+  expect places(both, digits: 9) == [105.0, 215.0]
+  expect piece_areas(both, digits: 6) == [[10_000.0], [10_000.0], [10_000.0]]
 
   first = divide_hectares(3, [102.0, 96.0, 102.0])
-  expect first.places() == [105.0, 208.0]
-  expect first.piece_areas() == [[10_000.0], [9800.0], [10_000.0, 200.0]]
+  expect places(first, digits: 9) == [105.0, 208.0]
+  expect piece_areas(first, digits: 6) == [[10_000.0], [9800.0], [10_000.0, 200.0]]
   expect first.shares.map(share => share.is_disconnected()) == [false, false, true]
 }
 
@@ -198,14 +191,14 @@ test "a move at the very limit doesn't keep other cuts out of their roads" {
   // The second cut would use all of the tolerance, and the last nine tenths of it.
   first = 20.0 + F64(each(0..40)) / 7.0
   shares = [first, 104.0 - first, 30.0, 69.6, 196.4]
-  places = divide_hectares(4, shares).places()
-  expect [105.0, 114.0].has(places[1]) and places[3] == 215.0
+  found = places(divide_hectares(4, shares), digits: 9)
+  expect [105.0, 114.0].has(found[1]) and found[3] == 215.0
 }
 
 test "a ray moves into a gap though the fan's start splits a plot" {
   layout = Layout.fan_from(point(160.0, each(-1e3, -1e9)), point(0.0, 1.0))
   division = divide(hectares(2), [25.9, 74.1], layout, tolerance: 0.01)
-  expect division.cuts[0].segments == [] and division.piece_counts() == [1, 2]
+  expect division.cuts[0].segments == [] and piece_counts(division) == [1, 2]
 }
 
 // On this map, a corner's rounding is worth more than a third of the tolerance. A speck of a share
@@ -215,7 +208,7 @@ test "a cut that rounding puts on a gap's edge goes in the middle" {
   var shares = halves_off_by(each(-0.6e-9, 0.6e-9))
   if each(false, true) { shares.insert(1, 1e-30) }
   division = divide(plots, shares, rightward)
-  expect division.areas() == shares.map(share => (2.0 * share).round())
+  expect areas(division) == shares.map(share => (2.0 * share).round())
   expect division.cuts.all(cut => cut.origin.x == 5e6 + 2.0)
 }
 
@@ -229,7 +222,7 @@ test "a cut that rounding puts on the edges of two gaps goes in the later" {
 
 test "a speck at either end isn't lost" {
   plots = [box(0.0, 0.0, 1.0, 1e-30), box(2.0, 0.0, 3.0, 1.0), box(4.0, 0.0, 5.0, 1e-30)]
-  expect divide(plots.map(plot => solid(plot)), [1.0, 1.0], rightward).piece_counts() == [2, 2]
+  expect piece_counts(divide(plots.map(plot => solid(plot)), [1.0, 1.0], rightward)) == [2, 2]
 }
 
 test "a cut that's near a corner on a distant map is still exact, whatever the tolerance" {
@@ -250,13 +243,13 @@ test "a horizontal or vertical cut's corners are exactly on it" {
 
 test "a chart's axes may have very different units" {
   day = solid(ring([1.7e12, 0.0, 1.7e12 + 8.64e7, 0.0, 1.7e12 + 8.64e7, 1e-3, 1.7e12, 2e-3]))
-  expect divide([day], [1.0, 2.0, 3.0], each(upward, rightward)).piece_counts() == [1, 1, 1]
+  expect piece_counts(divide([day], [1.0, 2.0, 3.0], each(upward, rightward))) == [1, 1, 1]
 }
 
 test "a tolerance that the coordinates can't meet is refused" {
   coarse = [solid(box(0.0, 1e15, 1.0, 1e15 + 10.0))]
   expect divide(coarse, [1.0, 2.0], upward) fails :out_of_precision
-  expect divide(coarse, [1.0, 2.0], upward, tolerance: 0.01).areas() == [3.375, 6.625]
+  expect areas(divide(coarse, [1.0, 2.0], upward, tolerance: 0.01)) == [3.375, 6.625]
 }
 
 // From so far away, every corner is within rounding of a cut, and no piece is left. Each share is
@@ -275,21 +268,21 @@ test "a pond isn't given out as land, however far away the pivot is" {
     return
   }
 
-  expect math.sum(division.areas()).is_near(99.9, 1e-9)
+  expect math.sum(areas(division)).is_near(99.9, 1e-9)
 }
 
 // From so far away, both banks are the same distance along the cut.
 test "a far pivot's division across a narrow ditch is returned, since it loses nothing" {
   plot = Polygon { outline: box(0.0, 0.0, 10.0, 10.0), holes: [box(4.0, 1.0, 4.001, 9.0)] }
   layout = Layout.fan(point(each(-1e14, 1e14), 5.0))
-  areas = divide([plot], [1.0, 1.0], layout, tolerance: 0.01).areas()
-  expect math.sum(areas).is_near(plot.area(), 1e-13)
+  division = divide([plot], [1.0, 1.0], layout, tolerance: 0.01)
+  expect math.sum(areas(division)).is_near(plot.area(), 1e-13)
 }
 
 test "a plot a meter wide in longitude and latitude isn't refused for its own rounding" {
   plot = solid(box(174.7, -41.3, 174.70001, -41.29999))
   division = divide([plot], [1.0, 2.0], :parallel(point(3.0, 1.0)), tolerance: 1e-6)
-  expect division.piece_counts() == [1, 1]
+  expect piece_counts(division) == [1, 1]
 }
 
 test "bad arguments are refused" {
@@ -314,7 +307,7 @@ test "bad arguments are refused" {
 test "the largest polygon is divided, and one that's any larger is refused" {
   layout = each(upward, :fan(point(-1e100, 1e100)))
   widest = solid(box(-1e100, -1e100, 1e100, 1e100))
-  expect divide([widest], [1.0, 2.0], layout).piece_counts() == [1, 1]
+  expect piece_counts(divide([widest], [1.0, 2.0], layout)) == [1, 1]
 
   beyond = each(-1.0, 1.0) * F64(1e100).nextafter(F64.infinity())
   for plot in [box(0.0, 0.0, beyond, 1e100), box(0.0, 0.0, 1e100, beyond)] {
@@ -323,31 +316,24 @@ test "the largest polygon is divided, and one that's any larger is refused" {
 }
 
 test "the smallest polygon is divided, and one that's any smaller is refused" {
-  expect divide([solid(box(0.0, 0.0, 1.0, 1e-200))], [1.0, 2.0], upward).piece_counts() == [1, 1]
+  expect piece_counts(divide([solid(box(0.0, 0.0, 1.0, 1e-200))], [1.0, 2.0], upward)) == [1, 1]
   expect divide([solid(box(0.0, 0.0, 1.0, 0.99e-200))], [1.0, 2.0], upward) fails :no_area
 }
-
-// Returns a cut's direction in degrees from the x axis, to nine places.
-fn Cut.degrees(self) -> F64 {
-  @direction.y.atan2(@direction.x).to_degrees().round_to(9).floor_mod(360.0)
-}
-
-fn Division.angles(self) -> List<F64> { @cuts.map(cut => cut.degrees()) }
 
 test "a fan from the middle of a square cuts it like a pie" {
   center = point(2.0, 2.0)
   division = divide([square_with([])], [1.0, 2.0, 5.0], :fan(center))
-  expect division.angles() == [45.0, 135.0] and division.piece_counts() == [1, 1, 1]
+  expect angles(division, digits: 9) == [45.0, 135.0] and piece_counts(division) == [1, 1, 1]
   expect normalized(division.shares[0].pieces[0]) == solid(ring([2.0, 2.0, 4.0, 2.0, 4.0, 4.0]))
   expect division.start?.segments == [Segment { from: center, to: point(4.0, 2.0) }]
 
   from_top = divide([square_with([])], [1.0, 3.0], :fan_from(center, point(0.0, 5.0)))
-  expect from_top.angles() == [180.0] and from_top.start?.direction == point(0.0, 1.0)
+  expect angles(from_top, digits: 9) == [180.0] and from_top.start?.direction == point(0.0, 1.0)
 }
 
 test "a fan from outside sweeps from one side of the polygon to the other" {
   division = divide([square_with([])], [1.0, 1.0], :fan(point(each(-3.0, -1e4, 0.0), 2.0)))
-  expect division.angles() == [0.0] and division.piece_counts() == [1, 1]
+  expect angles(division, digits: 9) == [0.0] and piece_counts(division) == [1, 1]
   expect division.shares[0].pieces[0].outline.all(corner => corner.y < 2.000001)
   expect division.start?.segments == []
 }
@@ -356,14 +342,14 @@ test "every share of a fan from a well on the boundary reaches the well" {
   plot = solid(ring([0.1, 0.1, 0.7, 0.3, 0.2, 0.9]))
   well = plot.outline[0].mix(plot.outline[1], F64(each(0..=10)) / 10.0)
   division = divide([plot], [1.0, 1.0, 1.0], :fan(well))
-  expect division.piece_counts() == [1, 1, 1]
+  expect piece_counts(division) == [1, 1, 1]
   expect division.shares.all(share => share.pieces[0].outline.has(division.cuts[0].origin))
 }
 
 test "a ray that could lie anywhere in an empty angle goes in the middle" {
   plots = [solid(box(1.0, 0.0, 2.0, 1.0)), solid(box(-1.0, 1.0, 0.0, 2.0))]
   division = divide(plots, [1.0, 1.0], :fan(point(0.0, 0.0)))
-  expect division.angles() == [67.5] and division.start?.degrees() == 247.5
+  expect angles(division, digits: 9) == [67.5] and start_angle(division, digits: 9) == 247.5
 }
 
 test "a ray that rounding puts on an empty angle's edge goes in the middle" {
@@ -372,8 +358,8 @@ test "a ray that rounding puts on an empty angle's edge goes in the middle" {
   var shares = halves_off_by(side * 4e-10)
   if each(false, true) { shares.insert(1, 1e-30) }
   division = divide(plots.map(plot => solid(plot)), shares, :fan(point(5e6, 0.0)))
-  expect division.areas() == shares.map(share => (2.0 * share).round())
-  expect division.angles().all(angle => angle == 90.0 - side * 22.5)
+  expect areas(division) == shares.map(share => (2.0 * share).round())
+  expect angles(division, digits: 9).all(angle => angle == 90.0 - side * 22.5)
 }
 
 test "a fan starts in the widest of several empty angles, wherever the x axis is" {
@@ -385,8 +371,8 @@ test "a fan starts in the widest of several empty angles, wherever the x axis is
 
   shares = [plots[2].area(), plots[0].area(), plots[1].area()]
   division = divide(plots, shares, :fan(point(0.0, 0.0)))
-  expect division.start?.degrees() == (turn + 160.0).floor_mod(360.0)
-  expect division.angles() == [330.0, 50.0].map(angle => (turn + angle).floor_mod(360.0))
+  expect start_angle(division, digits: 9) == (turn + 160.0).floor_mod(360.0)
+  expect angles(division, digits: 9) == [330.0, 50.0].map(angle => (turn + angle).floor_mod(360.0))
 }
 
 fn heading(degrees: F64) -> Point {
@@ -395,13 +381,13 @@ fn heading(degrees: F64) -> Point {
 
 test "a half dial's needle rests in the empty half when the dial is full" {
   dial = Layout.fan_from(point(2.0, 0.0), point(1.0, 0.0))
-  expect divide([square_with([])], [0.0, 1.0, 0.0], dial).angles() == [0.0, 270.0]
+  expect angles(divide([square_with([])], [0.0, 1.0, 0.0], dial), digits: 9) == [0.0, 270.0]
 }
 
 test "a start that's in a gap stays where it was put" {
   layout = Layout.fan_from(point(2.0, 0.0), point(-1.0, -1.0))
   division = divide([square_with([])], [0.0, 1.0, 0.0], layout)
-  expect division.start?.degrees() == 225.0 and division.angles() == [270.0, 225.0]
+  expect start_angle(division, digits: 9) == 225.0 and angles(division, digits: 9) == [270.0, 225.0]
 }
 
 test "a fan's start has all of its segments, and so has a cut that comes back to it" {
@@ -416,13 +402,13 @@ test "a share that goes all the way around isn't slit at the start" {
   frame = square_with([box(1.0, 1.0, 3.0, 3.0)])
   pivot = each(point(2.0, 2.0), point(0.5, 2.0))
   division = divide([frame], [0.0, 1.0, 0.0], :fan_from(pivot, point(1.0, 0.0)))
-  expect division.piece_counts() == [0, 1, 0] and division.areas() == [0.0, 12.0, 0.0]
+  expect piece_counts(division) == [0, 1, 0] and areas(division) == [0.0, 12.0, 0.0]
   expect division.shares[1].pieces[0].holes.size == 1
 }
 
 test "pieces that meet only at the pivot are disconnected" {
   layout = Layout.fan_from(point(2.0, 0.0), point(0.0, 1.0))
-  expect divide([square_with([])], [3.0, 1.0], layout).piece_counts() == [2, 1]
+  expect piece_counts(divide([square_with([])], [3.0, 1.0], layout)) == [2, 1]
 }
 
 test "a bad pivot or start is refused" {

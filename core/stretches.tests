@@ -19,11 +19,10 @@ fn rests(parts: [Polygon], zones: [Zone], pivot: Point? = none) -> List<(F64, F6
   valuation = value_by_zones(boundary, find_gaps(boundary), find_worth(parts, faces, zones))
   valuation.stretches.map(stretch => {
     rest = if pivot is none { stretch.rest } else { stretch.rest.to_degrees() }
-    (rounded(rest), rounded(stretch.value_before))
+    (rest.round_to(9), stretch.value_before.round_to(9))
   })
 }
 
-fn rounded(x: F64) -> F64 { (x * 1e9).round() / 1e9 }
 fn plot(bottom: F64, top: F64) -> Polygon { solid(box(0.0, bottom, 1.0, top)) }
 fn easement(bottom: F64, top: F64) -> Zone { zone(box(0.0, bottom, 1.0, top), 0.0) }
 

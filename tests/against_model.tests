@@ -8,6 +8,7 @@ import ../core/shape { Ring }
 import ./cover { distance_to_edge }
 import ./model { area, count_pieces, strips, wedges, winding }
 import ./mosaic { edges, map_rings, outline_tiles, random_tiles, straightened, tiles_between_roads }
+import ./readings { all_pieces }
 
 // Moves the grid to where its coordinates are rounded, so that corners only nearly line up.
 data Placement { spin: Point, shift: Point }
@@ -348,7 +349,7 @@ fn check_pieces(pieces: [Polygon], cells: [Ring]) {
 // the polygon's boundary.
 fn check_seams(division: Division, parts: [Polygon]) {
   given = parts.flat_map(part => rings(part)).flat_map(ring => edges(ring))
-  pieces = division.shares.flat_map(share => share.pieces)
+  pieces = all_pieces(division)
   made = pieces.flat_map(piece => rings(piece)).flat_map(ring => edges(ring))
   expect given.all(((corner, _)) => made.any(edge => edge.0 == corner))
   for (from, to) in made {

@@ -2,6 +2,7 @@
 
 import ../areacut { Division, Layout, Point, Polygon, Zone, divide, point }
 import ../core/figures { box, ring, solid }
+import ./readings { angles, angles_from_start, areas, piece_counts, places, values }
 
 const rightward: Layout = :parallel(Point { x: 0.0, y: -1.0 })
 
@@ -17,15 +18,6 @@ fn divide_square(shares: [F64], step: F64, start: Point = point(1.0, 0.0)) -> Di
   divide([square], shares, :fan_from(point(0.0, 0.0), start), 0.01, step: step)
 }
 
-fn Division.places(self) -> List<F64> { @cuts.map(cut => cut.origin.x.round_to(9)) }
-fn Division.values(self) -> List<F64> { @shares.map(share => share.value().round_to(9)) }
-fn Division.areas(self) -> List<F64> { @shares.map(share => share.area().round_to(9)) }
-fn Division.piece_counts(self) -> List<Int> { @shares.map(share => share.pieces.size) }
-
-fn Division.angles(self) -> List<F64> {
-  @cuts.map(cut => cut.direction.y.atan2(cut.direction.x).to_degrees().round_to(9).floor_mod(360.0))
-}
-
 test "seven strips are fenced at whole meters, and keep their targets" {
   division = divide_field([1.0; 7], 1.0)
   expect division.cuts.map(cut => cut.origin.x) == [43.0, 86.0, 129.0, 171.0, 214.0, 257.0]
@@ -35,20 +27,20 @@ test "seven strips are fenced at whole meters, and keep their targets" {
       and fence.to == point(cut.origin.x, 0.0)
   }
 
-  expect division.areas() == [4300.0, 4300.0, 4300.0, 4200.0, 4300.0, 4300.0, 4300.0]
+  expect areas(division, digits: 9) == [4300.0, 4300.0, 4300.0, 4200.0, 4300.0, 4300.0, 4300.0]
   expect division.shares.all(share => share.target.is_near(30_000.0 / 7.0, 1e-11))
 }
 
 test "marks are counted from the first corner that a moving cut meets" {
   (y, place) = each((-5.0, 84.25), (1.0, 216.25))
   division = divide([plot(0.25, 300.25)], [2.0, 5.0], :parallel(point(0.0, y)), 0.01, step: 7.0)
-  expect division.places() == [place] and division.areas() == [8400.0, 21_600.0]
+  expect places(division, digits: 9) == [place] and areas(division, digits: 9) == [8400.0, 21_600.0]
 }
 
 test "a cut goes to the earlier of two marks, and stays on one" {
-  expect divide_field([101.0, 199.0], 2.0).places() == [100.0]
-  expect divide_field([101.0 + 1e-10, 199.0], 2.0).places() == [102.0]
-  expect divide_field([1.0, 2.0], 2.0, tolerance: each(0.01, 1e-9)).places() == [100.0]
+  expect places(divide_field([101.0, 199.0], 2.0), digits: 9) == [100.0]
+  expect places(divide_field([101.0 + 1e-10, 199.0], 2.0), digits: 9) == [102.0]
+  expect places(divide_field([1.0, 2.0], 2.0, tolerance: each(0.01, 1e-9)), digits: 9) == [100.0]
 }
 
 test "a step is at right angles to slanted cuts" {
@@ -60,26 +52,28 @@ test "a step is at right angles to slanted cuts" {
     and (fence.from - point(0.0, 15.0)).length() < 1e-13
     and (fence.to - point(20.0, 0.0)).length() < 1e-13
 
-  expect division.areas() == [150.0, 450.0]
+  expect areas(division, digits: 9) == [150.0, 450.0]
 }
 
 test "values follow a cut to its mark" {
   division = divide_field([1.0, 6.0], 1.0, zones: [strip(0.0, 100.0, 4.0)])
-  expect division.places() == [21.0]
-  expect division.values() == [8400.0, 51_600.0] and division.areas() == [2100.0, 27_900.0]
+  expect places(division, digits: 9) == [21.0]
+  expect values(division, digits: 9) == [8400.0, 51_600.0]
+    and areas(division, digits: 9) == [2100.0, 27_900.0]
 }
 
 test "marks are counted from the first corner, even if the ground there is worthless" {
-  expect divide_field([1.0, 1.0], 4.0, zones: [strip(0.0, 101.0, 0.0)]).places() == [200.0]
+  expect places(divide_field([1.0, 1.0], 4.0, zones: [strip(0.0, 101.0, 0.0)]), digits: 9)
+    == [200.0]
 }
 
 test "a fan's step is in degrees from its start, which doesn't move" {
   square = solid(box(-10.0, -10.0, 10.0, 10.0))
   pie = divide([square], [12.0, 88.0], :fan(point(0.0, 0.0)), 0.01, step: 5.0)
-  expect pie.angles() == [45.0] and pie.areas() == [50.0, 350.0]
+  expect angles(pie, digits: 9) == [45.0] and areas(pie, digits: 9) == [50.0, 350.0]
 
   turned = divide_square([252.0, 748.0], 30.0, point(1.0, 1.0))
-  expect turned.angles() == [135.0] and turned.areas() == [100.0, 300.0]
+  expect angles(turned, digits: 9) == [135.0] and areas(turned, digits: 9) == [100.0, 300.0]
   expect turned.start
     == divide([square], [1.0, 3.0], :fan_from(point(0.0, 0.0), point(1.0, 1.0))).start
 }
@@ -87,20 +81,22 @@ test "a fan's step is in degrees from its start, which doesn't move" {
 test "a fan's marks don't begin again at the end of its turn" {
   square = [solid(box(-10.0, -10.0, 10.0, 10.0))]
   pie = Layout.fan(point(0.0, 0.0))
-  expect divide(square, [199.0, 1.0], pie, 0.1, step: 50.0).angles() == [350.0]
+  expect angles(divide(square, [199.0, 1.0], pie, 0.1, step: 50.0), digits: 9) == [350.0]
   expect divide(square, [199.0, 1.0], pie, 1.0, step: each(100.0, 10.0)) fails :step_too_coarse(1)
 }
 
 test "cuts with only shares of 0 before or after them stay" {
   division = divide_field([0.0, 2.0, 0.0, 5.0, 0.0], 7.0)
-  expect division.places() == [0.0, 84.0, 84.0, 300.0]
-  expect division.piece_counts() == [0, 1, 0, 1, 0]
-  expect division.areas() == [0.0, 8400.0, 0.0, 21_600.0, 0.0]
+  expect places(division, digits: 9) == [0.0, 84.0, 84.0, 300.0]
+  expect piece_counts(division) == [0, 1, 0, 1, 0]
+  expect areas(division, digits: 9) == [0.0, 8400.0, 0.0, 21_600.0, 0.0]
 
   // The start is in a gap, whose middle is 45 degrees on.
   dial = Layout.fan_from(point(150.0, 0.0), point(-1.0, -1.0))
-  expect divide([plot(0.0, 300.0)], [0.0, 1.0, 0.0], dial, step: each(7.0, 1e300)).angles()
-    == [270.0, 225.0]
+  expect angles(
+    divide([plot(0.0, 300.0)], [0.0, 1.0, 0.0], dial, step: each(7.0, 1e300)),
+    digits: 9,
+  ) == [270.0, 225.0]
 }
 
 test "a step has to be finite and above 0" {
@@ -112,7 +108,7 @@ test "a step has to be finite and above 0" {
 test "a step may be as fine as any float" {
   step = each(1e-18, 1e-300, 5e-324)
   expect divide_field([1.0; 7], step, 1e-9) == divide([plot(0.0, 300.0)], [1.0; 7], rightward)
-  expect divide_square([1.0, 7.0], step).angles() == [45.0]
+  expect angles(divide_square([1.0, 7.0], step), digits: 9) == [45.0]
 }
 
 test "a step that would take all of a share's ground is too coarse, whatever the tolerance" {
@@ -146,17 +142,17 @@ test "the tolerance for a step is of value, and not of area" {
 test "a cut stays in the middle of a road or an easement, and the others go to marks" {
   shares = [each(100.0, 101.0), 50.0, 139.0]
   road = divide([plot(0.0, 100.0), plot(110.0, 300.0)], shares, rightward, 0.01, step: 4.0)
-  expect road.places() == [105.0, 160.0] and road.cuts[0].segments == []
+  expect places(road, digits: 9) == [105.0, 160.0] and road.cuts[0].segments == []
 
   easement = divide_field(shares, 4.0, zones: [strip(100.0, 110.0, 0.0)])
-  expect easement.places() == [105.0, 160.0]
+  expect places(easement, digits: 9) == [105.0, 160.0]
 }
 
 test "a cut stops on a mark in a gap that won't do" {
   // The road is a move of 1 away, which is more than a third of the small share.
   plots = [plot(0.0, 100.0), plot(102.0, 202.0)]
   division = divide(plots, [99.0, 2.5, 98.5], rightward, 0.01, step: 4.0)
-  expect division.places() == [100.0, 104.0] and division.piece_counts() == [1, 1, 1]
+  expect places(division, digits: 9) == [100.0, 104.0] and piece_counts(division) == [1, 1, 1]
 }
 
 fn complaint(shares: [F64], step: F64) -> Text {
@@ -173,28 +169,27 @@ test "a problem blames the step" {
 
 test "a step may leave a share only worthless ground" {
   division = divide_field([100.0, 2.0, 138.0], 5.0, zones: [strip(100.0, 160.0, 0.0)])
-  expect division.places() == [130.0, 160.0]
-  expect division.values() == [10_000.0, 0.0, 14_000.0]
-  expect division.areas() == [13_000.0, 3000.0, 14_000.0]
+  expect places(division, digits: 9) == [130.0, 160.0]
+  expect values(division, digits: 9) == [10_000.0, 0.0, 14_000.0]
+  expect areas(division, digits: 9) == [13_000.0, 3000.0, 14_000.0]
 }
 
 // At 0.02 the first cut moves into the road, which leaves too little for the second cut's mark.
 test "a looser tolerance can make a step fail" {
   (plots, shares) = ([plot(0.0, 100.0), plot(110.0, 210.0)], [96.1, 48.1, 55.8])
-  expect divide(plots, shares, rightward, 0.01, step: 1.0).places() == [96.0, 154.0]
+  expect places(divide(plots, shares, rightward, 0.01, step: 1.0), digits: 9) == [96.0, 154.0]
   expect divide(plots, shares, rightward, 0.02, step: 1.0) fails :step_beyond_tolerance(1)
-  expect divide(plots, shares, rightward, 0.03, step: 1.0).places() == [105.0, 154.0]
+  expect places(divide(plots, shares, rightward, 0.03, step: 1.0), digits: 9) == [105.0, 154.0]
 }
 
 test "with no start given, a fan's marks are counted from the middle of the empty angle" {
   (triangle, pivot) = (solid(ring([0.0, 0.0, 40.0, 0.0, 0.0, 30.0])), point(40.0, 0.0))
   fan = divide([triangle], [1.0, 1.0], :fan(pivot), 0.05, step: 1.0)
-  (start, cut) = (fan.start?.direction else panic("a fan has a start"), fan.cuts[0])
-  expect start.cross(cut.direction).atan2(start.dot(cut.direction)).to_degrees().round_to(2)
-    == 178.0
+  cut = fan.cuts[0]
+  expect angles_from_start(fan, digits: 2) == [178.0]
   expect cut.segments is [fence]
     and fence.from == pivot
     and (fence.to.x, fence.to.y.round_to(2)) == (0.0, 14.9)
 
-  expect fan.areas().map(area => area.round_to(2)) == [301.93, 298.07]
+  expect areas(fan, digits: 2) == [301.93, 298.07]
 }

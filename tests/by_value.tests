@@ -2,6 +2,7 @@
 
 import ../areacut { Division, Layout, Point, Polygon, Zone, divide, point }
 import ../core/figures { box, ring, solid, zone }
+import ./readings { areas, piece_counts, places, targets, values }
 
 const rightward: Layout = :parallel(Point { x: 0.0, y: -1.0 })
 
@@ -12,42 +13,40 @@ fn divide_field(zones: [Zone], shares: [F64], tolerance: F64 = 1e-9) -> Division
   divide([plot(0.0, 300.0)], shares, rightward, tolerance, zones)
 }
 
-fn rounded(x: F64) -> F64 { (x * 1e9).round() / 1e9 }
-fn Division.places(self) -> List<F64> { @cuts.map(cut => rounded(cut.origin.x)) }
-fn Division.targets(self) -> List<F64> { @shares.map(share => rounded(share.target)) }
-fn Division.values(self) -> List<F64> { @shares.map(share => rounded(share.value())) }
-fn Division.areas(self) -> List<F64> { @shares.map(share => rounded(share.area())) }
-fn Division.piece_counts(self) -> List<Int> { @shares.map(share => share.pieces.size) }
-
 fn Division.points_along(self, x: F64, y: F64) -> Bool {
   (@cuts[0].direction - point(x, y).normalize_or_zero()).length() < 1e-14
 }
 
 test "richer ground makes a smaller share, and a zone doesn't split it" {
   division = divide_field([zone(box(-50.0, -50.0, 100.0, 150.0), 4.0)], [1.0, 1.0])
-  expect division.places() == [75.0]
-  expect division.targets() == [30_000.0, 30_000.0] and division.values() == division.targets()
-  expect division.areas() == [7500.0, 22_500.0] and division.piece_counts() == [1, 1]
+  expect places(division, digits: 9) == [75.0]
+  expect targets(division, digits: 9) == [30_000.0, 30_000.0]
+    and values(division, digits: 9) == targets(division, digits: 9)
+  expect areas(division, digits: 9) == [7500.0, 22_500.0] and piece_counts(division) == [1, 1]
 }
 
 test "with no zones, or only one that misses the polygon, value is area" {
   zones = [strip(300.0, 400.0, 1e100)]
   division = divide_field(zones[..each(0, 1)], [1.0, 1.0])
-  expect division.places() == [150.0] and division.values() == [15_000.0, 15_000.0]
+  expect places(division, digits: 9) == [150.0]
+    and values(division, digits: 9) == [15_000.0, 15_000.0]
 }
 
 test "a zone may have a slanted edge" {
   division = divide_field([zone(ring([0.0, 0.0, 300.0, 0.0, 300.0, 100.0]), 4.0)], [1.0, 4.0])
-  expect division.places() == [100.0] and division.values() == [15_000.0, 60_000.0]
+  expect places(division, digits: 9) == [100.0]
+    and values(division, digits: 9) == [15_000.0, 60_000.0]
 }
 
 test "where zones overlap, the last one gives the rate" {
   zones = [strip(0.0, 200.0, 2.0), strip(100.0, 300.0, 5.0)]
   division = divide_field(zones, [1.0, 1.0])
-  expect division.places() == [180.0] and division.values() == [60_000.0, 60_000.0]
+  expect places(division, digits: 9) == [180.0]
+    and values(division, digits: 9) == [60_000.0, 60_000.0]
 
   reversed = divide_field(zones.reversed(), [1.0, 1.0])
-  expect reversed.places() == [210.0] and reversed.values() == [45_000.0, 45_000.0]
+  expect places(reversed, digits: 9) == [210.0]
+    and values(reversed, digits: 9) == [45_000.0, 45_000.0]
 }
 
 test "a zone covers neither a pond nor its own holes" {
@@ -55,8 +54,9 @@ test "a zone covers neither a pond nor its own holes" {
   field = Polygon { ..plot(0.0, 300.0), holes: [pond] }
   soil = Polygon { ..plot(0.0, 100.0), holes: [box(10.0, 10.0, 90.0, 40.0)] }
   division = divide([field], [1.0, 1.0], rightward, zones: [Zone { polygon: soil, rate: 3.0 }])
-  expect division.places() == [107.0] and division.values() == [19_300.0, 19_300.0]
-  expect division.areas() == [7700.0, 19_300.0]
+  expect places(division, digits: 9) == [107.0]
+    and values(division, digits: 9) == [19_300.0, 19_300.0]
+  expect areas(division, digits: 9) == [7700.0, 19_300.0]
   expect division.shares[0].pieces is [piece]
     and piece.holes is [hole]
     and hole.size == 4
@@ -65,37 +65,39 @@ test "a zone covers neither a pond nor its own holes" {
 
 test "a cut goes down the middle of an easement, and has a segment there" {
   division = divide_field([strip(100.0, 160.0, 0.0)], [10.0, 14.0])
-  expect division.places() == [130.0]
+  expect places(division, digits: 9) == [130.0]
   expect division.cuts[0].segments.map(part => (part.to - part.from).length()) == [100.0]
-  expect division.values() == [10_000.0, 14_000.0] and division.areas() == [13_000.0, 17_000.0]
+  expect values(division, digits: 9) == [10_000.0, 14_000.0]
+    and areas(division, digits: 9) == [13_000.0, 17_000.0]
 }
 
 test "a cut moves into an easement only if the move's value is within the tolerance" {
   zones = [strip(100.0, 160.0, 0.0)]
-  expect divide_field(zones, [101.0, 139.0]).places() == [161.0]
-  expect divide_field(zones, [101.0, 139.0], 0.01).places() == [130.0]
-  expect divide_field(zones, [102.7, 137.3], 0.01).places() == [162.7]
+  expect places(divide_field(zones, [101.0, 139.0]), digits: 9) == [161.0]
+  expect places(divide_field(zones, [101.0, 139.0], 0.01), digits: 9) == [130.0]
+  expect places(divide_field(zones, [102.7, 137.3], 0.01), digits: 9) == [162.7]
 }
 
 test "a road beside an easement takes the cut" {
   plots = [plot(0.0, 100.0), plot(110.0, 210.0)]
   division = divide(plots, [5.0, 3.0], rightward, zones: [strip(110.0, 150.0, 0.0)])
-  expect division.places() == [105.0] and division.cuts[0].segments == []
-  expect division.piece_counts() == [1, 1] and division.areas() == [10_000.0, 10_000.0]
-  expect division.values() == [10_000.0, 6000.0]
+  expect places(division, digits: 9) == [105.0] and division.cuts[0].segments == []
+  expect piece_counts(division) == [1, 1] and areas(division, digits: 9) == [10_000.0, 10_000.0]
+  expect values(division, digits: 9) == [10_000.0, 6000.0]
 }
 
 test "worthless ground at the start goes to the first share that isn't 0" {
   division = divide_field([strip(0.0, 100.0, 0.0)], [0.0, 1.0, 1.0])
-  expect division.places() == [0.0, 200.0] and division.piece_counts() == [0, 1, 1]
-  expect division.areas() == [0.0, 20_000.0, 10_000.0]
-  expect division.values() == [0.0, 10_000.0, 10_000.0]
+  expect places(division, digits: 9) == [0.0, 200.0] and piece_counts(division) == [0, 1, 1]
+  expect areas(division, digits: 9) == [0.0, 20_000.0, 10_000.0]
+  expect values(division, digits: 9) == [0.0, 10_000.0, 10_000.0]
 }
 
 test "worthless ground at the end goes to the last share that isn't 0, even across a road" {
   plots = [plot(0.0, 100.0), plot(110.0, 300.0)]
   division = divide(plots, [1.0, 1.0, 0.0], rightward, each(1e-9, 1.0), [strip(80.0, 300.0, 0.0)])
-  expect division.places() == [40.0, 300.0] and division.values() == [4000.0, 4000.0, 0.0]
+  expect places(division, digits: 9) == [40.0, 300.0]
+    and values(division, digits: 9) == [4000.0, 4000.0, 0.0]
 
   // The worthless piece is the larger, so it comes first.
   expect division.shares[1].pieces.map(piece => piece.area()) == [19_000.0, 6000.0]
@@ -108,18 +110,20 @@ fn divide_square(zones: [Zone], shares: [F64]) -> Division {
 test "a fan divides by value" {
   division = divide_square([zone(box(0.0, 0.0, 20.0, 20.0), 5.0)], [1.0, 1.0])
   expect division.points_along(2.0, 5.0)
-  expect division.values() == [400.0, 400.0] and division.areas() == [80.0, 320.0]
+  expect values(division, digits: 9) == [400.0, 400.0]
+    and areas(division, digits: 9) == [80.0, 320.0]
 }
 
 test "a fan's cut halves a worthless angle, and its start takes no notice of one" {
   division = divide_square([zone(box(-20.0, 0.0, 0.0, 20.0), 0.0)], [1.0, 2.0])
   expect division.start?.direction == point(1.0, 0.0) and division.points_along(-1.0, 1.0)
-  expect division.values() == [100.0, 200.0] and division.areas() == [150.0, 250.0]
+  expect values(division, digits: 9) == [100.0, 200.0]
+    and areas(division, digits: 9) == [150.0, 250.0]
 }
 
 test "a worthless angle across a fan's start is split between the first share and the last" {
   division = divide_square([zone(box(0.0, -20.0, 20.0, 20.0), 0.0)], [0.0, 1.0, 1.0, 0.0])
-  expect division.points_along(1.0, 0.0) and division.areas() == [0.0, 200.0, 200.0, 0.0]
+  expect division.points_along(1.0, 0.0) and areas(division, digits: 9) == [0.0, 200.0, 200.0, 0.0]
 }
 
 test "a bad zone is refused by its place in the list" {
@@ -146,12 +150,12 @@ test "a cut leaves no sliver at a corner that's a hairline from the middle of an
   island = solid(ring([130.0, 120.0, 150.0, 110.0, 150.0, 130.0]))
   easement = zone(box(100.0, 0.0, 160.0 + 1e-10, 200.0), 0.0)
   division = divide([plot(0.0, 300.0), island], [10.0, 14.0], rightward, zones: [easement])
-  expect division.cuts[0].origin.x == 130.0 and division.piece_counts() == [1, 2]
+  expect division.cuts[0].origin.x == 130.0 and piece_counts(division) == [1, 2]
 }
 
 test "a cut goes to the earlier of two easements that tie" {
   field = box(0.1, 0.0, 3.1, 1.0)
   easements = [zone(box(1.2, 0.0, 1.5, 1.0), 0.0), zone(box(1.7, 0.0, 2.0, 1.0), 0.0)]
   division = divide([solid(field)], [1.0, 1.0], rightward, 0.1, [zone(field, 100.0)] + easements)
-  expect division.places() == [1.35] and division.values() == [110.0, 130.0]
+  expect places(division, digits: 9) == [1.35] and values(division, digits: 9) == [110.0, 130.0]
 }

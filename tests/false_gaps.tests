@@ -1,11 +1,8 @@
 // Cuts near places where no value is passed, but that are too narrow to draw a cut.
 
-import ../areacut { Division, Layout, Polygon, divide, point }
+import ../areacut { Division, Layout, divide, point }
 import ../core/figures { box, ring, solid, zone }
-
-fn Division.areas(self) -> List<F64> { @shares.map(share => share.area().round_to(2)) }
-fn Division.values(self) -> List<F64> { @shares.map(share => share.value().round_to(2)) }
-fn Division.piece_counts(self) -> List<Int> { @shares.map(share => share.pieces.size) }
+import ./readings { areas, piece_counts, values }
 
 // Returns how far the only cut is to the left of (0, 0).
 fn Division.distance(self) -> F64 { @cuts[0].direction.cross(@cuts[0].origin) }
@@ -19,24 +16,24 @@ fn divide_neighbors(road: F64, step: F64? = none) -> Division {
 test "a cut stays exact beside a place where it would leave one plot just as it meets the next" {
   division = divide_neighbors(0.0)
   expect (division.distance() * F64(2).sqrt()).is_near(160.0, 1e-9)
-  expect division.areas() == [5050.0, 4950.0] and division.piece_counts() == [2, 1]
+  expect areas(division, digits: 2) == [5050.0, 4950.0] and piece_counts(division) == [2, 1]
 
   plots = [solid(box(0.0, 0.0, 100.0, 100.0)), solid(box(-90.0, 110.0, 10.0, 210.0))]
   diagonal = divide(plots, [99.0, 101.0], :parallel(point(1.0, 1.0)), 0.01)
   expect (diagonal.distance() * F64(2).sqrt()).round_to(2) == 85.86
-  expect diagonal.areas() == [9900.0, 10_100.0]
+  expect areas(diagonal, digits: 2) == [9900.0, 10_100.0]
 }
 
 test "with a step, such a cut goes to the mark that's nearest to its exact place" {
   division = divide_neighbors(0.0, step: 1.0)
   expect division.distance().is_near(113.0, 1e-9)
-  expect division.areas() == [5048.08, 4951.92] and division.piece_counts() == [2, 1]
+  expect areas(division, digits: 2) == [5048.08, 4951.92] and piece_counts(division) == [2, 1]
 }
 
 test "a gap of a millimeter is real" {
   division = divide_neighbors(0.001)
   expect (division.distance() * F64(2).sqrt()).is_near(150.0005, 1e-9)
-  expect division.cuts[0].segments == [] and division.areas() == [5000.0, 5000.0]
+  expect division.cuts[0].segments == [] and areas(division, digits: 2) == [5000.0, 5000.0]
 }
 
 test "a gap that rounding opened doesn't keep a cut from its mark" {
@@ -57,11 +54,13 @@ fn divide_hourglass(step: F64? = none) -> Division {
 test "a point where valued ground narrows to nothing draws no cut, and keeps none from its mark" {
   exact = divide_hourglass()
   expect exact.distance().round_to(2) == 64.14
-  expect exact.values() == [540.0, 460.0] and exact.areas() == [19_242.64, 10_757.36]
+  expect values(exact, digits: 2) == [540.0, 460.0]
+    and areas(exact, digits: 2) == [19_242.64, 10_757.36]
 
   marked = divide_hourglass(step: 3.0)
   expect marked.distance() == 63.0
-  expect marked.values() == [533.8, 466.2] and marked.areas() == [18_900.0, 11_100.0]
+  expect values(marked, digits: 2) == [533.8, 466.2]
+    and areas(marked, digits: 2) == [18_900.0, 11_100.0]
 }
 
 test "a cut between a plot's tip and the next plot leaves the tip whole" {
@@ -69,7 +68,7 @@ test "a cut between a plot's tip and the next plot leaves the tip whole" {
   zones = [zone(box(230.0, 100.0, 250.0, 150.0), 0.0)]
   division = divide(plots, [1.0, 9.0], :parallel(point(1.0, 0.0)), zones: zones)
   expect division.distance() == 100.0 and division.cuts[0].segments == []
-  expect division.areas() == [1000.0, 10_000.0] and division.piece_counts() == [1, 1]
+  expect areas(division, digits: 2) == [1000.0, 10_000.0] and piece_counts(division) == [1, 1]
 }
 
 test "a gap or an easement counts from the least width that README.md gives" {

@@ -6,6 +6,7 @@ import ../core/faces { find_faces }
 import ../core/figures { box, ring, solid }
 import ./cover { find_flaw }
 import ./mosaic { map_rings }
+import ./readings { all_pieces }
 
 // A plot with slanted ends, that the x axis halves. Along it there may be a pond, a jetty and an
 // island, whose areas are the same, so that losing one can hide filling in another.
@@ -40,7 +41,7 @@ test "from any pivot and at any tolerance, the pieces make up the plot or it's r
     return
   }
 
-  expect find_flaw(parts, division.shares.flat_map(share => share.pieces), 1e-14) is none
+  expect find_flaw(parts, all_pieces(division), 1e-14) is none
 }
 
 // Pieces whose edges all match up can still cover a pond, if one of them crosses itself.
@@ -54,7 +55,7 @@ test "a far pivot's cut never strays across the edge of a pond" (seed: u32) {
   for step in 1..=20 {
     layout = Layout.fan(point(F64(step) * 5e12, 0.0))
     division = divide([plot], [1.0, 1.0], layout, 1.0) catch :out_of_precision { continue }
-    pieces = division.shares.flat_map(share => share.pieces)
+    pieces = all_pieces(division)
     expect find_flaw([plot], pieces, 1e-14) is none
     for piece in pieces { expect find_faces([piece]) succeeds }
   }

@@ -2,13 +2,14 @@
 
 import math
 import random { Rng }
-import ../areacut { Division, Layout, Point, Polygon, Zone, divide, point }
+import ../areacut { Layout, Point, Polygon, Zone, divide, point }
 import ../core/faces { find_faces }
 import ../core/figures { box, solid }
 import ../core/shape { Ring }
 import ./cover { find_flaw }
 import ./model { area, winding }
 import ./mosaic { edges, map_rings, outline_tiles, random_tiles, star, straightened }
+import ./readings { all_pieces }
 
 fn side_of(a: Point, b: Point, p: Point) -> F64 { (b - a).cross(p - a) }
 
@@ -178,8 +179,6 @@ fn any_layout(edit rng: Rng, pivot: Point, direction: Point) -> Layout {
   }
 }
 
-fn Division.pieces(self) -> List<Polygon> { @shares.flat_map(share => share.pieces) }
-
 test "cracks and needles as thin as rounding don't spoil the areas" (seed: u32) {
   var rng = random.new(seed)
   amount = [2e-16, 1e-15, 5e-15, 1e-13][rng.below(4)]
@@ -203,7 +202,7 @@ test "cracks and needles as thin as rounding don't spoil the areas" (seed: u32) 
   direction = jittered(edit rng, point(1.0, F64(rng.below(3) - 1)), amount)
   layout =
     any_layout(edit rng, pivot, if rng.chance(0.5) { direction } else { direction.perpendicular() })
-  pieces = divide(parts, uneven_shares(edit rng), layout, tolerance: 1e-12).pieces()
+  pieces = all_pieces(divide(parts, uneven_shares(edit rng), layout, tolerance: 1e-12))
 
   all_rings = pieces.flat_map(piece => [piece.outline] + piece.holes)
   for x in 0..8 {
@@ -234,7 +233,7 @@ test "a star of any size, on any map, divides into pieces that can be divided ag
   for share in division.shares { expect find_faces(share.pieces).size == share.pieces.size }
 
   grain = 1e-14 * (center.max_abs_component() + pivot.max_abs_component() + radius)
-  expect find_flaw(parts, division.pieces(), grain) is none
+  expect find_flaw(parts, all_pieces(division), grain) is none
 }
 
 fn wild_number(edit rng: Rng) -> F64 {
@@ -255,7 +254,7 @@ test "numbers of wildly different sizes give an answer or a problem, and no pani
   expect division.cuts.all(
     cut => cut.origin.is_finite() and cut.direction.length().is_near(1.0, 1e-14)
   )
-  expect division.pieces().all(piece => piece.outline.all(corner => corner.is_finite()))
+  expect all_pieces(division).all(piece => piece.outline.all(corner => corner.is_finite()))
 }
 
 fn wild_polygon(edit rng: Rng) -> Polygon {

@@ -6,6 +6,7 @@ import ../areacut { Division, Layout, Point, Polygon, divide, point }
 import ../core/faces { find_faces }
 import ./cover { find_flaw }
 import ./mosaic { map_rings, star }
+import ./readings { all_pieces }
 
 // Each island is within 2 of its center.
 fn island(edit rng: Rng, center: Point) -> Polygon {
@@ -36,7 +37,7 @@ test "the pieces make up the islands, and lie between their share's cuts" (seed:
   layout = [Layout.parallel(direction), :fan(pivot), :fan_from(pivot, direction)][rng.below(3)]
   division = divide(parts, shares, layout, any_tolerance(edit rng))
 
-  pieces = division.shares.flat_map(share => share.pieces)
+  pieces = all_pieces(division)
   expect find_flaw(parts, pieces, 1e-13) is none
   expect pieces.all(piece => find_faces([piece]).size == 1)
 

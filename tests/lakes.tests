@@ -7,6 +7,7 @@ import ../core/faces { find_faces }
 import ../core/shape { Ring }
 import ./cover { find_flaw }
 import ./model { area }
+import ./readings { all_pieces }
 
 // On so small a grid, many corners are level with each other and with the lake's middle.
 fn grid_point(edit rng: Rng) -> Point { point(F64(rng.below(7)), F64(rng.below(7))) }
@@ -50,7 +51,7 @@ test "the pieces make up the bank of any lake, wherever the two touch" (seed: u3
     for count in 1..=2 {
       // So loose a tolerance leaves it to this test to notice a lake that's given out as ground.
       division = divide([bank], List.filled(count, 1.0), layout, tolerance: 1e9)
-      expect find_flaw([bank], division.shares.flat_map(share => share.pieces), 1e-13) is none
+      expect find_flaw([bank], all_pieces(division), 1e-13) is none
     }
   }
 }

@@ -6,6 +6,7 @@ import ../areacut { Cut, Division, Layout, Point, Polygon, Zone, divide, point }
 import ../core/figures { box, ring }
 import ../core/shape { Ring }
 import ./charts { Chart, random_chart }
+import ./readings { all_pieces }
 
 // Ground that runs from a base at y = -50 or 50 to an end, which has no width if it's a tip.
 data Spit { base: Point, base_width: F64, end: Point, end_width: F64 }
@@ -76,7 +77,7 @@ fn Meeting.check(self, parts: [Polygon], zones: [Zone]) {
     }
 
     // A cut at the meeting slices off no tip.
-    pieces = division.shares.flat_map(share => share.pieces)
+    pieces = all_pieces(division)
     expect miss != 0.0 or pieces.all(piece => piece.area() > @chart.spin.length_squared())
 
     // The marks are counted from 50 below the meeting, or from a right angle before it.

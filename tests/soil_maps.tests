@@ -8,6 +8,7 @@ import ../core/figures { box, solid, zone }
 import ./cover { find_flaw }
 import ./model { winding }
 import ./mosaic { edges, map_rings, star }
+import ./readings { all_pieces }
 
 fn covers(polygon: Polygon, p: Point) -> Bool {
   winding(polygon.outline, p) != 0 and polygon.holes.all(hole => winding(hole, p) == 0)
@@ -53,7 +54,7 @@ fn check_division(edit rng: Rng, parts: [Polygon], zones: [Zone], pivot: Point, 
     return
   }
 
-  expect find_flaw(parts, division.shares.flat_map(share => share.pieces), 1e-13) is none
+  expect find_flaw(parts, all_pieces(division), 1e-13) is none
   for i, share in division.shares {
     expect share.target.is_near(total * shares[i] / math.sum(shares), 1e-12)
     expect share.value().is_near(plain_value(share.pieces, zones), 1e-12)

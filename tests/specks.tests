@@ -1,17 +1,14 @@
 // Cuts that go through a corner, where a miss would leave a speck across the road.
 
-import ../areacut { Cut, Division, Point, divide, point }
+import ../areacut { Cut, Point, divide, point }
 import ../core/figures { box, ring, solid, zone }
-
-fn Division.piece_areas(self) -> List<List<F64>> {
-  @shares.map(share => share.pieces.map(piece => piece.area().round_to(2)))
-}
+import ./readings { angles_from_start, piece_areas }
 
 test "a ray goes through a corner of worthless ground" {
   plots = [solid(box(0.0, 0.0, 50.0, 200.0)), solid(box(70.0, 0.0, 120.0, 200.0))]
   zones = [zone(box(70.0, 0.0, 80.0, 200.0), 0.0)]
   division = divide(plots, [29.0, 25.0], :fan(point(40.0, 200.0)), zones: zones)
-  expect division.piece_areas() == [[9666.67], [10_000.0, 333.33]]
+  expect piece_areas(division, digits: 2) == [[9666.67], [10_000.0, 333.33]]
   expect division.shares[1].value().round_to(2) == 8333.33
   expect division.cuts[0].segments is [fence]
     and fence.from == point(40.0, 200.0)
@@ -21,7 +18,8 @@ test "a ray goes through a corner of worthless ground" {
 test "a cut goes through the corner of a long, narrow plot" {
   plots = [solid(box(0.0, 0.0, 800.0, 4.0)), solid(box(805.0, 0.0, 1605.0, 4.0))]
   fan = divide(plots, [101.0, 99.0], :fan(point(755.0, -4.0)))
-  expect fan.piece_areas() == [[3200.0, 32.0], [3168.0]] and fan.cuts[0].segments.size == 1
+  expect piece_areas(fan, digits: 2) == [[3200.0, 32.0], [3168.0]]
+    and fan.cuts[0].segments.size == 1
 }
 
 test "a cut that misses a corner by more than rounding stays exact, whatever the tolerance" {
@@ -37,7 +35,8 @@ test "a ray goes through the corner of a long, narrow plot under a zone" {
   zones = [zone(box(0.0, 0.0, 1605.0, 4.0), 2.0)]
   fan = divide(plots, [101.0, 99.0], :fan(point(755.0, -4.0)), zones: zones)
   expect fan.cuts[0].distance_to(point(805.0, 4.0)) < 1e-12
-  expect fan.piece_areas() == [[3200.0, 32.0], [3168.0]] and fan.cuts[0].segments.size == 1
+  expect piece_areas(fan, digits: 2) == [[3200.0, 32.0], [3168.0]]
+    and fan.cuts[0].segments.size == 1
 }
 
 fn Cut.distance_to(self, corner: Point) -> F64 { @direction.cross(corner - @origin).abs() }
@@ -51,9 +50,8 @@ test "a fan's mark goes through a corner on a distant map, though the start is r
   shift = point(500_000.0, 5_400_000.0)
   parts = plots.map(corners => solid(corners.map(corner => corner + shift)))
   fan = divide(parts, [1100.5, 4999.5], :fan(point(500_079.2, 5_400_059.4)), 0.01, step: 5.0)
-  (start, cut) = (fan.start?.direction else panic("a fan has a start"), fan.cuts[0])
-  expect start.cross(cut.direction).atan2(start.dot(cut.direction)).to_degrees().round_to(2)
-    == 135.0
+  cut = fan.cuts[0]
+  expect angles_from_start(fan, digits: 2) == [135.0]
   expect cut.distance_to(parts[1].outline[3]) < 1e-12
-  expect fan.piece_areas() == [[1100.0, 0.5], [4999.5]] and cut.segments.size == 1
+  expect piece_areas(fan, digits: 2) == [[1100.0, 0.5], [4999.5]] and cut.segments.size == 1
 }

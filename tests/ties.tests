@@ -2,7 +2,7 @@
 // rounding is far from exact.
 
 import random
-import ../areacut { Layout, Zone, divide, point }
+import ../areacut { Layout, Zone, divide }
 import ../core/figures { box, ring }
 import ./charts { random_chart }
 

@@ -1,0 +1,53 @@
+// Reads lists of figures from a division. They're exact, unless a test asks for them to be rounded
+// to so many `digits` after the point.
+
+import ../areacut { Cut, Division, Polygon }
+
+pub fn areas(division: Division, digits: Int? = none) -> List<F64> {
+  division.shares.map(share => rounded(share.area(), digits))
+}
+
+pub fn values(division: Division, digits: Int? = none) -> List<F64> {
+  division.shares.map(share => rounded(share.value(), digits))
+}
+
+pub fn targets(division: Division, digits: Int? = none) -> List<F64> {
+  division.shares.map(share => rounded(share.target, digits))
+}
+
+pub fn piece_areas(division: Division, digits: Int? = none) -> List<List<F64>> {
+  division.shares.map(share => share.pieces.map(piece => rounded(piece.area(), digits)))
+}
+
+pub fn piece_counts(division: Division) -> List<Int> {
+  division.shares.map(share => share.pieces.size)
+}
+
+pub fn all_pieces(division: Division) -> List<Polygon> {
+  division.shares.flat_map(share => share.pieces)
+}
+
+// Returns the x of each cut, for cuts that are vertical.
+pub fn places(division: Division, digits: Int? = none) -> List<F64> {
+  division.cuts.map(cut => rounded(cut.origin.x, digits))
+}
+
+pub fn angles(division: Division, digits: Int? = none) -> List<F64> {
+  division.cuts.map(cut => degrees_of(cut, digits))
+}
+
+pub fn start_angle(division: Division, digits: Int? = none) -> F64 {
+  degrees_of(division.start else panic("a fan has a start"), digits)
+}
+
+// Returns how many degrees each of a fan's cuts is from its start.
+pub fn angles_from_start(division: Division, digits: Int? = none) -> List<F64> {
+  angles(division).map(angle => rounded((angle - start_angle(division)).floor_mod(360.0), digits))
+}
+
+// An angle is in degrees, counterclockwise from the x axis.
+fn degrees_of(cut: Cut, digits: Int?) -> F64 {
+  rounded(cut.direction.y.atan2(cut.direction.x).to_degrees(), digits).floor_mod(360.0)
+}
+
+fn rounded(x: F64, digits: Int?) -> F64 { digits.map(count => x.round_to(count)) else x }
