@@ -1,8 +1,6 @@
 import ./core/figures { box, letter_u, ring, solid, square_with }
+import ./tests/fields { heading, rightward, upward }
 import ./tests/readings { angles, areas, piece_areas, piece_counts, places, start_angle }
-
-const upward: Layout = :parallel(Point { x: 1.0, y: 0.0 })
-const rightward: Layout = :parallel(Point { x: 0.0, y: -1.0 })
 
 // Starts the outline at its lowest leftmost corner.
 fn normalized(piece: Polygon) -> Polygon {
@@ -366,17 +364,14 @@ test "a fan starts in the widest of several empty angles, wherever the x axis is
   // From the pivot, these lie from 0 to 30 degrees, from 70 to 100 and from 220 to 300.
   turn = F64(15 * each(0..24))
   plots = [(0.0, 30.0), (70.0, 100.0), (220.0, 300.0)].map(((from, to)) => {
-    solid([heading(turn + from), heading(turn + from) * 2.0, heading(turn + to)])
+    (first, last) = (heading((turn + from).to_radians()), heading((turn + to).to_radians()))
+    solid([first, first * 2.0, last])
   })
 
   shares = [plots[2].area(), plots[0].area(), plots[1].area()]
   division = divide(plots, shares, :fan(point(0.0, 0.0)))
   expect start_angle(division, digits: 9) == (turn + 160.0).floor_mod(360.0)
   expect angles(division, digits: 9) == [330.0, 50.0].map(angle => (turn + angle).floor_mod(360.0))
-}
-
-fn heading(degrees: F64) -> Point {
-  point(degrees.to_radians().cos(), degrees.to_radians().sin())
 }
 
 test "a half dial's needle rests in the empty half when the dial is full" {

@@ -23,38 +23,38 @@ fn rests(parts: [Polygon], zones: [Zone], pivot: Point? = none) -> List<(F64, F6
   })
 }
 
-fn plot(bottom: F64, top: F64) -> Polygon { solid(box(0.0, bottom, 1.0, top)) }
+fn slab(bottom: F64, top: F64) -> Polygon { solid(box(0.0, bottom, 1.0, top)) }
 fn easement(bottom: F64, top: F64) -> Zone { zone(box(0.0, bottom, 1.0, top), 0.0) }
 
 test "worthless ground is a stretch only if it's all the way across, with value on both sides" {
-  expect rests([plot(0.0, 9.0)], [easement(2.0, 3.0), easement(3.0, 6.0)]) == [(4.0, 2.0)]
-  expect rests([plot(0.0, 9.0)], [easement(0.0, 3.0), easement(6.0, 9.0)]) == []
-  expect rests([plot(0.0, 9.0)], [zone(box(0.0, 2.0, 0.999, 6.0), 0.0)]) == []
+  expect rests([slab(0.0, 9.0)], [easement(2.0, 3.0), easement(3.0, 6.0)]) == [(4.0, 2.0)]
+  expect rests([slab(0.0, 9.0)], [easement(0.0, 3.0), easement(6.0, 9.0)]) == []
+  expect rests([slab(0.0, 9.0)], [zone(box(0.0, 2.0, 0.999, 6.0), 0.0)]) == []
 }
 
 test "a cut goes to a stretch's widest road, or on a tie the earlier" {
   for (next, rest) in [(0.75, 0.25), (0.8, 0.25), (0.81, 0.755)] {
-    plots = [plot(0.0, 0.2), plot(0.3, 0.7), plot(next, 1.0)]
+    plots = [slab(0.0, 0.2), slab(0.3, 0.7), slab(next, 1.0)]
     expect rests(plots, [easement(0.1, 0.9)]) == [(rest, 0.1)]
   }
 }
 
 test "a gap that rounding opened isn't a road" {
-  plots = [plot(0.0, 0.3), plot(0.1 + 0.2, 1.0)]
+  plots = [slab(0.0, 0.3), slab(0.1 + 0.2, 1.0)]
   expect rests(plots, [easement(0.1, 0.9)]) == [(0.5, 0.1)]
 }
 
 test "a hairline doesn't break a stretch, whether it runs along the cut or across it" {
   (crack, is_hairline) = each((1e-15, true), (9e-13, true), (1e-10, false))
-  along = rests([plot(0.0, 9.0)], [easement(2.0, 3.0), easement(3.0 + crack, 6.0)])
+  along = rests([slab(0.0, 9.0)], [easement(2.0, 3.0), easement(3.0 + crack, 6.0)])
   expect along == if is_hairline { [(4.0, 2.0)] } else { [(2.5, 2.0), (4.5, 2.0)] }
 
-  across = rests([plot(0.0, 9.0)], [zone(box(crack, 2.0, 1.0, 6.0), 0.0)])
+  across = rests([slab(0.0, 9.0)], [zone(box(crack, 2.0, 1.0, 6.0), 0.0)])
   expect across == if is_hairline { [(4.0, 2.0)] } else { [] }
 }
 
 test "a worthless hairline isn't a stretch" {
-  expect rests([plot(0.0, 9.0)], [easement(3.0, 3.0 + 1e-12)]) == []
+  expect rests([slab(0.0, 9.0)], [easement(3.0, 3.0 + 1e-12)]) == []
 }
 
 test "a fan's stretch may reach the pivot, to within a hairline" {
@@ -81,5 +81,5 @@ test "a hairline along an edge that's all but vertical doesn't shorten a stretch
 test "the value before a stretch is right, though a hairline crosses its middle" {
   (below, above) = (4.0 - 1e-13, 4.0 + 1e-13)
   lower = zone(ring([0.0, 2.0, 1.0, 2.0, 1.0, each(below, above), 0.0, below]), 0.0)
-  expect rests([plot(0.0, 9.0)], [lower, easement(above, 6.0)]) == [(4.0, 2.0)]
+  expect rests([slab(0.0, 9.0)], [lower, easement(above, 6.0)]) == [(4.0, 2.0)]
 }

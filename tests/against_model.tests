@@ -8,6 +8,7 @@ import ../core/shape { Ring }
 import ./cover { distance_to_edge }
 import ./model { area, count_pieces, strips, wedges, winding }
 import ./mosaic { edges, map_rings, outline_tiles, random_tiles, straightened, tiles_between_roads }
+import ./random_inputs { any_fan }
 import ./readings { all_pieces }
 
 // Moves the grid to where its coordinates are rounded, so that corners only nearly line up.
@@ -153,14 +154,8 @@ fn random_setting(edit rng: Rng, side: Int, is_fan: Bool) -> Setting {
     place = Placement { spin, shift: point(rng.normal(), rng.normal()) * 10.0 }
   }
 
-  layout: Layout = if not is_fan {
-    :parallel(direction.rotate(place.spin))
-  } else if rng.chance(0.5) {
-    :fan(place.there(pivot))
-  } else {
-    :fan_from(place.there(pivot), direction.rotate(place.spin))
-  }
-
+  turned = direction.rotate(place.spin)
+  layout = if is_fan { any_fan(edit rng, place.there(pivot), turned) } else { :parallel(turned) }
   Setting { direction, pivot, place, layout }
 }
 

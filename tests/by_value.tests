@@ -1,13 +1,9 @@
 // Divides by value, in cases that can be worked out by hand.
 
-import ../areacut { Division, Layout, Point, Polygon, Zone, divide, point }
+import ../areacut { Division, Polygon, Zone, divide, point }
 import ../core/figures { box, ring, solid, zone }
+import ./fields { plot, rightward, strip }
 import ./readings { areas, piece_counts, places, targets, values }
-
-const rightward: Layout = :parallel(Point { x: 0.0, y: -1.0 })
-
-fn plot(left: F64, right: F64) -> Polygon { solid(box(left, 0.0, right, 100.0)) }
-fn strip(left: F64, right: F64, rate: F64) -> Zone { Zone { polygon: plot(left, right), rate } }
 
 fn divide_field(zones: [Zone], shares: [F64], tolerance: F64 = 1e-9) -> Division {
   divide([plot(0.0, 300.0)], shares, rightward, tolerance, zones)

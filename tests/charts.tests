@@ -4,6 +4,7 @@ import math { pi }
 import random { Rng }
 import ../areacut { Point, Polygon, point }
 import ../core/figures { solid }
+import ./fields { heading }
 
 pub data Chart { spin: Point, shift: Point }
 
@@ -18,7 +19,7 @@ pub fn random_chart(edit rng: Rng) -> Chart {
   quarters = rng.below(4)
   square = [point(1.0, 0.0), point(0.0, 1.0), point(-1.0, 0.0), point(0.0, -1.0)][quarters]
   angle = F64(quarters) * pi / 2.0 + rng.normal() * [0.0, 1e-9, 1e-3, 1.0, 1.0][rng.below(5)]
-  turned = if rng.chance(0.3) { square } else { point(angle.cos(), angle.sin()) }
+  turned = if rng.chance(0.3) { square } else { heading(angle) }
   Chart { spin: turned * unit, shift }
 }
 

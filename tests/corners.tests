@@ -9,6 +9,7 @@ import ../core/shape { Ring, signed_area }
 import ./charts { Chart, random_chart }
 import ./model { clip }
 import ./mosaic { edges }
+import ./random_inputs { any_fan, any_layout }
 
 fn whole(edit rng: Rng, low: F64, high: F64) -> F64 {
   low + (rng.float() * (high - low + 1.0)).floor()
@@ -86,12 +87,8 @@ test "a cut that should go through a corner, or through two, leaves no speck" (s
     shares = [estate.value_left_of(corner, -direction), estate.value_left_of(corner, direction)]
     if shares.any(share => share < 1e-6) or pivot == corner { continue }
 
-    layout: Layout = match rng.below(3) {
-      0 => :parallel(direction.rotate(chart.spin))
-      1 => :fan(chart.there(pivot))
-      else => :fan_from(chart.there(pivot), -chart.spin.perpendicular())
-    }
-
+    start = -chart.spin.perpendicular()
+    layout = any_layout(edit rng, chart.there(pivot), direction.rotate(chart.spin), start)
     check_no_specks(estate.divide(chart, shares, layout), chart)
   }
 }
@@ -112,17 +109,13 @@ test "nor does a cut on a mark that goes through a corner" (seed: u32) {
     shares = [estate.value_left_of(corner, -direction), estate.value_left_of(corner, direction)]
     if shares.any(share => share < 1e-6) or pivot == corner { continue }
 
-    (layout, step): (Layout, F64) = if is_fan {
-      (
-        if pivot.y == 0.0 and rng.chance(0.5) {
-          :fan(chart.there(pivot))
-        } else {
-          :fan_from(chart.there(pivot), -chart.spin.perpendicular())
-        },
-        0.5,
-      )
-    } else {
+    start = -chart.spin.perpendicular()
+    (layout, step): (Layout, F64) = if not is_fan {
       (:parallel(direction.rotate(chart.spin)), 0.2 * chart.spin.length())
+    } else if pivot.y == 0.0 {
+      (any_fan(edit rng, chart.there(pivot), start), 0.5)
+    } else {
+      (:fan_from(chart.there(pivot), start), 0.5)
     }
 
     division = estate.divide(chart, shares, layout, step) catch :step_too_coarse(_) { continue }

@@ -1,7 +1,8 @@
 // Cuts near places where no value is passed, but that are too narrow to draw a cut.
 
-import ../areacut { Division, Layout, divide, point }
+import ../areacut { Division, divide, point }
 import ../core/figures { box, ring, solid, zone }
+import ./fields { plot, rightward, strip, upward }
 import ./readings { areas, piece_counts, values }
 
 // Returns how far the only cut is to the left of (0, 0).
@@ -39,7 +40,7 @@ test "a gap of a millimeter is real" {
 test "a gap that rounding opened doesn't keep a cut from its mark" {
   plots = [solid(box(0.0, 0.0, 1.0, 0.3)), solid(box(0.0, 0.1 + 0.2, 1.0, 1.0))]
   zones = [zone(box(0.0, 0.0, 1.0, 1.0), 2.0)]
-  division = divide(plots, [3.0, 7.0], :parallel(point(1.0, 0.0)), 0.1, zones[..each(0, 1)], 0.25)
+  division = divide(plots, [3.0, 7.0], upward, 0.1, zones[..each(0, 1)], 0.25)
   expect division.distance() == 0.25
 }
 
@@ -48,7 +49,7 @@ fn divide_hourglass(step: F64? = none) -> Division {
   left = ring([0.0, 0.0, 140.0, 0.0, 150.0, 50.0, 140.0, 100.0, 0.0, 100.0])
   right = ring([300.0, 0.0, 160.0, 0.0, 150.0, 50.0, 160.0, 100.0, 300.0, 100.0])
   (field, zones) = (solid(box(0.0, 0.0, 300.0, 100.0)), [zone(left, 0.0), zone(right, 0.0)])
-  divide([field], [54.0, 46.0], :parallel(point(1.0, 0.0)), 0.05, zones, step)
+  divide([field], [54.0, 46.0], upward, 0.05, zones, step)
 }
 
 test "a point where valued ground narrows to nothing draws no cut, and keeps none from its mark" {
@@ -66,16 +67,16 @@ test "a point where valued ground narrows to nothing draws no cut, and keeps non
 test "a cut between a plot's tip and the next plot leaves the tip whole" {
   plots = [solid(ring([0.0, 0.0, 20.0, 0.0, 10.0, 100.0])), solid(box(50.0, 100.0, 250.0, 150.0))]
   zones = [zone(box(230.0, 100.0, 250.0, 150.0), 0.0)]
-  division = divide(plots, [1.0, 9.0], :parallel(point(1.0, 0.0)), zones: zones)
+  division = divide(plots, [1.0, 9.0], upward, zones: zones)
   expect division.distance() == 100.0 and division.cuts[0].segments == []
   expect areas(division, digits: 2) == [1000.0, 10_000.0] and piece_counts(division) == [1, 1]
 }
 
 test "a gap or an easement counts from the least width that README.md gives" {
   (gap, easement, counts) = each((7.5e-13, 6e-10, false), (8.5e-13, 6.1e-10, true))
-  (field, rightward) = (solid(box(0.0, 0.0, 300.0, 100.0)), Layout.parallel(point(0.0, -1.0)))
-  plots = [solid(box(0.0, 0.0, 100.0, 100.0)), solid(box(100.0 + gap, 0.0, 300.0, 100.0))]
-  zones = [zone(box(100.0, 0.0, 100.0 + easement, 100.0), 0.0)]
+  field = plot(0.0, 300.0)
+  plots = [plot(0.0, 100.0), plot(100.0 + gap, 300.0)]
+  zones = [strip(100.0, 100.0 + easement, 0.0)]
   for division in [
     divide(plots, [101.0, 199.0], rightward, 0.01),
     divide([field], [101.0, 199.0], rightward, 0.01, zones),

@@ -6,6 +6,7 @@ import ../core/faces { find_faces }
 import ../core/figures { box, ring, solid }
 import ./cover { find_flaw }
 import ./mosaic { map_rings }
+import ./random_inputs { any_fan }
 import ./readings { all_pieces }
 
 // A plot with slanted ends, that the x axis halves. Along it there may be a pond, a jetty and an
@@ -31,7 +32,7 @@ test "from any pivot and at any tolerance, the pieces make up the plot or it's r
   parts = map_rings(waterfront(edit rng), corners => corners.map(corner => corner.rotate(axis)))
   distance = F64(10).powi(rng.below(18))
   pivot = point(-distance, [0.0, 1.7][rng.below(2)]).rotate(axis)
-  layout: Layout = if rng.chance(0.5) { :fan(pivot) } else { :fan_from(pivot, axis) }
+  layout = any_fan(edit rng, pivot, axis)
   shares = List.filled(1 + rng.below(4), 1.0)
   tolerance = [1e-6, 0.01, 1e9][rng.below(3)]
 

@@ -7,8 +7,10 @@ import ../core/faces { find_faces }
 import ../core/figures { box, solid }
 import ../core/shape { Ring }
 import ./cover { find_flaw }
-import ./model { area, winding }
-import ./mosaic { edges, map_rings, outline_tiles, random_tiles, star, straightened }
+import ./fields { upward }
+import ./model { area, covers, winding }
+import ./mosaic { edges, map_rings, outline_tiles, random_tiles, straightened }
+import ./random_inputs { any_layout, star }
 import ./readings { all_pieces }
 
 fn side_of(a: Point, b: Point, p: Point) -> F64 { (b - a).cross(p - a) }
@@ -40,15 +42,11 @@ fn is_valid(parts: [Polygon]) -> Bool {
         return false
       }
 
-      if not parts.any(part => has_ground_at(part, p + aside)) { return false }
+      if not parts.any(part => covers(part, p + aside)) { return false }
     }
   }
 
   true
-}
-
-fn has_ground_at(part: Polygon, p: Point) -> Bool {
-  winding(part.outline, p) != 0 and part.holes.all(hole => winding(hole, p) == 0)
 }
 
 fn wound(ring: Ring, sign: F64) -> Ring {
@@ -145,13 +143,13 @@ test "loops that meet at a corner are divided only if each is in its proper ring
     rings.retain(ring => not ring.is_empty())
     outline = rings.pop() else return
     polygon = Polygon { outline, holes: rings }
-    check_verdict([polygon], :parallel(point(1.0, 0.0)))
+    check_verdict([polygon], upward)
 
     (field, zones) = ([solid(box(-9.0, -9.0, 9.0, 9.0))], [Zone { polygon, rate: 2.0 }])
     if is_valid([polygon]) {
-      expect divide(field, [1.0], :parallel(point(1.0, 0.0)), zones: zones) succeeds
+      expect divide(field, [1.0], upward, zones: zones) succeeds
     } else {
-      expect divide(field, [1.0], :parallel(point(1.0, 0.0)), zones: zones) fails :bad_zone(0, _)
+      expect divide(field, [1.0], upward, zones: zones) fails :bad_zone(0, _)
     }
   }
 }
@@ -169,14 +167,6 @@ fn uneven_shares(edit rng: Rng) -> List<F64> {
 
   shares.insert(rng.below(shares.size + 1), 1.0)
   shares
-}
-
-fn any_layout(edit rng: Rng, pivot: Point, direction: Point) -> Layout {
-  match rng.below(3) {
-    0 => :parallel(direction)
-    1 => :fan(pivot)
-    else => :fan_from(pivot, direction)
-  }
 }
 
 test "cracks and needles as thin as rounding don't spoil the areas" (seed: u32) {

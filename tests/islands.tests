@@ -2,19 +2,13 @@
 
 import math { tau }
 import random { Rng }
-import ../areacut { Division, Layout, Point, Polygon, divide, point }
+import ../areacut { Division, Layout, Point, divide, point }
 import ../core/faces { find_faces }
 import ./cover { find_flaw }
-import ./mosaic { map_rings, star }
+import ./fields { heading }
+import ./random_inputs { any_layout, island }
 import ./readings { all_pieces }
 
-// Each island is within 2 of its center.
-fn island(edit rng: Rng, center: Point) -> Polygon {
-  shore = Polygon { outline: star(edit rng, 1.0), holes: [star(edit rng, 0.25)] }
-  map_rings([shore], ring => ring.map(corner => corner + center))[0]
-}
-
-fn heading(angle: F64) -> Point { point(angle.cos(), angle.sin()) }
 fn any_tolerance(edit rng: Rng) -> F64 { [1e-12, 1e-9, 1e-4, 0.05, 3.0][rng.below(5)] }
 
 // Returns how far a cut has to move to pass through a point: a distance, or an angle from the
@@ -34,7 +28,7 @@ test "the pieces make up the islands, and lie between their share's cuts" (seed:
   shares =
     List.filled_by(1 + rng.below([5, 30, 200][rng.below(3)]), _ => rng.float().powi(3) + 1e-4)
   (pivot, direction) = (point(rng.normal(), rng.normal()) * 4.0, heading(rng.float() * tau))
-  layout = [Layout.parallel(direction), :fan(pivot), :fan_from(pivot, direction)][rng.below(3)]
+  layout = any_layout(edit rng, pivot, direction)
   division = divide(parts, shares, layout, any_tolerance(edit rng))
 
   pieces = all_pieces(division)

@@ -2,11 +2,12 @@
 // belongs to, and none where the two touch.
 
 import random { Rng }
-import ../areacut { Layout, Point, Polygon, divide, point }
+import ../areacut { Point, Polygon, divide, point }
 import ../core/faces { find_faces }
 import ../core/shape { Ring }
 import ./cover { find_flaw }
 import ./model { area }
+import ./random_inputs { any_layout }
 import ./readings { all_pieces }
 
 // On so small a grid, many corners are level with each other and with the lake's middle.
@@ -47,7 +48,7 @@ test "the pieces make up the bank of any lake, wherever the two touch" (seed: u3
   for pinch in 0..=lake.size {
     bank = bank_around(lake, pinch)
     (pivot, direction) = (grid_point(edit rng), point(F64(rng.below(5) - 2), 1.0))
-    layout = [Layout.parallel(direction), :fan(pivot), :fan_from(pivot, direction)][rng.below(3)]
+    layout = any_layout(edit rng, pivot, direction)
     for count in 1..=2 {
       // So loose a tolerance leaves it to this test to notice a lake that's given out as ground.
       division = divide([bank], List.filled(count, 1.0), layout, tolerance: 1e9)

@@ -3,9 +3,10 @@
 
 import graph { UnionFind }
 import math { tau }
-import ../areacut { Cut, Point, point }
+import ../areacut { Cut, Point, Polygon }
 import ../core/shape { Ring }
 import ./cover { distance_to_edge }
+import ./fields { heading }
 import ./mosaic { edges }
 
 // The lengths and areas of a mosaic's features are far above this, and its rounding is far below.
@@ -56,7 +57,7 @@ pub fn wedges(tiles: [Ring], start: Cut, angles: [F64]) -> List<List<Ring>> {
 }
 
 fn turned(ray: Cut, angle: F64) -> Cut {
-  Cut { ..ray, direction: ray.direction.rotate(point(angle.cos(), angle.sin())) }
+  Cut { ..ray, direction: ray.direction.rotate(heading(angle)) }
 }
 
 fn is_on_border(p: Point, ring: [Point]) -> Bool {
@@ -95,4 +96,8 @@ pub fn winding(ring: [Point], p: Point) -> Int {
     is_left = (b - a).cross(p - a) > 0.0
     if a.y <= p.y < b.y and is_left { 1 } else if b.y <= p.y < a.y and not is_left { -1 } else { 0 }
   })
+}
+
+pub fn covers(polygon: Polygon, p: Point) -> Bool {
+  winding(polygon.outline, p) != 0 and polygon.holes.all(hole => winding(hole, p) == 0)
 }

@@ -2,7 +2,6 @@
 // holes, islands, gaps, rings that touch, and corners that line up with each other and with cuts.
 
 import graph { UnionFind }
-import math { tau }
 import random { Rng }
 import ../areacut { Point, Polygon, point }
 import ../core/assemble { assemble }
@@ -91,14 +90,5 @@ pub fn straightened(ring: [Point]) -> Ring {
   List.filled_by(ring.size, i => i).filter_map(i => {
     (before, after) = (ring[(i + ring.size - 1) % ring.size], ring[(i + 1) % ring.size])
     if (ring[i] - before).cross(after - ring[i]) == 0.0 { none } else { some(ring[i]) }
-  })
-}
-
-// Returns a spiky ring whose corners are between one and two times `radius` from the origin.
-pub fn star(edit rng: Rng, radius: F64) -> Ring {
-  count = 8 + rng.below(40)
-  List.filled_by(count, i => {
-    angle = (F64(i) + 0.9 * rng.float()) / F64(count) * tau
-    point(angle.cos(), angle.sin()) * radius * (1.0 + rng.float())
   })
 }

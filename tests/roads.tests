@@ -4,6 +4,7 @@
 import math
 import random { Rng }
 import ../areacut { Layout, Polygon, Zone, divide, point }
+import ./random_inputs { any_fan }
 
 // `roads` has the area before each road, and `allowed` is the tolerance.
 data Row { roads: List<Int>, shares: List<Int>, allowed: Int }
@@ -35,7 +36,7 @@ fn Row.lay_out(self, edit rng: Rng, rates: [F64]) -> (List<Polygon>, Layout) {
 
   if spread == 0.0 { return (plots, :parallel(spin.perpendicular())) }
   pivot = point(0.0, -depth / spread).rotate(spin) + shift
-  (plots, if rng.chance(0.5) { :fan(pivot) } else { :fan_from(pivot, spin) })
+  (plots, any_fan(edit rng, pivot, spin))
 }
 
 // Returns the areas that may be before the cut after share `i`, given the area before that share.

@@ -2,17 +2,14 @@
 
 import math
 import random { Rng }
-import ../areacut { Layout, Point, Polygon, Zone, divide, point }
+import ../areacut { Point, Polygon, Zone, divide, point }
 import ../core/faces { find_faces }
 import ../core/figures { box, solid, zone }
 import ./cover { find_flaw }
-import ./model { winding }
-import ./mosaic { edges, map_rings, star }
+import ./model { covers }
+import ./mosaic { edges }
+import ./random_inputs { any_layout, anywhere, island }
 import ./readings { all_pieces }
-
-fn covers(polygon: Polygon, p: Point) -> Bool {
-  winding(polygon.outline, p) != 0 and polygon.holes.all(hole => winding(hole, p) == 0)
-}
 
 // Slices the plane at every corner and crossing, and looks up the middle of each trapezoid.
 fn plain_value(pieces: [Polygon], zones: [Zone]) -> F64 {
@@ -46,7 +43,7 @@ fn plain_value(pieces: [Polygon], zones: [Zone]) -> F64 {
 }
 
 fn check_division(edit rng: Rng, parts: [Polygon], zones: [Zone], pivot: Point, direction: Point) {
-  layout = [Layout.parallel(direction), :fan(pivot), :fan_from(pivot, direction)][rng.below(3)]
+  layout = any_layout(edit rng, pivot, direction)
   shares = List.filled_by(1 + rng.below(5), _ => F64(1 + rng.below(4)))
   (tolerance, total) = ([1e-11, 1e-9, 0.05][rng.below(3)], plain_value(parts, zones))
   division = divide(parts, shares, layout, tolerance, zones) catch :no_value {
@@ -63,12 +60,6 @@ fn check_division(edit rng: Rng, parts: [Polygon], zones: [Zone], pivot: Point, 
 }
 
 fn any_rate(edit rng: Rng) -> F64 { [0.0, 0.0, 0.1, 1.0, 3.0, 10.0][rng.below(6)] }
-fn anywhere(edit rng: Rng) -> Point { point(rng.normal(), rng.normal()) }
-
-fn island(edit rng: Rng, center: Point) -> Polygon {
-  shore = Polygon { outline: star(edit rng, 1.0), holes: [star(edit rng, 0.25)] }
-  map_rings([shore], ring => ring.map(corner => corner + center))[0]
-}
 
 test "each share of an island is worth what it says, under overlapping zones with holes" (
   seed: u32,

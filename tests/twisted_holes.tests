@@ -2,9 +2,10 @@
 
 import ../areacut { Division, Polygon, Zone, divide, point }
 import ../core/figures { box, ring, solid }
+import ./fields { rightward }
 
 fn halve(parts: [Polygon], zones: [Zone] = []) -> Division {
-  divide(parts, [1.0, 1.0], :parallel(point(0.0, -1.0)), zones: zones)
+  divide(parts, [1.0, 1.0], rightward, zones: zones)
 }
 
 fn square_with_hole(numbers: [F64]) -> Polygon {

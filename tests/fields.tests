@@ -1,0 +1,14 @@
+// Plots, zones and directions that the tests of several rules share.
+
+import ../areacut { Layout, Point, Polygon, Zone, point }
+import ../core/figures { box, solid }
+
+pub const upward: Layout = :parallel(point(1.0, 0.0))
+pub const rightward: Layout = :parallel(point(0.0, -1.0))
+
+// The angle is in radians from the x axis.
+pub fn heading(angle: F64) -> Point { point(angle.cos(), angle.sin()) }
+
+// Both of these reach from y = 0 to y = 100.
+pub fn plot(left: F64, right: F64) -> Polygon { solid(box(left, 0.0, right, 100.0)) }
+pub fn strip(left: F64, right: F64, rate: F64) -> Zone { Zone { polygon: plot(left, right), rate } }
