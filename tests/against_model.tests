@@ -2,31 +2,15 @@
 
 import math { pi, tau }
 import random { Rng }
-import ../areacut { Cut, Division, Layout, Point, Polygon, Segment, Share, Zone, divide, point }
+import ../areacut { Cut, Division, Layout, Point, Polygon, Share, Zone, divide, point }
 import ../core/faces { find_faces }
 import ../core/shape { Ring }
+import ./charts { Chart, plain_chart }
 import ./cover { distance_to_edge }
 import ./model { area, count_pieces, strips, wedges, winding }
 import ./mosaic { edges, map_rings, outline_tiles, random_tiles, straightened, tiles_between_roads }
 import ./random_inputs { any_fan }
 import ./readings { all_pieces }
-
-// Moves the grid to where its coordinates are rounded, so that corners only nearly line up.
-data Placement { spin: Point, shift: Point }
-
-const on_grid = Placement { spin: Point { x: 1.0, y: 0.0 }, shift: Point { x: 0.0, y: 0.0 } }
-
-fn Placement.there(self, p: Point) -> Point { p.rotate(@spin) + @shift }
-fn Placement.back(self, p: Point) -> Point { @turned_back(p - @shift) / @spin.length() }
-
-fn Placement.turned_back(self, v: Point) -> Point {
-  v.rotate(point(@spin.x, -@spin.y)) / @spin.length()
-}
-
-fn Placement.cut_back(self, cut: Cut) -> Cut {
-  segments = cut.segments.map(part => Segment { from: @back(part.from), to: @back(part.to) })
-  Cut { origin: @back(cut.origin), direction: @turned_back(cut.direction), segments }
-}
 
 // Returns weights that are often whole tiles, so that cuts fall on corners and in gaps.
 fn random_shares(edit rng: Rng, tile_count: Int, most: Int) -> List<F64> {
@@ -122,15 +106,15 @@ fn Trial.targets(self, total: F64) -> List<F64> {
   @shares.map(share => total * share / math.sum(@shares))
 }
 
-fn Placement.outline(self, tiles: [Ring]) -> List<Polygon> {
+fn draw_parts(chart: Chart, tiles: [Ring]) -> List<Polygon> {
   map_rings(outline_tiles(tiles), ring => {
-    if self == on_grid { straightened(ring) } else { ring.map(corner => @there(corner)) }
+    if chart == plain_chart { straightened(ring) } else { ring.map(corner => chart.there(corner)) }
   })
 }
 
 // Off the grid, a straightened zone misses the polygon's corners by a hairline. One with holes
 // isn't straightened, since it could then cross them.
-fn Placement.zones(self, soil: Soil) -> List<Zone> {
+fn draw_zones(chart: Chart, soil: Soil) -> List<Zone> {
   polygons = outline_tiles(soil.tiles).map(polygon => {
     if polygon.holes.is_empty() {
       Polygon { outline: straightened(polygon.outline) }
@@ -139,39 +123,42 @@ fn Placement.zones(self, soil: Soil) -> List<Zone> {
     }
   })
 
-  map_rings(polygons, ring => ring.map(corner => @there(corner)))
+  map_rings(polygons, ring => ring.map(corner => chart.there(corner)))
     .map(polygon => Zone { polygon, rate: soil.rate })
 }
 
 // `direction` and `pivot` are on the grid, and `layout` has them where the grid is placed.
-data Setting { direction: Point, pivot: Point, place: Placement, layout: Layout }
+data Setting { direction: Point, pivot: Point, chart: Chart, layout: Layout }
 
 fn random_setting(edit rng: Rng, side: Int, is_fan: Bool) -> Setting {
   (direction, pivot) = (random_direction(edit rng), random_pivot(edit rng, side))
-  var place = on_grid
+
+  // On any other chart, coordinates are rounded, so that corners only nearly line up.
+  var chart = plain_chart
   if rng.chance(0.5) {
     spin = point(rng.normal(), rng.normal()).normalize_or_zero() * (0.5 + rng.float())
-    place = Placement { spin, shift: point(rng.normal(), rng.normal()) * 10.0 }
+    chart = Chart { spin, shift: point(rng.normal(), rng.normal()) * 10.0 }
   }
 
-  turned = direction.rotate(place.spin)
-  layout = if is_fan { any_fan(edit rng, place.there(pivot), turned) } else { :parallel(turned) }
-  Setting { direction, pivot, place, layout }
+  turned = direction.rotate(chart.spin)
+  layout = if is_fan { any_fan(edit rng, chart.there(pivot), turned) } else { :parallel(turned) }
+  Setting { direction, pivot, chart, layout }
 }
 
 fn check_random_division(edit rng: Rng, trial: Trial, is_fan: Bool) {
   Trial { side, tiles, shares, tolerance, soils } = trial
-  Setting { direction, pivot, place, layout } = random_setting(edit rng, side, is_fan)
-  parts = place.outline(tiles)
-  division = divide(parts, shares, layout, tolerance, soils.flat_map(soil => place.zones(soil)))
+  Setting { direction, pivot, chart, layout } = random_setting(edit rng, side, is_fan)
+  parts = draw_parts(chart, tiles)
+  division =
+    divide(parts, shares, layout, tolerance, soils.flat_map(soil => draw_zones(chart, soil)))
   expect division.shares.size == shares.size and division.cuts.size == shares.size - 1
   check_seams(division, parts)
 
-  cuts = division.cuts.map(cut => place.cut_back(cut))
+  cuts = division.cuts.map(cut => chart.cut_back(cut))
   ground = trial.valued_ground()
   (valued, total) = (ground.flat_map(soil => soil.tiles), value_of(ground, all => all))
   (cells, values, stops) = if division.start is some(ray) {
-    start = place.cut_back(ray)
+    start = chart.cut_back(ray)
     angles = cut_angles(start, cuts, shares)
     expect (start.origin - pivot).length() < 1e-12
     check_segments(trial, start, true)
@@ -204,15 +191,15 @@ fn check_random_division(edit rng: Rng, trial: Trial, is_fan: Bool) {
     expect values[i].is_near(trial.targets(total)[i], allowed)
     expect values[i].is_near(stops[i + 1] - stops[i], 1e-10)
     expect share.pieces.is_empty() == (shares[i] == 0.0)
-    check_share(share, place, cells[i], values[i])
+    check_share(share, chart, cells[i], values[i])
   }
 
   for cut in cuts { check_segments(trial, cut, is_fan) }
 }
 
-fn check_share(share: Share, place: Placement, cells: [Ring], value: F64) {
-  expect value.is_near(share.value() / place.spin.length_squared(), 1e-10)
-  check_pieces(map_rings(share.pieces, ring => ring.map(corner => place.back(corner))), cells)
+fn check_share(share: Share, chart: Chart, cells: [Ring], value: F64) {
+  expect value.is_near(share.value() / chart.spin.length_squared(), 1e-10)
+  check_pieces(map_rings(share.pieces, ring => ring.map(corner => chart.back(corner))), cells)
   expect share.is_disconnected() == (count_pieces(cells) > 1)
   expect share.pieces.all(piece => find_faces([piece]).size == 1)
 }
@@ -258,11 +245,11 @@ fn plain_mark(first: F64, step: F64, position: F64) -> F64 {
 // The call has to give just those cuts and their shares, or fail for the right reason.
 fn check_random_step(edit rng: Rng, trial: Trial, is_fan: Bool) {
   Trial { side, tiles, shares, tolerance, soils } = trial
-  Setting { direction, place, layout, .. } = random_setting(edit rng, side, is_fan)
-  (parts, zones) = (place.outline(tiles), soils.flat_map(soil => place.zones(soil)))
+  Setting { direction, chart, layout, .. } = random_setting(edit rng, side, is_fan)
+  (parts, zones) = (draw_parts(chart, tiles), soils.flat_map(soil => draw_zones(chart, soil)))
   exact = divide(parts, shares, layout, tolerance, zones)
   course = Course {
-    start: exact.start.map(ray => place.cut_back(ray)),
+    start: exact.start.map(ray => chart.cut_back(ray)),
     unit: direction.normalize_or_zero(),
   }
 
@@ -270,13 +257,13 @@ fn check_random_step(edit rng: Rng, trial: Trial, is_fan: Bool) {
   (step, spacing) = if is_fan {
     (size, size * pi / 180.0)
   } else {
-    (size / 30.0 * place.spin.length(), size / 30.0)
+    (size / 30.0 * chart.spin.length(), size / 30.0)
   }
 
   (ground, ranges) = (trial.valued_ground(), course.ranges(tiles))
   first = if is_fan { 0.0 } else { ranges.sorted()[0].0 }
   gaps = plain_stretches(course.ranges(ground.flat_map(soil => soil.tiles)), ranges, _ => 0.0)
-  before = course.positions(exact.cuts.map(cut => place.cut_back(cut)), shares)
+  before = course.positions(exact.cuts.map(cut => chart.cut_back(cut)), shares)
   wanted = List.filled_by(before.size, i => {
     is_at_end = math.sum(shares[..i + 1]) == 0.0 or math.sum(shares[i + 1..]) == 0.0
     is_in_gap = gaps.any(gap => gap.middle.is_near(before[i], 1e-9))
@@ -307,10 +294,10 @@ fn check_random_step(edit rng: Rng, trial: Trial, is_fan: Bool) {
   check_seams(division, parts)
   for i, share in division.shares {
     expect share.target == exact.shares[i].target
-    check_share(share, place, cells[i], values[i])
+    check_share(share, chart, cells[i], values[i])
   }
 
-  cuts = division.cuts.map(cut => place.cut_back(cut))
+  cuts = division.cuts.map(cut => chart.cut_back(cut))
   for i, position in course.positions(cuts, shares) {
     expect position.is_near(wanted[i], 1e-11) and position.is_near(before[i], spacing / 2.0 + 1e-11)
     check_segments(trial, cuts[i], is_fan)

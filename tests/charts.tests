@@ -2,11 +2,14 @@
 
 import math { pi }
 import random { Rng }
-import ../areacut { Point, Polygon, point }
+import ../areacut { Cut, Point, Polygon, Segment, Zone, point }
 import ../core/figures { solid }
 import ./fields { heading }
 
+// `spin` is where the x axis goes, so its length is the map's scale.
 pub data Chart { spin: Point, shift: Point }
+
+pub const plain_chart = Chart { spin: point(1.0, 0.0), shift: point(0.0, 0.0) }
 
 pub fn random_chart(edit rng: Rng) -> Chart {
   (unit, shift) = [
@@ -29,6 +32,16 @@ pub fn Chart.draw(self, corners: [Point]) -> Polygon {
   solid(corners.map(corner => @there(corner)))
 }
 
+pub fn Chart.zone(self, corners: [Point], rate: F64) -> Zone {
+  Zone { polygon: @draw(corners), rate }
+}
+
 pub fn Chart.back(self, p: Point) -> Point {
   (p - @shift).rotate(point(@spin.x, -@spin.y)) / @spin.length_squared()
+}
+
+pub fn Chart.cut_back(self, cut: Cut) -> Cut {
+  direction = cut.direction.rotate(point(@spin.x, -@spin.y)) / @spin.length()
+  segments = cut.segments.map(part => Segment { from: @back(part.from), to: @back(part.to) })
+  Cut { origin: @back(cut.origin), direction, segments }
 }

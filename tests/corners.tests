@@ -3,7 +3,7 @@
 
 import math
 import random { Rng }
-import ../areacut { Division, Layout, Point, Polygon, Zone, divide, point }
+import ../areacut { Division, Layout, Point, Polygon, divide, point }
 import ../core/figures { box }
 import ../core/shape { Ring, signed_area }
 import ./charts { Chart, random_chart }
@@ -54,7 +54,7 @@ fn Estate.any_corner(self, edit rng: Rng) -> Point { @plots[rng.below(@plots.siz
 // Rounding on a distant map may be more than the default tolerance.
 fn Estate.divide(self, chart: Chart, shares: [F64], layout: Layout, step: F64? = none) -> Division {
   tolerance = if step is not none { 1.0 } else if chart.shift.x == 0.0 { 1e-9 } else { 1e-6 }
-  zones = @zones.map(((ring, rate)) => Zone { polygon: chart.draw(ring), rate })
+  zones = @zones.map(((ring, rate)) => chart.zone(ring, rate))
   divide(@plots.map(plot => chart.draw(plot)), shares, layout, tolerance, zones, step)
 }
 

@@ -104,10 +104,6 @@ test "a cut moves to where two plots pass each other only if there's a gap" (see
   meeting.check(meeting.spits.map(spit => meeting.chart.draw(spit.outline())), [])
 }
 
-fn Meeting.zone(self, corners: [Point], rate: F64) -> Zone {
-  Zone { polygon: @chart.draw(corners), rate }
-}
-
 // Returns a plot around a spit, and zones that leave value in just the spit.
 fn Meeting.leave_only(self, edit rng: Rng, spit: Spit) -> (Polygon, List<Zone>) {
   (left, right) = (spit.base.x - 90.0, spit.base.x + 90.0)
@@ -115,17 +111,17 @@ fn Meeting.leave_only(self, edit rng: Rng, spit: Spit) -> (Polygon, List<Zone>) 
   around = box(left - 1.0, -60.0, right + 1.0, 60.0)
   plot = @chart.draw(box(left, near, right, far))
   match rng.below(3) {
-    0 => (@chart.draw(spit.outline()), [@zone(box(left, -1.0, left + 1.0, 1.0), 0.0)])
+    0 => (@chart.draw(spit.outline()), [@chart.zone(box(left, -1.0, left + 1.0, 1.0), 0.0)])
     1 if spit.end_width == 0.0 => {
       // The tip is no ring's corner. It's where the edges of two worthless zones cross.
       sides = [(-1.0, left - 1.0), (1.0, right + 1.0)].map(((sign, x)) => {
         (from, to) = (spit.side(sign, -0.1), spit.side(sign, 1.4))
-        @zone([from, to, point(x, to.y), point(x, from.y)], 0.0)
+        @chart.zone([from, to, point(x, to.y), point(x, from.y)], 0.0)
       })
 
       (plot, sides)
     }
-    else => (plot, [@zone(around, 0.0), @zone(spit.outline(), 1.0)])
+    else => (plot, [@chart.zone(around, 0.0), @chart.zone(spit.outline(), 1.0)])
   }
 }
 
@@ -143,11 +139,11 @@ test "valued strips draw no cut, however thin and many they are" (seed: u32) {
   chart = random_chart(edit rng)
   width = F64(10).pow(-11.0 + 4.0 * rng.float())
   strips = List.filled_by(2 + rng.below(20), i => {
-    Zone { polygon: chart.draw(box(-1.0, F64(i) * width, 101.0, 60.0)), rate: F64(1 + i % 2) }
+    chart.zone(box(-1.0, F64(i) * width, 101.0, 60.0), F64(1 + i % 2))
   })
 
-  rest = Zone { polygon: chart.draw(box(-1.0, 30.0 * width, 101.0, 60.0)), rate: 1.0 }
-  corner = Zone { polygon: chart.draw(box(90.0, 40.0, 100.0, 50.0)), rate: 0.0 }
+  rest = chart.zone(box(-1.0, 30.0 * width, 101.0, 60.0), 1.0)
+  corner = chart.zone(box(90.0, 40.0, 100.0, 50.0), 0.0)
   field = chart.draw(box(0.0, -50.0, 100.0, 50.0))
   division = divide([field], [51.0, 48.0], :parallel(chart.spin), 0.1, strips + [rest, corner])
   expect chart.back(division.cuts[0].origin).y.is_near(1.0, 1e-4)

@@ -4,6 +4,7 @@
 import math
 import random { Rng }
 import ../areacut { Layout, Polygon, Zone, divide, point }
+import ./charts { Chart }
 import ./random_inputs { any_fan }
 
 // `roads` has the area before each road, and `allowed` is the tolerance.
@@ -23,6 +24,7 @@ fn Row.lay_out(self, edit rng: Rng, rates: [F64]) -> (List<Polygon>, Layout) {
   (depth, spread) = ([0.3, 7.0, 900.0][rng.below(3)], [0.0, 0.0, 1.0, 1e-3][rng.below(4)])
   spin = [point(1.0, 0.0), point(0.0, 0.1), point(0.7, -0.3)][rng.below(3)]
   shift = [point(0.0, 0.0), point(174.7, -41.3), point(5e5, 5.4e6)][rng.below(3)]
+  chart = Chart { spin, shift }
 
   ends = [0] + @roads + [@shares.sum()]
   widths = List.filled_by(rates.size, i => F64(ends[i + 1] - ends[i]) / rates[i])
@@ -30,12 +32,11 @@ fn Row.lay_out(self, edit rng: Rng, rates: [F64]) -> (List<Polygon>, Layout) {
     right = -math.sum(widths[..i]) - F64(i)
     left = right - widths[i]
     far_side = [right, left].map(x => point(x * (1.0 + spread), depth))
-    corners = [point(left, 0.0), point(right, 0.0)] + far_side
-    Polygon { outline: corners.map(corner => corner.rotate(spin) + shift) }
+    chart.draw([point(left, 0.0), point(right, 0.0)] + far_side)
   })
 
   if spread == 0.0 { return (plots, :parallel(spin.perpendicular())) }
-  pivot = point(0.0, -depth / spread).rotate(spin) + shift
+  pivot = chart.there(point(0.0, -depth / spread))
   (plots, any_fan(edit rng, pivot, spin))
 }
 

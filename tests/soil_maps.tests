@@ -5,6 +5,7 @@ import random { Rng }
 import ../areacut { Point, Polygon, Zone, divide, point }
 import ../core/faces { find_faces }
 import ../core/figures { box, solid, zone }
+import ./charts { Chart }
 import ./cover { find_flaw }
 import ./model { covers }
 import ./mosaic { edges }
@@ -107,16 +108,14 @@ test "a cut finds the middle of an easement on a turned or distant map" (seed: u
     (1e-5, point(174.7, -41.3)),
   ][rng.below(5)]
 
-  spin = anywhere(edit rng).normalize_or_zero() * scale
+  chart = Chart { spin: anywhere(edit rng).normalize_or_zero() * scale, shift }
   (joint, reach) = (101.0 + 58.0 * rng.float(), [100.0, 1e3, 1e5][rng.below(3)])
-  drawn = [
-    box(0.0, 0.0, 300.0, 100.0),
-    box(100.0, 0.0, joint, reach),
-    box(joint, 100.0 - reach, 160.0, 100.0),
+  field = chart.draw(box(0.0, 0.0, 300.0, 100.0))
+  zones = [
+    chart.zone(box(100.0, 0.0, joint, reach), 0.0),
+    chart.zone(box(joint, 100.0 - reach, 160.0, 100.0), 0.0),
   ]
-  placed = drawn.map(ring => solid(ring.map(corner => corner.rotate(spin) + shift)))
-  zones = placed[1..].map(polygon => Zone { polygon, rate: 0.0 })
 
-  division = divide(placed[..1], [10.0, 14.0], :parallel(-spin.perpendicular()), zones: zones)
-  expect (division.shares[0].area() / placed[0].area()).is_near(13.0 / 30.0, 1e-9)
+  division = divide([field], [10.0, 14.0], :parallel(-chart.spin.perpendicular()), zones: zones)
+  expect (division.shares[0].area() / field.area()).is_near(13.0 / 30.0, 1e-9)
 }

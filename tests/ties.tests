@@ -14,7 +14,7 @@ test "a cut halfway between two marks goes to the earlier, even in a lane" (seed
   (width, rate) = ([50.0, 1.0, 0.1][rng.below(3)], [1.0, 1.0, 0.25, 8.0][rng.below(4)])
   plot =
     chart.draw(ring([0.0, 0.0, 300.0, 0.0, 300.0, width, 100.0, width, 100.0, 100.0, 0.0, 100.0]))
-  soil = Zone { polygon: chart.draw(box(-10.0, -10.0, 100.0, 110.0)), rate }
+  soil = chart.zone(box(-10.0, -10.0, 100.0, 110.0), rate)
   zones: List<Zone> = if rate == 1.0 { [] } else { [soil] }
 
   (mark, past) = (F64(100 + 2 * rng.below(99)), [0.0, 0.99, 1.0, 1.0, 1.01][rng.below(5)])
