@@ -1,6 +1,6 @@
 import ./core/figures { box, letter_u, ring, solid, square_with }
-import ./tests/fields { heading, rightward, upward }
-import ./tests/readings { angles, areas, piece_areas, piece_counts, places, start_angle }
+import ./test/helpers/fields { heading, rightward, upward }
+import ./test/helpers/readings { angles, areas, piece_areas, piece_counts, places, start_angle }
 
 // Starts the outline at its lowest leftmost corner.
 fn normalized(piece: Polygon) -> Polygon {

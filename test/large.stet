@@ -1,7 +1,7 @@
 // Divides large polygons, checks the pieces that come back, and prints how long each took.
 
 import ../areacut { Layout, Point, Polygon, divide, point }
-import ../tests/at_scale { around, coast, run }
+import ./helpers/at_scale { around, coast, run }
 
 fn square(x: F64, y: F64, side: F64) -> List<Point> {
   [point(x, y), point(x + side, y), point(x + side, y + side), point(x, y + side)]

@@ -1,8 +1,8 @@
 // Divides large polygons with a step, checks the cuts and pieces, and prints how long each took.
 
 import ../areacut { Division, Layout, Polygon, Zone, divide, point }
-import ../tests/at_scale { around, coast }
-import ../tests/cover { find_flaw }
+import ./helpers/at_scale { around, coast }
+import ./helpers/cover { find_flaw }
 
 data OffMark { cut: Int, steps: F64 }
 

@@ -1,7 +1,7 @@
 // Divides a large polygon under many zones, checks the pieces, and prints how long each took.
 
 import ../areacut { Layout, Point, Polygon, Zone, point }
-import ../tests/at_scale { around, coast, run }
+import ./helpers/at_scale { around, coast, run }
 
 fn blob(center: Point, radius: F64, phase: F64) -> Polygon {
   outline = around(100, (_, angle) => radius * (1.0 + 0.1 * (3.0 * angle + phase).sin()))

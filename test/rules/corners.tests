@@ -3,13 +3,13 @@
 
 import math
 import random { Rng }
-import ../areacut { Division, Layout, Point, Polygon, divide, point }
-import ../core/figures { box }
-import ../core/shape { Ring, signed_area }
-import ./charts { Chart, random_chart }
-import ./model { clip }
-import ./mosaic { edges }
-import ./random_inputs { any_fan, any_layout }
+import ../../areacut { Division, Layout, Point, Polygon, divide, point }
+import ../../core/figures { box }
+import ../../core/shape { Ring, signed_area }
+import ../helpers/charts { Chart, random_chart }
+import ../helpers/random_inputs { any_fan, any_layout }
+import ../model/clipping { clip }
+import ../model/mosaic { edges }
 
 fn whole(edit rng: Rng, low: F64, high: F64) -> F64 {
   low + (rng.float() * (high - low + 1.0)).floor()

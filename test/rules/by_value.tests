@@ -1,9 +1,9 @@
 // Divides by value, in cases that can be worked out by hand.
 
-import ../areacut { Division, Polygon, Zone, divide, point }
-import ../core/figures { box, ring, solid, zone }
-import ./fields { plot, rightward, strip }
-import ./readings { areas, piece_counts, places, targets, values }
+import ../../areacut { Division, Polygon, Zone, divide, point }
+import ../../core/figures { box, ring, solid, zone }
+import ../helpers/fields { plot, rightward, strip }
+import ../helpers/readings { areas, piece_counts, places, targets, values }
 
 fn divide_field(zones: [Zone], shares: [F64], tolerance: F64 = 1e-9) -> Division {
   divide([plot(0.0, 300.0)], shares, rightward, tolerance, zones)

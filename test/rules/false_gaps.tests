@@ -1,9 +1,9 @@
 // Cuts near places where no value is passed, but that are too narrow to draw a cut.
 
-import ../areacut { Division, divide, point }
-import ../core/figures { box, ring, solid, zone }
-import ./fields { plot, rightward, strip, upward }
-import ./readings { areas, piece_counts, values }
+import ../../areacut { Division, divide, point }
+import ../../core/figures { box, ring, solid, zone }
+import ../helpers/fields { plot, rightward, strip, upward }
+import ../helpers/readings { areas, piece_counts, values }
 
 // Returns how far the only cut is to the left of (0, 0).
 fn Division.distance(self) -> F64 { @cuts[0].direction.cross(@cuts[0].origin) }

@@ -1,8 +1,8 @@
 // Holes that touch their outline at a corner, or pass through it there.
 
-import ../areacut { Division, Polygon, Zone, divide, point }
-import ../core/figures { box, ring, solid }
-import ./fields { rightward }
+import ../../areacut { Division, Polygon, Zone, divide, point }
+import ../../core/figures { box, ring, solid }
+import ../helpers/fields { rightward }
 
 fn halve(parts: [Polygon], zones: [Zone] = []) -> Division {
   divide(parts, [1.0, 1.0], rightward, zones: zones)

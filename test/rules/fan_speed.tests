@@ -1,7 +1,7 @@
 // Fans of many shares under a zone, which have to be quick wherever the pivot is.
 
-import ../areacut { divide, point }
-import ../core/figures { box, solid, zone }
+import ../../areacut { divide, point }
+import ../../core/figures { box, solid, zone }
 
 test "a fan of 20,000 shares under a zone ends within the time limit" {
   pivot = each(point(0.0, 0.0), point(500.0, 500.0), point(500.0, 0.0))

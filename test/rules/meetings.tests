@@ -2,11 +2,11 @@
 // second, or a known way before. A cut that's near there has to stay exact unless they're apart.
 
 import random { Rng }
-import ../areacut { Cut, Division, Layout, Point, Polygon, Zone, divide, point }
-import ../core/figures { box, ring }
-import ../core/shape { Ring }
-import ./charts { Chart, random_chart }
-import ./readings { all_pieces }
+import ../../areacut { Cut, Division, Layout, Point, Polygon, Zone, divide, point }
+import ../../core/figures { box, ring }
+import ../../core/shape { Ring }
+import ../helpers/charts { Chart, random_chart }
+import ../helpers/readings { all_pieces }
 
 // Ground that runs from a base at y = -50 or 50 to an end, which has no width if it's a tip.
 data Spit { base: Point, base_width: F64, end: Point, end_width: F64 }

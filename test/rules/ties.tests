@@ -2,9 +2,9 @@
 // rounding is far from exact.
 
 import random
-import ../areacut { Layout, Zone, divide }
-import ../core/figures { box, ring }
-import ./charts { random_chart }
+import ../../areacut { Layout, Zone, divide }
+import ../../core/figures { box, ring }
+import ../helpers/charts { random_chart }
 
 // A block of 100 by 100, and then a lane that's 200 long. Most of the rounding in the value before
 // a cut comes from the block, and the lane magnifies it.

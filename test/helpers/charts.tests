@@ -2,8 +2,8 @@
 
 import math { pi }
 import random { Rng }
-import ../areacut { Cut, Point, Polygon, Segment, Zone, point }
-import ../core/figures { solid }
+import ../../areacut { Cut, Point, Polygon, Segment, Zone, point }
+import ../../core/figures { solid }
 import ./fields { heading }
 
 // `spin` is where the x axis goes, so its length is the map's scale.

@@ -1,7 +1,7 @@
 // Plots, zones and directions that the tests of several rules share.
 
-import ../areacut { Layout, Point, Polygon, Zone, point }
-import ../core/figures { box, solid }
+import ../../areacut { Layout, Point, Polygon, Zone, point }
+import ../../core/figures { box, solid }
 
 pub const upward: Layout = :parallel(point(1.0, 0.0))
 pub const rightward: Layout = :parallel(point(0.0, -1.0))

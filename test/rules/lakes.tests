@@ -2,13 +2,13 @@
 // belongs to, and none where the two touch.
 
 import random { Rng }
-import ../areacut { Point, Polygon, divide, point }
-import ../core/faces { find_faces }
-import ../core/shape { Ring }
-import ./cover { find_flaw }
-import ./model { area }
-import ./random_inputs { any_layout }
-import ./readings { all_pieces }
+import ../../areacut { Point, Polygon, divide, point }
+import ../../core/faces { find_faces }
+import ../../core/shape { Ring }
+import ../helpers/cover { find_flaw }
+import ../helpers/random_inputs { any_layout }
+import ../helpers/readings { all_pieces }
+import ../model/clipping { area }
 
 // On so small a grid, many corners are level with each other and with the lake's middle.
 fn grid_point(edit rng: Rng) -> Point { point(F64(rng.below(7)), F64(rng.below(7))) }

@@ -2,15 +2,15 @@
 
 import math
 import random { Rng }
-import ../areacut { Point, Polygon, Zone, divide, point }
-import ../core/faces { find_faces }
-import ../core/figures { box, solid, zone }
-import ./charts { Chart }
-import ./cover { find_flaw }
-import ./model { covers }
-import ./mosaic { edges }
-import ./random_inputs { any_layout, anywhere, island }
-import ./readings { all_pieces }
+import ../../areacut { Point, Polygon, Zone, divide, point }
+import ../../core/faces { find_faces }
+import ../../core/figures { box, solid, zone }
+import ../helpers/charts { Chart }
+import ../helpers/cover { find_flaw }
+import ../helpers/random_inputs { any_layout, anywhere, island }
+import ../helpers/readings { all_pieces }
+import ../model/clipping { covers }
+import ../model/mosaic { edges }
 
 // Slices the plane at every corner and crossing, and looks up the middle of each trapezoid.
 fn plain_value(pieces: [Polygon], zones: [Zone]) -> F64 {

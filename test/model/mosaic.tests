@@ -3,9 +3,9 @@
 
 import graph { UnionFind }
 import random { Rng }
-import ../areacut { Point, Polygon, point }
-import ../core/assemble { assemble }
-import ../core/shape { Ring }
+import ../../areacut { Point, Polygon, point }
+import ../../core/assemble { assemble }
+import ../../core/shape { Ring }
 
 // Returns some of the counterclockwise triangles that a grid's squares split into.
 pub fn random_tiles(edit rng: Rng, side: Int = 4) -> List<Ring> {

@@ -1,9 +1,9 @@
 // Puts cuts on the marks of a step, in cases that can be worked out by hand.
 
-import ../areacut { Division, Layout, Point, Zone, divide, point }
-import ../core/figures { box, ring, solid }
-import ./fields { plot, rightward, strip }
-import ./readings { angles, angles_from_start, areas, piece_counts, places, values }
+import ../../areacut { Division, Layout, Point, Zone, divide, point }
+import ../../core/figures { box, ring, solid }
+import ../helpers/fields { plot, rightward, strip }
+import ../helpers/readings { angles, angles_from_start, areas, piece_counts, places, values }
 
 fn divide_field(shares: [F64], step: F64, tolerance: F64 = 0.01, zones: [Zone] = []) -> Division {
   divide([plot(0.0, 300.0)], shares, rightward, tolerance, zones, step)

@@ -1,11 +1,11 @@
-// Checks that pieces make up a polygon of any shape and size, for the tests and test/large.stet.
+// Checks that pieces make up a polygon of any shape and size, for the tests and the scripts.
 //
 // Edges that neighbors share have to cancel exactly, and those that are left have to run once along
 // the polygon's boundary. Every point is then inside as many pieces as parts, which is one or none,
 // provided that each piece is itself a valid polygon.
 
-import ../areacut { Point, Polygon }
-import ../core/shape { Ring, signed_area }
+import ../../areacut { Point, Polygon }
+import ../../core/shape { Ring, signed_area }
 
 // Each of these holds a corner where it went wrong.
 pub type Flaw = wound_backward(Point) | boundary_missing(Point) | stray_edge(Point)

@@ -3,9 +3,9 @@
 
 import math
 import random { Rng }
-import ../areacut { Layout, Polygon, Zone, divide, point }
-import ./charts { Chart }
-import ./random_inputs { any_fan }
+import ../../areacut { Layout, Polygon, Zone, divide, point }
+import ../helpers/charts { Chart }
+import ../helpers/random_inputs { any_fan }
 
 // `roads` has the area before each road, and `allowed` is the tolerance.
 data Row { roads: List<Int>, shares: List<Int>, allowed: Int }

@@ -2,16 +2,16 @@
 
 import math
 import random { Rng }
-import ../areacut { Layout, Point, Polygon, Zone, divide, point }
-import ../core/faces { find_faces }
-import ../core/figures { box, solid }
-import ../core/shape { Ring }
-import ./cover { find_flaw }
-import ./fields { upward }
-import ./model { area, covers, winding }
-import ./mosaic { edges, map_rings, outline_tiles, random_tiles, straightened }
-import ./random_inputs { any_layout, star }
-import ./readings { all_pieces }
+import ../../areacut { Layout, Point, Polygon, Zone, divide, point }
+import ../../core/faces { find_faces }
+import ../../core/figures { box, solid }
+import ../../core/shape { Ring }
+import ../helpers/cover { find_flaw }
+import ../helpers/fields { upward }
+import ../helpers/random_inputs { any_layout, star }
+import ../helpers/readings { all_pieces }
+import ../model/clipping { area, covers, winding }
+import ../model/mosaic { edges, map_rings, outline_tiles, random_tiles, straightened }
 
 fn side_of(a: Point, b: Point, p: Point) -> F64 { (b - a).cross(p - a) }
 

@@ -1,7 +1,7 @@
 // Reads lists of figures from a division. They're exact, unless a test asks for them to be rounded
 // to so many `digits` after the point.
 
-import ../areacut { Cut, Division, Polygon }
+import ../../areacut { Cut, Division, Polygon }
 
 pub fn areas(division: Division, digits: Int? = none) -> List<F64> {
   division.shares.map(share => rounded(share.area(), digits))

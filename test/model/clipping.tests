@@ -3,10 +3,10 @@
 
 import graph { UnionFind }
 import math { tau }
-import ../areacut { Cut, Point, Polygon }
-import ../core/shape { Ring }
-import ./cover { distance_to_edge }
-import ./fields { heading }
+import ../../areacut { Cut, Point, Polygon }
+import ../../core/shape { Ring }
+import ../helpers/cover { distance_to_edge }
+import ../helpers/fields { heading }
 import ./mosaic { edges }
 
 // The lengths and areas of a mosaic's features are far above this, and its rounding is far below.

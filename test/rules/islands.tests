@@ -2,12 +2,12 @@
 
 import math { tau }
 import random { Rng }
-import ../areacut { Division, Layout, Point, divide, point }
-import ../core/faces { find_faces }
-import ./cover { find_flaw }
-import ./fields { heading }
-import ./random_inputs { any_layout, island }
-import ./readings { all_pieces }
+import ../../areacut { Division, Layout, Point, divide, point }
+import ../../core/faces { find_faces }
+import ../helpers/cover { find_flaw }
+import ../helpers/fields { heading }
+import ../helpers/random_inputs { any_layout, island }
+import ../helpers/readings { all_pieces }
 
 fn any_tolerance(edit rng: Rng) -> F64 { [1e-12, 1e-9, 1e-4, 0.05, 3.0][rng.below(5)] }
 

@@ -1,13 +1,13 @@
 // Divides plots by fans from up to 1e17 away, where small features are within rounding of a cut.
 
 import random { Rng }
-import ../areacut { Layout, Polygon, divide, point }
-import ../core/faces { find_faces }
-import ../core/figures { box, ring, solid }
-import ./cover { find_flaw }
-import ./mosaic { map_rings }
-import ./random_inputs { any_fan }
-import ./readings { all_pieces }
+import ../../areacut { Layout, Polygon, divide, point }
+import ../../core/faces { find_faces }
+import ../../core/figures { box, ring, solid }
+import ../helpers/cover { find_flaw }
+import ../helpers/random_inputs { any_fan }
+import ../helpers/readings { all_pieces }
+import ../model/mosaic { map_rings }
 
 // A plot with slanted ends, that the x axis halves. Along it there may be a pond, a jetty and an
 // island, whose areas are the same, so that losing one can hide filling in another.

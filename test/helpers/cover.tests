@@ -1,4 +1,4 @@
-import ../core/figures { at, box, solid, square_with }
+import ../../core/figures { at, box, solid, square_with }
 
 test "a piece that's lost, doubled, shifted or added is a flaw" {
   plot = [square_with([])]

@@ -2,7 +2,7 @@
 
 import math { tau }
 import random
-import ../areacut { Layout, Point, Polygon, Zone, divide, point }
+import ../../areacut { Layout, Point, Polygon, Zone, divide, point }
 import ./cover { find_flaw }
 
 pub fn around(count: Int, radius: fn(Int, F64) -> F64) -> List<Point> {

@@ -2,10 +2,10 @@
 
 import math { tau }
 import random { Rng }
-import ../areacut { Layout, Point, Polygon, point }
-import ../core/shape { Ring }
+import ../../areacut { Layout, Point, Polygon, point }
+import ../../core/shape { Ring }
+import ../model/mosaic { map_rings }
 import ./fields { heading }
-import ./mosaic { map_rings }
 
 // Returns a spiky ring whose corners are between one and two times `radius` from the origin.
 pub fn star(edit rng: Rng, radius: F64) -> Ring {

@@ -2,15 +2,17 @@
 
 import math { pi, tau }
 import random { Rng }
-import ../areacut { Cut, Division, Layout, Point, Polygon, Share, Zone, divide, point }
-import ../core/faces { find_faces }
-import ../core/shape { Ring }
-import ./charts { Chart, plain_chart }
-import ./cover { distance_to_edge }
-import ./model { area, count_pieces, strips, wedges, winding }
-import ./mosaic { edges, map_rings, outline_tiles, random_tiles, straightened, tiles_between_roads }
-import ./random_inputs { any_fan }
-import ./readings { all_pieces }
+import ../../areacut { Cut, Division, Layout, Point, Polygon, Share, Zone, divide, point }
+import ../../core/faces { find_faces }
+import ../../core/shape { Ring }
+import ../helpers/charts { Chart, plain_chart }
+import ../helpers/cover { distance_to_edge }
+import ../helpers/random_inputs { any_fan }
+import ../helpers/readings { all_pieces }
+import ../model/clipping { area, count_pieces, strips, wedges, winding }
+import ../model/mosaic {
+  edges, map_rings, outline_tiles, random_tiles, straightened, tiles_between_roads,
+}
 
 // Returns weights that are often whole tiles, so that cuts fall on corners and in gaps.
 fn random_shares(edit rng: Rng, tile_count: Int, most: Int) -> List<F64> {

@@ -1,8 +1,8 @@
 // Cuts that go through a corner, where a miss would leave a speck across the road.
 
-import ../areacut { Cut, Point, divide, point }
-import ../core/figures { box, ring, solid, zone }
-import ./readings { angles_from_start, piece_areas }
+import ../../areacut { Cut, Point, divide, point }
+import ../../core/figures { box, ring, solid, zone }
+import ../helpers/readings { angles_from_start, piece_areas }
 
 test "a ray goes through a corner of worthless ground" {
   plots = [solid(box(0.0, 0.0, 50.0, 200.0)), solid(box(70.0, 0.0, 120.0, 200.0))]
