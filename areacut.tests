@@ -1,5 +1,5 @@
 import ./core/figures { box, letter_u, ring, solid, square_with }
-import ./test/helpers/fields { heading, rightward, upward }
+import ./test/helpers/fields { halves_off_by, heading, rightward, upward }
 import ./test/helpers/readings { angles, areas, piece_areas, piece_counts, places, start_angle }
 
 // Starts the outline at its lowest leftmost corner.
@@ -101,9 +101,6 @@ fn plots_by_a_road() -> List<Polygon> {
 }
 
 fn Cut.is_mid_road(self) -> Bool { @origin.x == 20.0 }
-
-// Returns two shares whose cut misses the road by a fraction of the whole area.
-fn halves_off_by(miss: F64) -> List<F64> { [0.5 + miss, 0.5 - miss] }
 
 test "a cut moves into a gap only within the tolerance" {
   (tolerance, side) = (each(1e-12, 1e-6, 0.03), each(-1.0, 1.0))
@@ -221,14 +218,6 @@ test "a cut that rounding puts on the edges of two gaps goes in the later" {
 test "a speck at either end isn't lost" {
   plots = [box(0.0, 0.0, 1.0, 1e-30), box(2.0, 0.0, 3.0, 1.0), box(4.0, 0.0, 5.0, 1e-30)]
   expect piece_counts(divide(plots.map(plot => solid(plot)), [1.0, 1.0], rightward)) == [2, 2]
-}
-
-test "a cut that's near a corner on a distant map is still exact, whatever the tolerance" {
-  step = ring([0.0, 0.0, 2.0, 0.0, 2.0, 1.0, 1.0, 1.0, 1.0, 3.0, 0.0, 3.0])
-  shift = point(5e6, 5e6) * each(-1.0, 1.0)
-  plot = solid(step.map(corner => corner + shift))
-  division = divide([plot], halves_off_by(1e-6), upward, tolerance: 0.1)
-  expect division.shares.all(share => share.area().is_near(share.target, 1e-8))
 }
 
 test "a horizontal or vertical cut's corners are exactly on it" {

@@ -12,3 +12,6 @@ pub fn heading(angle: F64) -> Point { point(angle.cos(), angle.sin()) }
 // Both of these reach from y = 0 to y = 100.
 pub fn plot(left: F64, right: F64) -> Polygon { solid(box(left, 0.0, right, 100.0)) }
 pub fn strip(left: F64, right: F64, rate: F64) -> Zone { Zone { polygon: plot(left, right), rate } }
+
+// Returns two shares whose cut misses the middle by a fraction of the whole area.
+pub fn halves_off_by(miss: F64) -> List<F64> { [0.5 + miss, 0.5 - miss] }

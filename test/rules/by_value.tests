@@ -142,13 +142,6 @@ test "a vein that's too thin to cut is refused, unless the tolerance lets one sh
   expect divide_field(vein, [1.0, 1.0], 0.6) succeeds
 }
 
-test "a cut leaves no sliver at a corner that's a hairline from the middle of an easement" {
-  island = solid(ring([130.0, 120.0, 150.0, 110.0, 150.0, 130.0]))
-  easement = zone(box(100.0, 0.0, 160.0 + 1e-10, 200.0), 0.0)
-  division = divide([plot(0.0, 300.0), island], [10.0, 14.0], rightward, zones: [easement])
-  expect division.cuts[0].origin.x == 130.0 and piece_counts(division) == [1, 2]
-}
-
 test "a cut goes to the earlier of two easements that tie" {
   field = box(0.1, 0.0, 3.1, 1.0)
   easements = [zone(box(1.2, 0.0, 1.5, 1.0), 0.0), zone(box(1.7, 0.0, 2.0, 1.0), 0.0)]

@@ -1,21 +1,23 @@
-// Puts cuts on the marks of a step, in cases that can be worked out by hand.
+// With a step, each cut goes to the nearest mark, or the call fails and blames the step.
 
+import random
 import ../../areacut { Division, Layout, Point, Zone, divide, point }
 import ../../core/figures { box, ring, solid }
+import ../helpers/charts { random_chart }
 import ../helpers/fields { plot, rightward, strip }
 import ../helpers/readings { angles, angles_from_start, areas, piece_counts, places, values }
 
-fn divide_field(shares: [F64], step: F64, tolerance: F64 = 0.01, zones: [Zone] = []) -> Division {
+fn fence_field(shares: [F64], step: F64, tolerance: F64 = 0.01, zones: [Zone] = []) -> Division {
   divide([plot(0.0, 300.0)], shares, rightward, tolerance, zones, step)
 }
 
-fn divide_square(shares: [F64], step: F64, start: Point = point(1.0, 0.0)) -> Division {
+fn fence_square(shares: [F64], step: F64, start: Point = point(1.0, 0.0)) -> Division {
   square = solid(box(-10.0, -10.0, 10.0, 10.0))
   divide([square], shares, :fan_from(point(0.0, 0.0), start), 0.01, step: step)
 }
 
 test "seven strips are fenced at whole meters, and keep their targets" {
-  division = divide_field([1.0; 7], 1.0)
+  division = fence_field([1.0; 7], 1.0)
   expect division.cuts.map(cut => cut.origin.x) == [43.0, 86.0, 129.0, 171.0, 214.0, 257.0]
   for cut in division.cuts {
     expect cut.segments is [fence]
@@ -34,9 +36,9 @@ test "marks are counted from the first corner that a moving cut meets" {
 }
 
 test "a cut goes to the earlier of two marks, and stays on one" {
-  expect places(divide_field([101.0, 199.0], 2.0), digits: 9) == [100.0]
-  expect places(divide_field([101.0 + 1e-10, 199.0], 2.0), digits: 9) == [102.0]
-  expect places(divide_field([1.0, 2.0], 2.0, tolerance: each(0.01, 1e-9)), digits: 9) == [100.0]
+  expect places(fence_field([101.0, 199.0], 2.0), digits: 9) == [100.0]
+  expect places(fence_field([101.0 + 1e-10, 199.0], 2.0), digits: 9) == [102.0]
+  expect places(fence_field([1.0, 2.0], 2.0, tolerance: each(0.01, 1e-9)), digits: 9) == [100.0]
 }
 
 test "a step is at right angles to slanted cuts" {
@@ -52,15 +54,14 @@ test "a step is at right angles to slanted cuts" {
 }
 
 test "values follow a cut to its mark" {
-  division = divide_field([1.0, 6.0], 1.0, zones: [strip(0.0, 100.0, 4.0)])
+  division = fence_field([1.0, 6.0], 1.0, zones: [strip(0.0, 100.0, 4.0)])
   expect places(division, digits: 9) == [21.0]
   expect values(division, digits: 9) == [8400.0, 51_600.0]
     and areas(division, digits: 9) == [2100.0, 27_900.0]
 }
 
 test "marks are counted from the first corner, even if the ground there is worthless" {
-  expect places(divide_field([1.0, 1.0], 4.0, zones: [strip(0.0, 101.0, 0.0)]), digits: 9)
-    == [200.0]
+  expect places(fence_field([1.0, 1.0], 4.0, zones: [strip(0.0, 101.0, 0.0)]), digits: 9) == [200.0]
 }
 
 test "a fan's step is in degrees from its start, which doesn't move" {
@@ -68,7 +69,7 @@ test "a fan's step is in degrees from its start, which doesn't move" {
   pie = divide([square], [12.0, 88.0], :fan(point(0.0, 0.0)), 0.01, step: 5.0)
   expect angles(pie, digits: 9) == [45.0] and areas(pie, digits: 9) == [50.0, 350.0]
 
-  turned = divide_square([252.0, 748.0], 30.0, point(1.0, 1.0))
+  turned = fence_square([252.0, 748.0], 30.0, point(1.0, 1.0))
   expect angles(turned, digits: 9) == [135.0] and areas(turned, digits: 9) == [100.0, 300.0]
   expect turned.start
     == divide([square], [1.0, 3.0], :fan_from(point(0.0, 0.0), point(1.0, 1.0))).start
@@ -82,7 +83,7 @@ test "a fan's marks don't begin again at the end of its turn" {
 }
 
 test "cuts with only shares of 0 before or after them stay" {
-  division = divide_field([0.0, 2.0, 0.0, 5.0, 0.0], 7.0)
+  division = fence_field([0.0, 2.0, 0.0, 5.0, 0.0], 7.0)
   expect places(division, digits: 9) == [0.0, 84.0, 84.0, 300.0]
   expect piece_counts(division) == [0, 1, 0, 1, 0]
   expect areas(division, digits: 9) == [0.0, 8400.0, 0.0, 21_600.0, 0.0]
@@ -97,23 +98,23 @@ test "cuts with only shares of 0 before or after them stay" {
 
 test "a step has to be finite and above 0" {
   step = each(0.0, -1.0, F64.nan(), F64.infinity())
-  expect divide_field([1.0, 1.0], step) fails :bad_step
-  expect divide_field([1.0], step) fails :bad_step
+  expect fence_field([1.0, 1.0], step) fails :bad_step
+  expect fence_field([1.0], step) fails :bad_step
 }
 
 test "a step may be as fine as any float" {
   step = each(1e-18, 1e-300, 5e-324)
-  expect divide_field([1.0; 7], step, 1e-9) == divide([plot(0.0, 300.0)], [1.0; 7], rightward)
-  expect angles(divide_square([1.0, 7.0], step), digits: 9) == [45.0]
+  expect fence_field([1.0; 7], step, 1e-9) == divide([plot(0.0, 300.0)], [1.0; 7], rightward)
+  expect angles(fence_square([1.0, 7.0], step), digits: 9) == [45.0]
 }
 
 test "a step that would take all of a share's ground is too coarse, whatever the tolerance" {
   tolerance = each(1e-9, 0.01, 1e9)
-  expect divide_field([1.0, 299.0], 6.0, tolerance) fails :step_too_coarse(0)
-  expect divide_field([149.0, 2.0, 149.0], 6.0, tolerance) fails :step_too_coarse(1)
-  expect divide_field([299.0, 1.0], each(6.0, 7.0), tolerance) fails :step_too_coarse(1)
-  expect divide_field([1.0, 1.0], F64.max_value(), tolerance) fails :step_too_coarse(0)
-  expect divide_field([1.0, 1e-30, 1.0], 1.0, tolerance) fails :step_too_coarse(1)
+  expect fence_field([1.0, 299.0], 6.0, tolerance) fails :step_too_coarse(0)
+  expect fence_field([149.0, 2.0, 149.0], 6.0, tolerance) fails :step_too_coarse(1)
+  expect fence_field([299.0, 1.0], each(6.0, 7.0), tolerance) fails :step_too_coarse(1)
+  expect fence_field([1.0, 1.0], F64.max_value(), tolerance) fails :step_too_coarse(0)
+  expect fence_field([1.0, 1e-30, 1.0], 1.0, tolerance) fails :step_too_coarse(1)
 }
 
 test "a step that would leave a share only the width of a road is too coarse" {
@@ -122,15 +123,15 @@ test "a step that would leave a share only the width of a road is too coarse" {
 }
 
 test "a step never takes a share beyond the tolerance" {
-  expect divide_field([1.0; 7], 1.0, tolerance: 1e-9) fails :step_beyond_tolerance(0)
+  expect fence_field([1.0; 7], 1.0, tolerance: 1e-9) fails :step_beyond_tolerance(0)
 
   // No cut moves more than 43 of the 30,000, but both of the fourth share's move inward.
-  expect divide_field([1.0; 7], 1.0, tolerance: 85.0 / 30_000.0) fails :step_beyond_tolerance(3)
-  expect divide_field([1.0; 7], 1.0, tolerance: 86.0 / 30_000.0) succeeds
+  expect fence_field([1.0; 7], 1.0, tolerance: 85.0 / 30_000.0) fails :step_beyond_tolerance(3)
+  expect fence_field([1.0; 7], 1.0, tolerance: 86.0 / 30_000.0) succeeds
 }
 
 test "the tolerance for a step is of value, and not of area" {
-  expect divide_field([1.0, 1.0], 8.0, 0.02, [
+  expect fence_field([1.0, 1.0], 8.0, 0.02, [
     strip(0.0, 100.0, 100.0),
   ]) fails :step_beyond_tolerance(0)
 }
@@ -140,7 +141,7 @@ test "a cut stays in the middle of a road or an easement, and the others go to m
   road = divide([plot(0.0, 100.0), plot(110.0, 300.0)], shares, rightward, 0.01, step: 4.0)
   expect places(road, digits: 9) == [105.0, 160.0] and road.cuts[0].segments == []
 
-  easement = divide_field(shares, 4.0, zones: [strip(100.0, 110.0, 0.0)])
+  easement = fence_field(shares, 4.0, zones: [strip(100.0, 110.0, 0.0)])
   expect places(easement, digits: 9) == [105.0, 160.0]
 }
 
@@ -152,7 +153,7 @@ test "a cut stops on a mark in a gap that won't do" {
 }
 
 fn complaint(shares: [F64], step: F64) -> Text {
-  _ = divide_field(shares, step) catch e { return "{e}" }
+  _ = fence_field(shares, step) catch e { return "{e}" }
   "none"
 }
 
@@ -164,7 +165,7 @@ test "a problem blames the step" {
 }
 
 test "a step may leave a share only worthless ground" {
-  division = divide_field([100.0, 2.0, 138.0], 5.0, zones: [strip(100.0, 160.0, 0.0)])
+  division = fence_field([100.0, 2.0, 138.0], 5.0, zones: [strip(100.0, 160.0, 0.0)])
   expect places(division, digits: 9) == [130.0, 160.0]
   expect values(division, digits: 9) == [10_000.0, 0.0, 14_000.0]
   expect areas(division, digits: 9) == [13_000.0, 3000.0, 14_000.0]
@@ -188,4 +189,53 @@ test "with no start given, a fan's marks are counted from the middle of the empt
     and (fence.to.x, fence.to.y.round_to(2)) == (0.0, 14.9)
 
   expect areas(fan, digits: 2) == [301.93, 298.07]
+}
+
+// In the rest it's known exactly which mark is nearest, though the map's coordinates are rounded.
+
+// A block of 100 by 100, and then a lane that's 200 long. Most of the rounding in the value before
+// a cut comes from the block, and the lane magnifies it.
+test "a cut halfway between two marks goes to the earlier, even in a lane" (seed: u32) {
+  var rng = random.new(seed)
+  chart = random_chart(edit rng)
+  (width, rate) = ([50.0, 1.0, 0.1][rng.below(3)], [1.0, 1.0, 0.25, 8.0][rng.below(4)])
+  field =
+    chart.draw(ring([0.0, 0.0, 300.0, 0.0, 300.0, width, 100.0, width, 100.0, 100.0, 0.0, 100.0]))
+  soil = chart.zone(box(-10.0, -10.0, 100.0, 110.0), rate)
+  zones: List<Zone> = if rate == 1.0 { [] } else { [soil] }
+
+  (mark, past) = (F64(100 + 2 * rng.below(99)), [0.0, 0.99, 1.0, 1.0, 1.01][rng.below(5)])
+  shares = [10_000.0 * rate + (mark + past - 100.0) * width, (300.0 - mark - past) * width]
+  layout = Layout.parallel(-chart.spin.perpendicular())
+  division = divide([field], shares, layout, 0.1, zones, 2.0 * chart.spin.length())
+  expect chart.back(division.cuts[0].origin).x
+    .is_near(if past > 1.0 { mark + 2.0 } else { mark }, 1e-7)
+}
+
+test "a ray halfway between two marks goes to the earlier" (seed: u32) {
+  var rng = random.new(seed)
+  chart = random_chart(edit rng)
+  (eighths, step) = [(1, 2.0), (1, 30.0), (2, 20.0), (3, 10.0), (5, 0.4), (7, 70.0)][rng.below(6)]
+  square = chart.draw(box(-100.0, -100.0, 100.0, 100.0))
+  shares = [F64(eighths), F64(8 - eighths)]
+  division = divide([square], shares, :fan_from(chart.shift, chart.spin), 0.2, step: step)
+
+  ray = division.cuts[0].direction
+  degrees = chart.spin.cross(ray).atan2(chart.spin.dot(ray)).to_degrees().floor_mod(360.0)
+  expect degrees.is_near(45.0 * F64(eighths) - step / 2.0, 1e-10)
+}
+
+test "a mark on the last edge is too coarse, and leaves no sliver for the last share" (seed: u32) {
+  var rng = random.new(seed)
+  chart = random_chart(edit rng)
+  (field, count) = (chart.draw(box(0.0, 0.0, 300.0, 100.0)), F64(1 + rng.below(400)))
+  (layout, step) = if rng.chance(0.5) {
+    (Layout.parallel(-chart.spin.perpendicular()), 300.0 * chart.spin.length() / count)
+  } else if rng.chance(0.5) {
+    (Layout.fan_from(field.outline[0], chart.spin), 90.0 / count)
+  } else {
+    (Layout.fan_from(field.outline[0].mix(field.outline[2], 0.5), chart.spin), 360.0 / count)
+  }
+
+  expect divide([field], [9999.0, 1.0], layout, 1.0, step: step) fails :step_too_coarse(1)
 }
