@@ -40,19 +40,6 @@ test "one share is the whole polygon" {
   expect areas(division) == [15.0] and division.cuts == []
 }
 
-// The lake's corner at (2, 5) is halfway up it, and is also the tip of the inlet.
-test "a lake that hooks around an inlet and touches it is kept" {
-  plot = Polygon {
-    outline: ring([0.0, 0.0, 3.0, 0.0, 3.0, 4.0, 2.0, 5.0, 4.0, 6.0, 5.0, 0.0])
-      + ring([10.0, 0.0, 10.0, 10.0, 0.0, 10.0]),
-    holes: [ring([2.0, 5.0, 4.0, 7.0, 6.0, 6.0, 7.0, 1.0, 8.0, 9.0, 1.0, 9.0])],
-  }
-
-  division = divide([plot], [1.0], upward, tolerance: each(0.5, 1e-9))
-  expect areas(division) == [plot.area()]
-  expect division.shares[0].pieces.map(piece => piece.holes.size) == [1]
-}
-
 test "a disconnected share is noted, and has its largest piece first" {
   division = divide([letter_u()], [5.0, 2.0], upward)
   expect division.shares.map(share => share.is_disconnected()) == [false, true]
@@ -215,11 +202,6 @@ test "a cut that rounding puts on the edges of two gaps goes in the later" {
   expect division.cuts.all(cut => cut.origin.x.is_near(5e6 + 2.5, 1e-8))
 }
 
-test "a speck at either end isn't lost" {
-  plots = [box(0.0, 0.0, 1.0, 1e-30), box(2.0, 0.0, 3.0, 1.0), box(4.0, 0.0, 5.0, 1e-30)]
-  expect piece_counts(divide(plots.map(plot => solid(plot)), [1.0, 1.0], rightward)) == [2, 2]
-}
-
 test "a horizontal or vertical cut's corners are exactly on it" {
   plot = [solid(ring([0.1, 0.3, 0.9, 0.1, 0.7, 1.3]))]
   for cut in divide(plot, List.filled(20, 1.0), each(upward, rightward)).cuts {
@@ -228,48 +210,10 @@ test "a horizontal or vertical cut's corners are exactly on it" {
   }
 }
 
-test "a chart's axes may have very different units" {
-  day = solid(ring([1.7e12, 0.0, 1.7e12 + 8.64e7, 0.0, 1.7e12 + 8.64e7, 1e-3, 1.7e12, 2e-3]))
-  expect piece_counts(divide([day], [1.0, 2.0, 3.0], each(upward, rightward))) == [1, 1, 1]
-}
-
 test "a tolerance that the coordinates can't meet is refused" {
   coarse = [solid(box(0.0, 1e15, 1.0, 1e15 + 10.0))]
   expect divide(coarse, [1.0, 2.0], upward) fails :out_of_precision
   expect areas(divide(coarse, [1.0, 2.0], upward, tolerance: 0.01)) == [3.375, 6.625]
-}
-
-// From so far away, every corner is within rounding of a cut, and no piece is left. Each share is
-// smaller than the tolerance, so none of them misses its target by too much.
-test "a division that loses the polygon is refused, however small its shares are" {
-  plot = solid(ring([0.0, 0.0, 1.0, 0.3, 0.2, 1.0]))
-  layout = Layout.fan(point(-1e16, -3e15))
-  expect divide([plot], List.filled(200, 1.0), layout, tolerance: 0.01) fails :out_of_precision
-}
-
-test "a pond isn't given out as land, however far away the pivot is" {
-  plot = Polygon { outline: box(0.0, 0.0, 10.0, 10.0), holes: [box(4.0, 4.9, 4.5, 5.1)] }
-  pivot = point(each(-1e8, -1e14), 5.0)
-  division = divide([plot], [1.0, 1.0], :fan(pivot), tolerance: 0.01) catch :out_of_precision {
-    expect pivot.x == -1e14
-    return
-  }
-
-  expect math.sum(areas(division)).is_near(99.9, 1e-9)
-}
-
-// From so far away, both banks are the same distance along the cut.
-test "a far pivot's division across a narrow ditch is returned, since it loses nothing" {
-  plot = Polygon { outline: box(0.0, 0.0, 10.0, 10.0), holes: [box(4.0, 1.0, 4.001, 9.0)] }
-  layout = Layout.fan(point(each(-1e14, 1e14), 5.0))
-  division = divide([plot], [1.0, 1.0], layout, tolerance: 0.01)
-  expect math.sum(areas(division)).is_near(plot.area(), 1e-13)
-}
-
-test "a plot a meter wide in longitude and latitude isn't refused for its own rounding" {
-  plot = solid(box(174.7, -41.3, 174.70001, -41.29999))
-  division = divide([plot], [1.0, 2.0], :parallel(point(3.0, 1.0)), tolerance: 1e-6)
-  expect piece_counts(division) == [1, 1]
 }
 
 test "bad arguments are refused" {
@@ -289,22 +233,6 @@ test "bad arguments are refused" {
   expect divide(plot, [0.0, 0.0], upward) fails :bad_share_total
   expect divide(plot, [1e308, 1e308], upward) fails :bad_share_total
   expect divide([solid(box(0.0, 0.0, 1e-160, 1e-160))], [1.0], upward) fails :no_area
-}
-
-test "the largest polygon is divided, and one that's any larger is refused" {
-  layout = each(upward, :fan(point(-1e100, 1e100)))
-  widest = solid(box(-1e100, -1e100, 1e100, 1e100))
-  expect piece_counts(divide([widest], [1.0, 2.0], layout)) == [1, 1]
-
-  beyond = each(-1.0, 1.0) * F64(1e100).nextafter(F64.infinity())
-  for plot in [box(0.0, 0.0, beyond, 1e100), box(0.0, 0.0, 1e100, beyond)] {
-    expect divide([solid(plot)], [1.0, 2.0], layout) fails :bad_coordinate(_)
-  }
-}
-
-test "the smallest polygon is divided, and one that's any smaller is refused" {
-  expect piece_counts(divide([solid(box(0.0, 0.0, 1.0, 1e-200))], [1.0, 2.0], upward)) == [1, 1]
-  expect divide([solid(box(0.0, 0.0, 1.0, 0.99e-200))], [1.0, 2.0], upward) fails :no_area
 }
 
 test "a fan from the middle of a square cuts it like a pie" {

@@ -32,3 +32,5 @@ pub fn any_layout(edit rng: Rng, pivot: Point, direction: Point, start: Point? =
 pub fn any_fan(edit rng: Rng, pivot: Point, start: Point) -> Layout {
   if rng.chance(0.5) { :fan(pivot) } else { :fan_from(pivot, start) }
 }
+
+pub fn any_tolerance(edit rng: Rng) -> F64 { [1e-12, 1e-9, 1e-4, 0.05, 3.0][rng.below(5)] }

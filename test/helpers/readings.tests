@@ -1,7 +1,8 @@
 // Reads lists of figures from a division. They're exact, unless a test asks for them to be rounded
 // to so many `digits` after the point.
 
-import ../../areacut { Cut, Division, Polygon }
+import math { tau }
+import ../../areacut { Cut, Division, Point, Polygon }
 
 pub fn areas(division: Division, digits: Int? = none) -> List<F64> {
   division.shares.map(share => rounded(share.area(), digits))
@@ -43,6 +44,14 @@ pub fn start_angle(division: Division, digits: Int? = none) -> F64 {
 // Returns how many degrees each of a fan's cuts is from its start.
 pub fn angles_from_start(division: Division, digits: Int? = none) -> List<F64> {
   angles(division).map(angle => rounded((angle - start_angle(division)).floor_mod(360.0), digits))
+}
+
+// Returns how far a cut has to move to pass through a point: a distance, or an angle from the
+// start.
+pub fn level_of(division: Division, direction: Point, p: Point) -> F64 {
+  start = division.start else return direction.cross(p)
+  offset = p - start.origin
+  start.direction.cross(offset).atan2(start.direction.dot(offset)).floor_mod(tau)
 }
 
 // An angle is in degrees, counterclockwise from the x axis.
