@@ -1,12 +1,6 @@
 import ./core/figures { box, letter_u, ring, solid, square_with }
-import ./test/helpers/fields { halves_off_by, heading, rightward, upward }
-import ./test/helpers/readings { angles, areas, piece_areas, piece_counts, places, start_angle }
-
-// Starts the outline at its lowest leftmost corner.
-fn normalized(piece: Polygon) -> Polygon {
-  first = piece.outline.find_min_by(corner => (corner.x, corner.y)) else panic("it has corners")
-  Polygon { ..piece, outline: piece.outline[first..] + piece.outline[..first] }
-}
+import ./test/helpers/fields { heading, rightward, row_of_plots, upward }
+import ./test/helpers/readings { angles, areas, extents, normalized, piece_counts, start_angle }
 
 test "a gauge fills to forty percent" {
   division = divide([solid(box(0.0, 0.0, 2.0, 10.0))], [40.0, 60.0], upward)
@@ -55,151 +49,13 @@ test "pieces are ranked by their area without their holes" {
   expect pieces.map(piece => piece.area()) == [9.0, 7.0, 1.0]
 }
 
-// Three plots side by side, which aren't given in order.
-fn row_of_plots() -> List<Polygon> { [3.0, 5.0, 1.0].map(x => solid(box(x, -1.0, x + 1.0, 1.0))) }
-
-fn Cut.extents(self) -> List<(F64, F64)> { @segments.map(part => (part.from.x, part.to.x)) }
-
 test "a cut's segments are in order along it, whichever way it runs" {
-  expect divide(row_of_plots(), [1.0, 1.0], upward).cuts[0].extents()
+  expect extents(divide(row_of_plots(), [1.0, 1.0], upward).cuts[0])
     == [(1.0, 2.0), (3.0, 4.0), (5.0, 6.0)]
 
   downward = Layout.parallel(point(-1.0, 0.0))
-  expect divide(row_of_plots(), [1.0, 1.0], downward).cuts[0].extents()
+  expect extents(divide(row_of_plots(), [1.0, 1.0], downward).cuts[0])
     == [(6.0, 5.0), (4.0, 3.0), (2.0, 1.0)]
-}
-
-test "a cut goes down the middle of a road, though the shares are rounded" {
-  plots = [solid(box(0.0, 0.0, 0.3, 1.0)), solid(box(1.7, 0.0, 2.4, 1.0))]
-  division = divide(plots, [0.1 + 0.2, 0.7], rightward)
-  expect division.cuts[0].origin.x == 1.0 and division.cuts[0].segments == []
-  expect piece_counts(division) == [1, 1]
-}
-
-test "a looser tolerance lets a cut move into a gap" {
-  plots = [solid(box(0.0, 0.0, 1.0, 1.0)), solid(box(3.0, 0.0, 4.0, 1.0))]
-  expect piece_counts(divide(plots, [0.501, 0.499], rightward)) == [2, 1]
-  expect divide(plots, [0.501, 0.499], rightward, tolerance: 0.01).cuts[0].origin.x == 2.0
-}
-
-// Two plots of area 50 each, with a road between them whose middle is at x = 20.
-fn plots_by_a_road() -> List<Polygon> {
-  [solid(box(0.0, 0.0, 10.0, 5.0)), solid(box(30.0, 0.0, 40.0, 5.0))]
-}
-
-fn Cut.is_mid_road(self) -> Bool { @origin.x == 20.0 }
-
-test "a cut moves into a gap only within the tolerance" {
-  (tolerance, side) = (each(1e-12, 1e-6, 0.03), each(-1.0, 1.0))
-  near = divide(plots_by_a_road(), halves_off_by(side * 0.99 * tolerance), rightward, tolerance)
-  expect near.cuts[0].is_mid_road()
-
-  far = divide(plots_by_a_road(), halves_off_by(side * 1.01 * tolerance), rightward, tolerance)
-  expect not far.cuts[0].is_mid_road()
-  expect far.shares.all(share => share.area().is_near(share.target, 1e-13))
-}
-
-test "the default tolerance is a billionth of the whole area" {
-  expect divide(plots_by_a_road(), halves_off_by(0.99e-9), rightward).cuts[0].is_mid_road()
-  expect not divide(plots_by_a_road(), halves_off_by(1.01e-9), rightward).cuts[0].is_mid_road()
-}
-
-test "a cut that moves into a gap changes a share beside it by no more than a third" {
-  // The cut that's `miss` short of the road has a share of 3 after it, or before it.
-  (miss, small_share) = (each(-1.01, -0.99, 0.99, 1.01), each(1, 2))
-  shares: List<F64> = if small_share == 1 {
-    [47.0 - miss, 3.0, 30.0, 20.0 + miss]
-  } else {
-    [20.0, 30.0 - miss, 3.0, 47.0 + miss]
-  }
-
-  division = divide(plots_by_a_road(), shares, rightward, tolerance: 0.5)
-  expect division.cuts[1].is_mid_road() == (miss.abs() < 1.0)
-  expect division.shares[small_share].area().is_near(3.0, 1.0)
-}
-
-// Plots of 10,000 from left to right, with roads whose middles are at x = 105, 215 and so on.
-fn hectares(count: Int) -> List<Polygon> {
-  List.filled_by(count, i => solid(box(110.0 * F64(i), 0.0, 110.0 * F64(i) + 100.0, 100.0)))
-}
-
-fn divide_hectares(count: Int, shares: [F64]) -> Division {
-  divide(hectares(count), shares, rightward, tolerance: 0.01)
-}
-
-test "a cut goes down the road if that meets the tolerance, and leaves no sliver across it" {
-  first = each(50.5, 50.9, 49.1)
-  division = divide_hectares(2, [first, 100.0 - first])
-  expect places(division, digits: 9) == [105.0] and division.cuts[0].segments == []
-  expect piece_areas(division, digits: 6) == [[10_000.0], [10_000.0]]
-}
-
-test "a ray goes down the road if that meets the tolerance" {
-  division = divide(hectares(2), [50.5, 49.5], :fan(point(105.0, -50.0)), tolerance: 0.01)
-  expect angles(division, digits: 9) == [90.0]
-  expect division.shares.map(share => share.pieces.map(piece => normalized(piece)))
-    == [[hectares(2)[1]], [hectares(2)[0]]]
-}
-
-test "cuts with a share of nothing between them move as one" {
-  division = divide_hectares(2, [50.5, 0.0, 49.5])
-  expect places(division, digits: 9) == [105.0, 105.0] and piece_counts(division) == [1, 0, 1]
-}
-
-test "a cut stays exact if the road is beyond the tolerance, and may if it's at the limit" {
-  division = divide_hectares(2, [51.1, 48.9])
-  expect places(division, digits: 9) == [112.2]
-    and piece_areas(division, digits: 6)[0] == [10_000.0, 220.0]
-  expect [105.0, 112.0].has(places(divide_hectares(2, [51.0, 49.0]), digits: 9)[0])
-}
-
-test "cuts stay exact beside a share that's too small for the move, however small it is" {
-  expect places(divide_hectares(2, [50.5, 1.0, 48.5]), digits: 9) == [111.0, 113.0]
-  expect places(divide_hectares(2, [50.5, each(1e-20, 5e-324), 49.5]), digits: 9) == [111.0, 111.0]
-}
-
-test "both of a share's cuts move only if it's then within the tolerance" {
-  both = divide_hectares(3, [102.0, 100.0, 98.0])
-  expect places(both, digits: 9) == [105.0, 215.0]
-  expect piece_areas(both, digits: 6) == [[10_000.0], [10_000.0], [10_000.0]]
-
-  first = divide_hectares(3, [102.0, 96.0, 102.0])
-  expect places(first, digits: 9) == [105.0, 208.0]
-  expect piece_areas(first, digits: 6) == [[10_000.0], [9800.0], [10_000.0, 200.0]]
-  expect first.shares.map(share => share.is_disconnected()) == [false, false, true]
-}
-
-test "a move at the very limit doesn't keep other cuts out of their roads" {
-  // The second cut would use all of the tolerance, and the last nine tenths of it.
-  first = 20.0 + F64(each(0..40)) / 7.0
-  shares = [first, 104.0 - first, 30.0, 69.6, 196.4]
-  found = places(divide_hectares(4, shares), digits: 9)
-  expect [105.0, 114.0].has(found[1]) and found[3] == 215.0
-}
-
-test "a ray moves into a gap though the fan's start splits a plot" {
-  layout = Layout.fan_from(point(160.0, each(-1e3, -1e9)), point(0.0, 1.0))
-  division = divide(hectares(2), [25.9, 74.1], layout, tolerance: 0.01)
-  expect division.cuts[0].segments == [] and piece_counts(division) == [1, 2]
-}
-
-// On this map, a corner's rounding is worth more than a third of the tolerance. A speck of a share
-// keeps the cut from moving to the road, but it's near enough to go through the corners beside it.
-test "a cut that rounding puts on a gap's edge goes in the middle" {
-  plots = [solid(box(5e6, 0.0, 5e6 + 1.0, 1.0)), solid(box(5e6 + 3.0, 0.0, 5e6 + 4.0, 1.0))]
-  var shares = halves_off_by(each(-0.6e-9, 0.6e-9))
-  if each(false, true) { shares.insert(1, 1e-30) }
-  division = divide(plots, shares, rightward)
-  expect areas(division) == shares.map(share => (2.0 * share).round())
-  expect division.cuts.all(cut => cut.origin.x == 5e6 + 2.0)
-}
-
-// The sliver is so thin that a cut in it is within rounding of the roads on both sides.
-test "a cut that rounding puts on the edges of two gaps goes in the later" {
-  sliver = solid(box(5e6 + 2.0, 0.0, 5e6 + 2.0 + 1e-9, 2.0))
-  plots = [solid(box(5e6, 0.0, 5e6 + 1.0, 1.0)), sliver, solid(box(5e6 + 3.0, 0.0, 5e6 + 4.0, 1.0))]
-  division = divide(plots, [0.5, 1e-30, 0.5], rightward)
-  expect division.cuts.all(cut => cut.origin.x.is_near(5e6 + 2.5, 1e-8))
 }
 
 test "a horizontal or vertical cut's corners are exactly on it" {
@@ -261,22 +117,6 @@ test "every share of a fan from a well on the boundary reaches the well" {
   expect division.shares.all(share => share.pieces[0].outline.has(division.cuts[0].origin))
 }
 
-test "a ray that could lie anywhere in an empty angle goes in the middle" {
-  plots = [solid(box(1.0, 0.0, 2.0, 1.0)), solid(box(-1.0, 1.0, 0.0, 2.0))]
-  division = divide(plots, [1.0, 1.0], :fan(point(0.0, 0.0)))
-  expect angles(division, digits: 9) == [67.5] and start_angle(division, digits: 9) == 247.5
-}
-
-test "a ray that rounding puts on an empty angle's edge goes in the middle" {
-  side = each(-1.0, 1.0)
-  plots = [box(5e6 + side, 0.0, 5e6 + 2.0 * side, 1.0), box(5e6 - side, 1.0, 5e6, 2.0)]
-  var shares = halves_off_by(side * 4e-10)
-  if each(false, true) { shares.insert(1, 1e-30) }
-  division = divide(plots.map(plot => solid(plot)), shares, :fan(point(5e6, 0.0)))
-  expect areas(division) == shares.map(share => (2.0 * share).round())
-  expect angles(division, digits: 9).all(angle => angle == 90.0 - side * 22.5)
-}
-
 test "a fan starts in the widest of several empty angles, wherever the x axis is" {
   // From the pivot, these lie from 0 to 30 degrees, from 70 to 100 and from 220 to 300.
   turn = F64(15 * each(0..24))
@@ -306,8 +146,8 @@ test "a fan's start has all of its segments, and so has a cut that comes back to
   layout = Layout.fan_from(point(7.0, 0.0), point(-1.0, 0.0))
   division = divide(row_of_plots(), [0.0, 1.0, each(0.0, 1.0), 0.0], layout)
   expected: List<(F64, F64)> = [(6.0, 5.0), (4.0, 3.0), (2.0, 1.0)]
-  expect division.start?.extents() == expected
-  expect division.cuts[0].extents() == expected and division.cuts[2].extents() == expected
+  expect division.start is some(start) and extents(start) == expected
+  expect extents(division.cuts[0]) == expected and extents(division.cuts[2]) == expected
 }
 
 test "a share that goes all the way around isn't slit at the start" {

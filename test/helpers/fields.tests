@@ -15,3 +15,8 @@ pub fn strip(left: F64, right: F64, rate: F64) -> Zone { Zone { polygon: plot(le
 
 // Returns two shares whose cut misses the middle by a fraction of the whole area.
 pub fn halves_off_by(miss: F64) -> List<F64> { [0.5 + miss, 0.5 - miss] }
+
+// Three plots side by side, which aren't given in order.
+pub fn row_of_plots() -> List<Polygon> {
+  [3.0, 5.0, 1.0].map(x => solid(box(x, -1.0, x + 1.0, 1.0)))
+}

@@ -46,6 +46,15 @@ pub fn angles_from_start(division: Division, digits: Int? = none) -> List<F64> {
   angles(division).map(angle => rounded((angle - start_angle(division)).floor_mod(360.0), digits))
 }
 
+// Starts the outline at its lowest leftmost corner.
+pub fn normalized(piece: Polygon) -> Polygon {
+  first = piece.outline.find_min_by(corner => (corner.x, corner.y)) else panic("it has corners")
+  Polygon { ..piece, outline: piece.outline[first..] + piece.outline[..first] }
+}
+
+// Returns the x at which each of a cut's segments begins and ends.
+pub fn extents(cut: Cut) -> List<(F64, F64)> { cut.segments.map(part => (part.from.x, part.to.x)) }
+
 // Returns how far a cut has to move to pass through a point: a distance, or an angle from the
 // start.
 pub fn level_of(division: Division, direction: Point, p: Point) -> F64 {
