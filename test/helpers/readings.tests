@@ -2,7 +2,7 @@
 // to so many `digits` after the point.
 
 import math { tau }
-import ../../areacut { Cut, Division, Point, Polygon }
+import ../../areacut { Cut, Division, Point, Polygon, point }
 
 pub fn areas(division: Division, digits: Int? = none) -> List<F64> {
   division.shares.map(share => rounded(share.area(), digits))
@@ -44,6 +44,10 @@ pub fn start_angle(division: Division, digits: Int? = none) -> F64 {
 // Returns how many degrees each of a fan's cuts is from its start.
 pub fn angles_from_start(division: Division, digits: Int? = none) -> List<F64> {
   angles(division).map(angle => rounded((angle - start_angle(division)).floor_mod(360.0), digits))
+}
+
+pub fn first_cut_points_along(division: Division, x: F64, y: F64) -> Bool {
+  (division.cuts[0].direction - point(x, y).normalize_or_zero()).length() < 1e-14
 }
 
 // Starts the outline at its lowest leftmost corner.

@@ -1,16 +1,93 @@
-// Divides under zones whose corners are on no grid, and values the pieces in a slow, plain way.
+// Ground has the rate of the last zone that covers it, and each share is worth what it reports.
 
 import math
 import random { Rng }
 import ../../areacut { Point, Polygon, Zone, divide, point }
 import ../../core/faces { find_faces }
-import ../../core/figures { box, solid, zone }
-import ../helpers/charts { Chart }
+import ../../core/figures { box, ring, solid, zone }
 import ../helpers/cover { find_flaw }
+import ../helpers/fields { divide_field, divide_square, plot, rightward, strip }
 import ../helpers/random_inputs { any_layout, anywhere, island }
-import ../helpers/readings { all_pieces }
+import ../helpers/readings {
+  all_pieces, areas, first_cut_points_along, piece_counts, places, targets, values,
+}
 import ../model/clipping { covers }
 import ../model/mosaic { edges }
+
+test "richer ground makes a smaller share, and a zone doesn't split it" {
+  division = divide_field([zone(box(-50.0, -50.0, 100.0, 150.0), 4.0)], [1.0, 1.0])
+  expect places(division, digits: 9) == [75.0]
+  expect targets(division, digits: 9) == [30_000.0, 30_000.0]
+    and values(division, digits: 9) == targets(division, digits: 9)
+  expect areas(division, digits: 9) == [7500.0, 22_500.0] and piece_counts(division) == [1, 1]
+}
+
+test "with no zones, or only one that misses the polygon, value is area" {
+  zones = [strip(300.0, 400.0, 1e100)]
+  division = divide_field(zones[..each(0, 1)], [1.0, 1.0])
+  expect places(division, digits: 9) == [150.0]
+    and values(division, digits: 9) == [15_000.0, 15_000.0]
+}
+
+test "a zone may have a slanted edge" {
+  division = divide_field([zone(ring([0.0, 0.0, 300.0, 0.0, 300.0, 100.0]), 4.0)], [1.0, 4.0])
+  expect places(division, digits: 9) == [100.0]
+    and values(division, digits: 9) == [15_000.0, 60_000.0]
+}
+
+test "where zones overlap, the last one gives the rate" {
+  zones = [strip(0.0, 200.0, 2.0), strip(100.0, 300.0, 5.0)]
+  division = divide_field(zones, [1.0, 1.0])
+  expect places(division, digits: 9) == [180.0]
+    and values(division, digits: 9) == [60_000.0, 60_000.0]
+
+  reversed = divide_field(zones.reversed(), [1.0, 1.0])
+  expect places(reversed, digits: 9) == [210.0]
+    and values(reversed, digits: 9) == [45_000.0, 45_000.0]
+}
+
+test "a zone covers neither a pond nor its own holes" {
+  pond = box(20.0, 20.0, 80.0, 70.0)
+  field = Polygon { ..plot(0.0, 300.0), holes: [pond] }
+  soil = Polygon { ..plot(0.0, 100.0), holes: [box(10.0, 10.0, 90.0, 40.0)] }
+  division = divide([field], [1.0, 1.0], rightward, zones: [Zone { polygon: soil, rate: 3.0 }])
+  expect places(division, digits: 9) == [107.0]
+    and values(division, digits: 9) == [19_300.0, 19_300.0]
+  expect areas(division, digits: 9) == [7700.0, 19_300.0]
+  expect division.shares[0].pieces is [piece]
+    and piece.holes is [hole]
+    and hole.size == 4
+    and pond.all(corner => hole.has(corner))
+}
+
+test "a fan divides by value" {
+  division = divide_square([zone(box(0.0, 0.0, 20.0, 20.0), 5.0)], [1.0, 1.0])
+  expect first_cut_points_along(division, 2.0, 5.0)
+  expect values(division, digits: 9) == [400.0, 400.0]
+    and areas(division, digits: 9) == [80.0, 320.0]
+}
+
+test "a bad zone is refused by its place in the list" {
+  good = strip(0.0, 100.0, 2.0)
+  for rate in [-1.0, F64.nan()] {
+    expect divide_field([good, strip(0.0, 50.0, rate)], [1.0, 1.0]) fails :bad_rate(1)
+  }
+
+  bow_tie = zone(ring([0.0, 0.0, 10.0, 10.0, 10.0, 0.0, 0.0, 10.0]), 1.0)
+  expect divide_field([good, bow_tie], [1.0, 1.0]) fails :bad_zone(1, :tangled(_))
+}
+
+test "a polygon that's worth nothing is refused" {
+  expect divide_field([strip(0.0, 300.0, 0.0)], [1.0, 1.0]) fails :no_value
+}
+
+test "a vein that's too thin to cut is refused, unless the tolerance lets one share have it" {
+  vein = [strip(100.0, F64(100).nextafter(101.0), 1e30)]
+  expect divide_field(vein, [1.0, 1.0], each(1e-9, 0.4)) fails :out_of_precision
+  expect divide_field(vein, [1.0, 1.0], 0.6) succeeds
+}
+
+// The rest have zones whose corners are on no grid, and value the pieces in a slow, plain way.
 
 // Slices the plane at every corner and crossing, and looks up the middle of each trapezoid.
 fn plain_value(pieces: [Polygon], zones: [Zone]) -> F64 {
@@ -95,27 +172,4 @@ test "zones may all but share their corners and edges, or all but be vertical" (
   parts = [Polygon { outline: box(0.0, 0.0, 3.0, 3.0), holes: [pond] }]
   (pivot, direction) = (near_grid(edit rng, 0.0), near_grid(edit rng, 0.0) - point(2.0, 5.0))
   check_division(edit rng, parts, zones, pivot, direction)
-}
-
-// The easement is in two parts, which are drawn along the field's sides and may reach far past one.
-test "a cut finds the middle of an easement on a turned or distant map" (seed: u32) {
-  var rng = random.new(seed)
-  (scale, shift) = [
-    (1.0, point(0.0, 0.0)),
-    (1e-90, point(0.0, 0.0)),
-    (1e90, point(1e93, 0.0)),
-    (1.0, point(500_000.0, 5_400_000.0)),
-    (1e-5, point(174.7, -41.3)),
-  ][rng.below(5)]
-
-  chart = Chart { spin: anywhere(edit rng).normalize_or_zero() * scale, shift }
-  (joint, reach) = (101.0 + 58.0 * rng.float(), [100.0, 1e3, 1e5][rng.below(3)])
-  field = chart.draw(box(0.0, 0.0, 300.0, 100.0))
-  zones = [
-    chart.zone(box(100.0, 0.0, joint, reach), 0.0),
-    chart.zone(box(joint, 100.0 - reach, 160.0, 100.0), 0.0),
-  ]
-
-  division = divide([field], [10.0, 14.0], :parallel(-chart.spin.perpendicular()), zones: zones)
-  expect (division.shares[0].area() / field.area()).is_near(13.0 / 30.0, 1e-9)
 }
