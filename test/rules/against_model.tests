@@ -149,7 +149,8 @@ fn random_setting(edit rng: Rng, side: Int, is_fan: Bool) -> Setting {
 
 fn check_random_division(edit rng: Rng, trial: Trial, is_fan: Bool) {
   Trial { side, tiles, shares, tolerance, soils } = trial
-  Setting { direction, pivot, chart, layout } = random_setting(edit rng, side, is_fan)
+  setting = random_setting(edit rng, side, is_fan)
+  Setting { direction, chart, layout, .. } = setting
   parts = draw_parts(chart, tiles)
   division =
     divide(parts, shares, layout, tolerance, soils.flat_map(soil => draw_zones(chart, soil)))
@@ -157,34 +158,17 @@ fn check_random_division(edit rng: Rng, trial: Trial, is_fan: Bool) {
   check_seams(division, parts)
 
   cuts = division.cuts.map(cut => chart.cut_back(cut))
+  course = course_of(division, chart, direction)
+  (positions, ranges) = (course.positions(cuts, shares), course.ranges(tiles))
+  expect cuts.all(cut => course.has(cut))
+  for position in positions { check_gap(ranges, position) }
+  if division.start is some(start) { check_start(trial, setting, start, ranges) }
+
   ground = trial.valued_ground()
-  (valued, total) = (ground.flat_map(soil => soil.tiles), value_of(ground, all => all))
-  (cells, values, stops) = if division.start is some(ray) {
-    start = chart.cut_back(ray)
-    angles = cut_angles(start, cuts, shares)
-    expect (start.origin - pivot).length() < 1e-12
-    check_segments(trial, start, true)
-    ranges = angle_ranges(tiles, start)
-    for angle in angles { check_gap(ranges, angle) }
-    if layout is :fan(_) { check_default_start(ranges, ray.direction) }
-    gaps = plain_stretches(angle_ranges(valued, start), ranges, angle => {
-      value_of(ground, all => wedges(all, start, [angle])[0])
-    })
-
-    found = share_values(ground, all => wedges(all, start, angles))
-    (wedges(tiles, start, angles), found, check_moves(trial, total, gaps, angles))
-  } else {
-    unit = direction.normalize_or_zero()
-    levels = cuts.map(cut => unit.cross(cut.origin))
-    ranges = level_ranges(tiles, unit)
-    for level in levels { check_gap(ranges, level) }
-    gaps = plain_stretches(level_ranges(valued, unit), ranges, level => {
-      value_of(ground, all => all.filter(tile => tile.all(p => unit.cross(p) < level + 1e-9)))
-    })
-
-    found = share_values(ground, all => strips(all, unit, cuts))
-    (strips(tiles, unit, cuts), found, check_moves(trial, total, gaps, levels))
-  }
+  total = value_of(ground, all => all)
+  stops = check_moves(trial, total, plain_stretches(course, tiles, ground), positions)
+  cells = course.split(tiles, positions)
+  values = share_values(ground, all => course.split(all, positions))
 
   // These shares come in such steps that only a loose tolerance lets a cut miss its area.
   // A move may use all of it, and the plain version then adds rounding of its own.
@@ -216,6 +200,20 @@ fn cut_angles(start: Cut, cuts: [Cut], shares: [F64]) -> List<F64> {
 // How cuts move over the grid: from a fan's start if there is one, or else beside `unit`. A cut's
 // position is an angle or a distance.
 data Course { start: Cut?, unit: Point }
+
+// `direction` is that of parallel cuts on the grid.
+fn course_of(division: Division, chart: Chart, direction: Point) -> Course {
+  Course {
+    start: division.start.map(ray => chart.cut_back(ray)),
+    unit: direction.normalize_or_zero(),
+  }
+}
+
+// Returns true if the cut is on this course, so that its position says all about where it is.
+fn Course.has(self, cut: Cut) -> Bool {
+  start = @start else return (cut.direction - @unit).length() < 1e-14
+  cut.origin == start.origin
+}
 
 fn Course.positions(self, cuts: [Cut], shares: [F64]) -> List<F64> {
   start = @start else return cuts.map(cut => @unit.cross(cut.origin))
@@ -250,10 +248,7 @@ fn check_random_step(edit rng: Rng, trial: Trial, is_fan: Bool) {
   Setting { direction, chart, layout, .. } = random_setting(edit rng, side, is_fan)
   (parts, zones) = (draw_parts(chart, tiles), soils.flat_map(soil => draw_zones(chart, soil)))
   exact = divide(parts, shares, layout, tolerance, zones)
-  course = Course {
-    start: exact.start.map(ray => chart.cut_back(ray)),
-    unit: direction.normalize_or_zero(),
-  }
+  course = course_of(exact, chart, direction)
 
   size = [1.0, 3.0, 5.0, 10.0, 15.0, 18.0, 30.0, 50.0, 60.0, 90.0][rng.below(10)]
   (step, spacing) = if is_fan {
@@ -264,7 +259,7 @@ fn check_random_step(edit rng: Rng, trial: Trial, is_fan: Bool) {
 
   (ground, ranges) = (trial.valued_ground(), course.ranges(tiles))
   first = if is_fan { 0.0 } else { ranges.sorted()[0].0 }
-  gaps = plain_stretches(course.ranges(ground.flat_map(soil => soil.tiles)), ranges, _ => 0.0)
+  gaps = plain_stretches(course, tiles, ground)
   before = course.positions(exact.cuts.map(cut => chart.cut_back(cut)), shares)
   wanted = List.filled_by(before.size, i => {
     is_at_end = math.sum(shares[..i + 1]) == 0.0 or math.sum(shares[i + 1..]) == 0.0
@@ -391,13 +386,13 @@ fn plain_gaps(ranges: [(F64, F64)], value_before: fn(F64) -> F64) -> List<PlainG
 }
 
 // A gap in the valued ground takes its middle from the first of its widest gaps in all the ground.
-fn plain_stretches(
-  valued: [(F64, F64)],
-  all: [(F64, F64)],
-  value_before: fn(F64) -> F64,
-) -> List<PlainGap> {
-  roads = plain_gaps(all, _ => 0.0)
-  plain_gaps(valued, value_before).map(gap => {
+fn plain_stretches(course: Course, tiles: [Ring], ground: [Soil]) -> List<PlainGap> {
+  roads = plain_gaps(course.ranges(tiles), _ => 0.0)
+  stretches = plain_gaps(course.ranges(ground.flat_map(soil => soil.tiles)), position => {
+    value_of(ground, all => course.split(all, [position])[0])
+  })
+
+  stretches.map(gap => {
     within = roads.filter(road => (road.middle - gap.middle).abs() < gap.width / 2.0)
     widest = within.first_where(road => within.all(other => other.width < road.width + 1e-9))
     PlainGap { ..gap, middle: widest?.middle else gap.middle }
@@ -465,6 +460,14 @@ fn angle_ranges(tiles: [Ring], start: Cut) -> List<(F64, F64)> {
   }
 
   ranges
+}
+
+// `start` is on the chart, as the call returned it.
+fn check_start(trial: Trial, setting: Setting, start: Cut, ranges: [(F64, F64)]) {
+  on_grid = setting.chart.cut_back(start)
+  expect (on_grid.origin - setting.pivot).length() < 1e-12
+  check_segments(trial, on_grid, is_ray: true)
+  if setting.layout is :fan(_) { check_default_start(ranges, start.direction) }
 }
 
 // Going around from the start, the empty angle at the end is as wide as the one at the beginning,
