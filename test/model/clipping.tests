@@ -14,6 +14,8 @@ const speck = 1e-9
 
 pub fn area(ring: [Point]) -> F64 { math.sum_of(edges(ring), ((a, b)) => a.cross(b)) / 2.0 }
 
+pub fn area_of(all: [Ring]) -> F64 { math.sum_of(all, ring => area(ring)) }
+
 // Returns what's left of a line in a convex ring.
 pub fn clip(ring: [Point], origin: Point, direction: Point) -> Ring {
   var kept = List<Point>()
