@@ -16,7 +16,7 @@ import ./core/overlay { appraise }
 import ./core/problem
 import ./core/rounding { find_area_doubt }
 import ./core/shape { total_area }
-import ./core/shares { Goal, check_total_area, check_weights }
+import ./core/shares { Goal, check_total_area, total_weight }
 import ./core/worth { find_worth }
 import ./core/zones as zone_rules
 
@@ -182,10 +182,10 @@ pub fn divide(
 
   if not (tolerance > 0.0 and tolerance.is_finite()) { fail Problem.bad_tolerance }
   if step is some(size) and not (size > 0.0 and size.is_finite()) { fail Problem.bad_step }
-  check_weights(shares)
+  weight = total_weight(shares)
 
   ground = survey(parts, zones, layout)
-  goal = Goal(shares, ground.valuation.total(), tolerance)
+  goal = Goal(shares, weight, ground.valuation.total(), tolerance)
   draft = draft_division(ground, goal)
   division = match step {
     some(size) => redraw_on_marks(ground, goal, draft, size)

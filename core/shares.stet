@@ -18,14 +18,11 @@ pub type Goal {
 }
   claim @targets.size == @weights.size and @values_before.size == @weights.size + 1
 
-// The weights have to have passed `check_weights`.
-pub fn Goal.new(weights: [F64], total: F64, tolerance: F64) -> Goal {
+// `whole` is the sum of the weights.
+pub fn Goal.new(weights: [F64], whole: F64, total: F64, tolerance: F64) -> Goal {
   claim identical(result.weights, weights) and identical(result.allowed, tolerance * total)
-  claim every i, target in result.targets {
-    identical(target, total * (weights[i] / math.exact_sum(weights)))
-  }
+  claim every i, target in result.targets { identical(target, total * (weights[i] / whole)) }
 
-  whole = math.exact_sum(weights)
   var values_before: List<F64> = [0.0], sum = ExactSum.new()
   for weight in weights {
     sum.add(weight)
@@ -36,7 +33,8 @@ pub fn Goal.new(weights: [F64], total: F64, tolerance: F64) -> Goal {
   Goal { weights, targets, values_before, total, allowed: tolerance * total }
 }
 
-pub fn check_weights(weights: [F64]) {
+pub fn total_weight(weights: [F64]) -> F64 {
+  claim if succeeds { identical(result, math.exact_sum(weights)) }
   claim if succeeds {
     every weight in weights { weight >= 0.0 and weight.is_finite() }
   }
@@ -47,6 +45,7 @@ pub fn check_weights(weights: [F64]) {
 
   whole = math.exact_sum(weights)
   if weights.is_empty() or not (whole > 0.0 and whole.is_finite()) { fail Problem.bad_share_total }
+  whole
 }
 
 pub fn make_shares(take pieces: List<List<Polygon>>, targets: [F64], zones: [Zone]) -> List<Share> {

@@ -54,7 +54,7 @@ fn with_tips_trimmed(patch: Patch, hairline: Point) -> Solid {
 
 // Returns the play of a patch's corner if its floor and ceiling close in there, to a tip or to
 // where a hairline was left out.
-fn closing_play(patch: Patch, corner: Int, hairline: Point) -> Point? {
+inline fn closing_play(patch: Patch, corner: Int, hairline: Point) -> Point? {
   (from, to) = edge_from(patch, corner)
   (other_from, other_to) = edge_from(patch, across_side(corner))
   (edge, other_edge) = (to - from, other_to - other_from)

@@ -68,11 +68,12 @@ fn Table.search<T: Owned>(
     return
   }
 
+  boundary = @boundary.value
   middle = (section.first + section.last) / 2
   row = Row { level: @levels[middle], value: @value_before(section, @levels[middle]) }
   before = values.partition_point(value => value <= row.value)
   if before > 0 {
-    spans = section.spans.filter(i => @boundary.spans[i].low() < row.level)
+    spans = section.spans.filter(i => boundary.spans[i].low() < row.level)
     lower = Section { ..section, last: middle, high: row, spans }
     @search(lower, values[..before], edit answers[..before], answer)
   }
@@ -80,10 +81,10 @@ fn Table.search<T: Owned>(
   if before < values.size {
     var spans = List<Int>(), settled = section.settled
     for i in section.spans {
-      if @boundary.spans[i].high() > row.level {
+      if boundary.spans[i].high() > row.level {
         spans.push(i)
       } else {
-        settled += @boundary.value.value_before(i, row.level)
+        settled += boundary.value_before(i, row.level)
       }
     }
 
@@ -93,7 +94,8 @@ fn Table.search<T: Owned>(
 }
 
 fn Table.value_before(self, section: Section, level: F64) -> F64 {
-  section.settled + math.sum_of(section.spans, i => @boundary.value.value_before(i, level))
+  boundary = @boundary.value
+  section.settled + math.sum_of(section.spans, i => boundary.value_before(i, level))
 }
 
 fn Table.level_within(self, section: Section, value: F64, snap: F64) -> F64 {
