@@ -57,9 +57,3 @@ None.
   since both of its cuts may go through one corner. With a step, a share that's no wider or larger
   than rounding counts as having no ground, so the step is called too coarse even if the share would
   be as small without it.
-
-### Limits
-- A step may leave a share with only worthless ground, if that's within the tolerance.
-- When a fan's widest empty angles tie, rounding decides which one it starts in.
-- Rings that touch may be refused once a map is turned or scaled, if rounding pushes a corner across
-  an edge.
